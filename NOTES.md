@@ -1,0 +1,23 @@
+# Notes
+
+## Open questions about the spec
+- **Who enters corrections?** The spec doesn't say. Only the manager does, since a correction
+  changes a balance with no sale behind it.
+- **May the manager do a clerk's work?** "A separate role" is read strictly, so no. Someone who does
+  both jobs has two tokens. Both roles may read everything.
+- **Does a suspension have dates?** It's taken to run from when a clerk records it until a clerk
+  ends it. What counts is whether it's running when the list is frozen, and not the issue's date.
+- **Must issues be frozen in order, or on their date?** The spec sets no order, so any scheduled
+  issue may be frozen at any time.
+
+## Rules that must always hold
+1. I'm on an issue's list if I have issues left and I'm not suspended when it's frozen, and
+   otherwise I'm not, and keep my balance.
+2. A regular issue costs me one and a double costs me two. If I have only one left, I still get the
+   double, and it costs me that one.
+3. I'm never charged twice for an issue, however often its freeze is repeated.
+4. My balance is never negative.
+5. My balance is what I bought, less what was dispatched to me, plus corrections.
+6. A frozen list never changes, and nor does any entry. A mistake is put right by a new entry.
+7. Only a clerk records readers, purchases, renewals and suspensions. Only the manager schedules
+   issues, freezes lists and enters corrections.
