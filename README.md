@@ -1,0 +1,3 @@
+# Issue entitlement fulfilment service
+
+An HTTP service that tracks magazine subscriptions by the number of issues owed. SPEC.md describes it.

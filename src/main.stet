@@ -1,0 +1,40 @@
+// A service that tracks magazine subscriptions by issues owed. NOTES.md lists what must always
+// hold, state.stet enforces it on every change, and access.stet says who may do what.
+import cores
+import settings
+import system
+import server/config
+import server/http
+import server/saved_state
+import ./access { StaffTokens }
+import ./readers
+import ./state { database }
+
+fn add_routes(edit router: http.Router<Text>) {
+  readers.add_routes(edit router)
+  router.health("/healthz", () => true)
+}
+
+fn main() {
+  system.private_file_modes()  // Readers' addresses aren't for this machine's other users.
+  host = settings.host("HOST") else "127.0.0.1"
+  port = settings.port("PORT") else 8080
+  tokens = StaffTokens.from_env()
+  http_config = http.Config { max_body: 65_536, logged_params: ["id"] }
+
+  // Check the settings first, since opening the data may upgrade it, and that can't be undone.
+  http_config.validate(host)
+  with saved_state.Store = database.open() {
+    cores.each(config.core_count(port), _ => {
+      http.serve(
+        host,
+        port,
+        http_config,
+        request => tokens.sign_in(request),
+        http.coded_errors,
+        add_routes,
+        store: database.upkeep(),
+      )
+    })
+  }
+}

@@ -1,0 +1,22 @@
+// What the scenes share: the server on a simulated network, disk and clock, and its staff.
+import json
+import server/scenarios { TestClient, as_user }
+import ./main
+
+pub const staff_settings: List<Str> = [
+  "CLERK_TOKENS=cleo:cleo-token-0123456789,carl:carl-token-0123456789",
+  "MANAGER_TOKENS=meg:meg-token-0123456789",
+]
+
+pub fn with_server(scene: fn()) { scenarios.run(main.main, settings: staff_settings, scene) }
+
+pub fn signed_in(name: Str) -> TestClient {
+  as_user(name).with_header("authorization", "Bearer {name}-token-0123456789")
+}
+
+pub fn clerk() -> TestClient { signed_in("cleo") }
+pub fn manager() -> TestClient { signed_in("meg") }
+
+pub fn details(name: Str, address: Str) -> Text {
+  json.object().put("name", name).put("address", address).finish()
+}
