@@ -17,6 +17,11 @@ pub fn signed_in(name: Str) -> TestClient {
 pub fn clerk() -> TestClient { signed_in("cleo") }
 pub fn manager() -> TestClient { signed_in("meg") }
 
+// Returns the new reader's id.
+pub fn add_reader(name: Str) -> Text {
+  clerk().post("/readers", details(name, "1 Elm St")).text_at("id")
+}
+
 pub fn details(name: Str, address: Str) -> Text {
   json.object().put("name", name).put("address", address).finish()
 }

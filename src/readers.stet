@@ -1,11 +1,18 @@
 // The routes for readers and their addresses.
 import json { Json }
-import server/http { Created, Reply, Request, Response }
+import unicode
+import server/http { Created, Reply, Request, Response, SignedIn }
 import server/verbs { Verbs }
 import ./access { Clerk }
+import ./paging { PageSize, PageView }
 import ./state { Address, database, Name, Reader }
 
-pub fn add_routes(edit router: http.Router<Text>) { router.write("POST /readers", add) }
+pub fn add_routes(edit router: http.Router<Text>) {
+  router.write("POST /readers", add)
+  router.read("GET /readers", list)
+  router.read("GET /readers/:id", show)
+  router.write("PATCH /readers/:id", amend)
+}
 
 data Details is Json { name: Name, address: Address }
 data ReaderView is Json { id: Text, name: Text, address: Text }
@@ -20,5 +27,31 @@ fn add(clerk: Clerk, request: Request, details: Details) -> Response {
     reader = Reader { name: details.name, address: details.address }
     state.readers.insert(id, reader)
     Created(view(id, reader)).respond()
+  })
+}
+
+data Search is http.Query { name: Text = "", from: Text = "", limit: PageSize = paging.usual_size }
+
+fn list(_: SignedIn<Text>, request: Request, search: Search) -> PageView<ReaderView> {
+  part = unicode.lower(search.name)
+  database.read(request, state => {
+    paging.view(state.readers.all().page<ReaderView>(search.from, search.limit, (id, reader) => {
+      if unicode.lower(reader.name).contains(part) { view(id, reader) } else { none }
+    }))
+  })
+}
+
+fn show(_: SignedIn<Text>, request: Request, id: Str) -> ReaderView {
+  database.read(request, state => view(id, state.reader(id)))
+}
+
+fn amend(clerk: Clerk, request: Request, id: Str, patch: http.Patch<Details>) -> Response {
+  database.write(request, clerk.caller, (state, _) => {
+    var reader = state.reader(id)
+    details = patch.applied_to(Details { name: reader.name, address: reader.address })
+    reader.name = details.name
+    reader.address = details.address
+    state.readers.put(id, reader)
+    http.json_of(200, view(id, reader))
   })
 }

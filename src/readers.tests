@@ -1,5 +1,5 @@
 import server/scenarios { stored_rows }
-import ./office { clerk, details, with_server }
+import ./office { add_reader, clerk, details, with_server }
 
 with scenarios
 
@@ -23,5 +23,32 @@ test "details that can't go on a label are refused" {
     }
 
     expect clerk().post("/readers", details("a".repeat(200), "a".repeat(500))).status() == 201
+  })
+}
+
+test "a change of address keeps the name" {
+  with_server(() => {
+    ann = add_reader("Ann")
+    expect clerk().patch("/readers/{ann}", `{"address":"2 Oak St"}`).status() == 200
+    expect clerk().patch("/readers/{ann}", `{"address":""}`).status() == 400
+
+    shown = clerk().get("/readers/{ann}")
+    expect shown.text_at("name") == "Ann" and shown.text_at("address") == "2 Oak St"
+    expect clerk().get("/readers/nobody").status() == 404
+    expect clerk().patch("/readers/nobody", `{"name":"Bo"}`).status() == 404
+  })
+}
+
+test "readers are listed in pages, oldest first, and found by part of a name" {
+  with_server(() => {
+    for name in ["Cy Young", "Ann Ash", "Émile Nash"] { _ = add_reader(name) }
+
+    first = clerk().get("/readers?limit=2")
+    expect first.int_at("items.size") == 2 and first.text_at("items.0.name") == "Cy Young"
+    last = clerk().get("/readers?limit=2&from={first.text_at("next")}")
+    expect last.text_at("items.0.name") == "Émile Nash" and last.json_at("next") == "null"
+
+    expect clerk().get("/readers?name=ASH").int_at("items.size") == 2
+    expect clerk().get("/readers?name=%C3%A9mile").int_at("items.size") == 1
   })
 }

@@ -1,4 +1,5 @@
 // The stored data, and the rules that every change to it has to follow.
+import error
 import server/saved_state { Tx }
 import server/store
 import ./access { clerk_role }
@@ -24,6 +25,10 @@ pub type State {
 pub State is store.Tables
 
 pub const database = saved_state.Database<State>.new()
+
+pub fn State.reader(self, id: Str) -> Reader {
+  @readers.get(id) else fail error.new(404, "There's no such reader.", code: "not_found")
+}
 
 pub State is saved_state.Stored {
   // This runs after every change. If a rule is broken, nothing is saved.
