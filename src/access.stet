@@ -5,9 +5,16 @@ import server/auth
 import server/config
 import server/http { SignedIn }
 import server/verbs
+import ./account { Event }
 
 pub const clerk_role = 1
 pub const manager_role = 2
+
+pub fn role_that_records(event: Event) -> Int {
+  match event {
+    :purchase(_) | :renewal(_) => clerk_role
+  }
+}
 
 pub type StaffTokens { clerks: config.Tokens, managers: config.Tokens }
 

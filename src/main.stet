@@ -7,11 +7,13 @@ import server/config
 import server/http
 import server/saved_state
 import ./access { StaffTokens }
+import ./entries
 import ./readers
 import ./state { database }
 
 fn add_routes(edit router: http.Router<Text>) {
   readers.add_routes(edit router)
+  entries.add_routes(edit router)
   router.health("/healthz", () => true)
 }
 

@@ -25,3 +25,5 @@ pub fn add_reader(name: Str) -> Text {
 pub fn details(name: Str, address: Str) -> Text {
   json.object().put("name", name).put("address", address).finish()
 }
+
+pub fn balance(reader_id: Str) -> Int { clerk().get("/readers/{reader_id}").int_at("balance") }

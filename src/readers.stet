@@ -15,10 +15,10 @@ pub fn add_routes(edit router: http.Router<Text>) {
 }
 
 data Details is Json { name: Name, address: Address }
-data ReaderView is Json { id: Text, name: Text, address: Text }
+data ReaderView is Json { id: Text, name: Text, address: Text, balance: Int }
 
 fn view(id: Str, reader: Reader) -> ReaderView {
-  ReaderView { id, name: reader.name, address: reader.address }
+  ReaderView { id, name: reader.name, address: reader.address, balance: reader.account.balance() }
 }
 
 fn add(clerk: Clerk, request: Request, details: Details) -> Response {

@@ -3,6 +3,7 @@ import error
 import server/saved_state { Tx }
 import server/store
 import ./access { clerk_role }
+import ./account { Account, Event }
 
 pub type Name = Text
   where it.size <= 200 and is_label(it) and not it.has('\n'),
@@ -16,10 +17,25 @@ fn is_label(text: Str) -> Bool {
     and text.chars.all(c => c == '\n' or not c.is_unsafe_to_print())
 }
 
-pub data Reader { name: Name, address: Address }
+pub type Note = Text where it.size <= 1000, "must be text of up to 1,000 bytes"
+
+pub data Reader { name: Name, address: Address, account: Account = Account {} }
+
+// Who did something, and when.
+pub data Stamp { by: Text, at: Moment }
+
+pub fn Stamp.of(tx: Tx) -> Stamp { Stamp { by: tx.user_id, at: tx.now } }
+
+pub data Entry { reader_id: Text, event: Event, note: Note, made: Stamp }
+pub data EntryIndexes { reader: store.Index<Text> }
+
+pub EntryIndexes is store.Indexes<Text, Entry> {
+  fn add_keys(edit self, _id: Text, entry: Entry) { @reader.add(entry.reader_id) }
+}
 
 pub type State {
-  pub readers: store.Table<Text, Reader> = store.Table(),  // by id
+  pub readers: store.Table<Text, Reader> = store.Table(),                               // by id
+  pub entries: store.Table<Text, Entry, store.InMemory, EntryIndexes> = store.Table(),  // by id
 }
 
 pub State is store.Tables
@@ -31,11 +47,43 @@ pub fn State.reader(self, id: Str) -> Reader {
 }
 
 pub State is saved_state.Stored {
-  // This runs after every change. If a rule is broken, nothing is saved.
+  // This runs after every change. If a rule is broken, nothing is saved. Each `proved require` also
+  // has the prover show that no route can break its rule.
   fn rules(before: State, after: State, edit tx: Tx) {
-    State { readers } = after  // A new table won't compile until it's listed here.
+    State { readers, entries } = after  // A new table won't compile until it's listed here.
 
-    by_clerk = tx.role == clerk_role or readers.all_changes(before.readers, (_, _, _) => false)
-    tx.guard_rule("only a clerk keeps a reader's details", by_clerk)
+    entries_are_fixed = entries.all_old_rows(before.entries, _ => false)
+    kept_entries_fixed = tx.keeps_rule("an entry never changes", entries_are_fixed)
+    proved require kept_entries_fixed
+
+    bought_adds_up = entries.totals_match(
+      before.entries,
+      key: entry => entry.reader_id,
+      amount: entry => entry.event.bought(),
+      totals: readers,
+      totals_before: before.readers,
+      total: reader => reader.account.bought,
+    )
+    kept_bought = tx.keeps_rule("issues bought add up", bought_adds_up)
+    proved require kept_bought
+
+    guard_roles(before, after, edit tx)
   }
+}
+
+// Each route has already refused the wrong role. These rules are for one that forgets to.
+fn guard_roles(before: State, after: State, edit tx: Tx) {
+  role = tx.role
+  same_details = after.readers.all_changes(before.readers, (_, was, now) => {
+    was?.name == now?.name and was?.address == now?.address
+  })
+
+  tx.guard_rule("only a clerk keeps a reader's details", role == clerk_role or same_details)
+
+  by_own_role = after.entries.all_new_values(
+    before.entries,
+    entry => entry.event,
+    event => role == access.role_that_records(event),
+  )
+  tx.guard_rule("each entry is made by its own role", by_own_role)
 }

@@ -1,0 +1,75 @@
+// The routes that record what happens to a subscription, and the history that they leave.
+import json { Json }
+import server/http { Created, Reply, Request, Response, SignedIn }
+import server/verbs { Verbs }
+import ./access { Clerk }
+import ./account { Event, Quantity }
+import ./paging { PageView, Wanted }
+import ./state { database, Entry, Note, Stamp }
+
+pub fn add_routes(edit router: http.Router<Text>) {
+  router.write("POST /readers/:id/purchases", purchase)
+  router.write("POST /readers/:id/renewals", renew)
+  router.read("GET /readers/:id/entries", list)
+}
+
+// `issues` is how much the entry changed the balance.
+data EntryView is Json { id: Text, kind: Text, issues: Int, note: Text, by: Text, at: Moment }
+data Recorded is Json { entry: EntryView, balance: Int }
+
+fn kind_of(event: Event) -> Str {
+  match event {
+    :purchase(_) => "purchase"
+    :renewal(_) => "renewal"
+  }
+}
+
+fn view(id: Str, entry: Entry) -> EntryView {
+  EntryView {
+    id,
+    kind: kind_of(entry.event),
+    issues: entry.event.bought(),
+    note: entry.note,
+    by: entry.made.by,
+    at: entry.made.at,
+  }
+}
+
+data Sale is Json { issues: Quantity, note: Note = "" }
+
+fn purchase(clerk: Clerk, request: Request, id: Str, sale: Sale) -> Response {
+  record(clerk.caller, request, id, :purchase(sale.issues), sale.note)
+}
+
+fn renew(clerk: Clerk, request: Request, id: Str, sale: Sale) -> Response {
+  record(clerk.caller, request, id, :renewal(sale.issues), sale.note)
+}
+
+fn record(
+  caller: SignedIn<Text>,
+  request: Request,
+  reader_id: Str,
+  event: Event,
+  note: Note,
+) -> Response {
+  database.write(request, caller, (state, tx) => {
+    var reader = state.reader(reader_id)
+    reader.account.apply(event)
+    state.readers.put(reader_id, reader)
+
+    id = tx.new_id()
+    entry = Entry { reader_id, event, note, made: Stamp.of(tx) }
+    state.entries.insert(id, entry)
+    Created(Recorded { entry: view(id, entry), balance: reader.account.balance() }).respond()
+  })
+}
+
+fn list(_: SignedIn<Text>, request: Request, id: Str, wanted: Wanted) -> PageView<EntryView> {
+  database.read(request, state => {
+    _ = state.reader(id)
+    entries = state.entries.all_with_key(it => it.reader, id)
+    paging.view(
+      entries.page<EntryView>(wanted.from, wanted.limit, (key, entry) => view(key, entry))
+    )
+  })
+}

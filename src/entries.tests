@@ -1,0 +1,52 @@
+import server/scenarios { kill, start }
+import ./office { add_reader, balance, clerk, manager, with_server }
+
+with scenarios
+
+test "purchases and renewals add to the balance, and stay in the reader's history" {
+  with_server(() => {
+    (ann, bo) = (add_reader("Ann"), add_reader("Bo"))
+    bought = clerk().post("/readers/{ann}/purchases", `{"issues":6,"note":"cheque 41"}`)
+    expect bought.status() == 201 and bought.int_at("balance") == 6
+    expect clerk().post("/readers/{ann}/renewals", `{"issues":12}`).int_at("balance") == 18
+
+    kill()
+    start([])
+    expect balance(ann) == 18 and balance(bo) == 0
+    history = manager().get("/readers/{ann}/entries")
+    expect history.int_at("items.size") == 2
+    expect history.json_at("items.0") == bought.json_at("entry")
+    expect history.text_at("items.0.kind") == "purchase" and history.text_at("items.0.by") == "cleo"
+    expect history.text_at("items.0.note") == "cheque 41"
+    expect history.text_at("items.1.kind") == "renewal" and history.int_at("items.1.issues") == 12
+    expect manager().get("/readers/{bo}/entries").int_at("items.size") == 0
+  })
+}
+
+test "a sale needs a reader and a sensible number of issues" {
+  with_server(() => {
+    ann = add_reader("Ann")
+    for route in ["purchases", "renewals"] {
+      for issues in ["0", "-1", "1.5", "10001", "9223372036854775808", "null"] {
+        expect clerk().post("/readers/{ann}/{route}", "\{\"issues\":{issues}}").status() == 400
+      }
+
+      expect clerk().post("/readers/nobody/{route}", `{"issues":1}`).status() == 404
+    }
+
+    expect balance(ann) == 0
+    expect clerk().get("/readers/nobody/entries").status() == 404
+  })
+}
+
+test "a sale that's sent again under its idempotency key is recorded once" {
+  with_server(() => {
+    ann = add_reader("Ann")
+    retrying = clerk().with_header("idempotency-key", "cheque-41")
+    for _ in 0..2 {
+      expect retrying.post("/readers/{ann}/purchases", `{"issues":6}`).status() == 201
+    }
+
+    expect balance(ann) == 6
+  })
+}

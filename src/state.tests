@@ -1,0 +1,52 @@
+// These tests break each rule in `State.rules` on purpose. The routes never do, so nothing else
+// would notice if a rule were weakened or removed.
+import ./access { manager_role }
+
+const stamp = Stamp { by: "cleo", at: Moment.epoch() }
+
+// Ann has bought three issues.
+fn sample() -> State {
+  var state = State {}
+  ann = Reader { name: "Ann", address: "1 Elm St", account: Account { bought: 3 } }
+  state.readers.insert("ann", ann)
+  state.entries.insert("first", entry(:purchase(3)))
+  state
+}
+
+fn entry(event: Event) -> Entry { Entry { reader_id: "ann", event, note: "", made: stamp } }
+
+// Returns the first rule that this edit of the sample breaks, or "" if it breaks none.
+fn broken_by(role: Int, make_edit: fn(edit State)) -> Text {
+  before = sample()
+  var after = copy before, tx = saved_state.fake_tx("cleo", Moment.epoch(), role)
+  make_edit(edit after)
+  saved_state.run_rules(before, after, edit tx)
+  if tx.broken_rule is some(broken) { "{broken.text()}" } else { "" }
+}
+
+fn State.edit_ann(edit self, change: fn(edit Reader)) { expect @readers.update("ann", change) }
+
+fn State.enter(edit self, event: Event) {
+  @entries.insert("second", entry(event))
+  @edit_ann(ann => ann.account.apply(event))
+}
+
+test "what a reader has bought is the sum of their purchases and renewals" {
+  rule = "issues bought add up"
+  expect broken_by(clerk_role, state => state.enter(:renewal(2))) == ""
+  expect broken_by(clerk_role, state => state.edit_ann(ann => ann.account.bought += 1)) == rule
+  expect broken_by(clerk_role, state => state.entries.insert("x", entry(:purchase(1)))) == rule
+}
+
+test "an entry never changes" {
+  rule = "an entry never changes"
+  expect broken_by(clerk_role, state => state.entries.remove("first")) == rule
+  expect broken_by(clerk_role, state => state.entries.put("first", entry(:renewal(3)))) == rule
+}
+
+test "the manager can't do a clerk's work" {
+  expect broken_by(manager_role, state => state.edit_ann(ann => ann.address = "2 Oak St"))
+    == "only a clerk keeps a reader's details"
+  expect broken_by(manager_role, state => state.enter(:purchase(1)))
+    == "each entry is made by its own role"
+}
