@@ -5,21 +5,35 @@ pub const max_issues = 10_000
 
 pub type Quantity = Int where 1 <= it <= max_issues
 
-pub data Account { bought: Size = 0 }
+pub data Account { bought: Size = 0, is_suspended: Bool = false }
 
 pub fn Account.balance(self) -> Int { @bought }
 
 // What the staff record about a reader.
-pub type Event = purchase(Quantity) | renewal(Quantity)
+pub type Event = purchase(Quantity) | renewal(Quantity) | suspension | resumption
 
 pub fn Event.bought(self) -> Int {
   match self {
     :purchase(issues) | :renewal(issues) => issues
+    :suspension | :resumption => 0
   }
+}
+
+pub table Refusal   | message: Literal {
+  already_suspended | "The reader is already suspended."
+  not_suspended     | "The reader isn't suspended."
 }
 
 pub fn Account.apply(edit self, event: Event) {
   match event {
     :purchase(issues) | :renewal(issues) => @bought += issues
+    :suspension => {
+      if @is_suspended { fail Refusal.already_suspended }
+      @is_suspended = true
+    }
+    :resumption => {
+      if not @is_suspended { fail Refusal.not_suspended }
+      @is_suspended = false
+    }
   }
 }

@@ -1,4 +1,5 @@
 // The routes that record what happens to a subscription, and the history that they leave.
+import error
 import json { Json }
 import server/http { Created, Reply, Request, Response, SignedIn }
 import server/verbs { Verbs }
@@ -10,6 +11,8 @@ import ./state { database, Entry, Note, Stamp }
 pub fn add_routes(edit router: http.Router<Text>) {
   router.write("POST /readers/:id/purchases", purchase)
   router.write("POST /readers/:id/renewals", renew)
+  router.write("POST /readers/:id/suspensions", suspend)
+  router.write("POST /readers/:id/resumptions", resume)
   router.read("GET /readers/:id/entries", list)
 }
 
@@ -21,6 +24,8 @@ fn kind_of(event: Event) -> Str {
   match event {
     :purchase(_) => "purchase"
     :renewal(_) => "renewal"
+    :suspension => "suspension"
+    :resumption => "resumption"
   }
 }
 
@@ -45,6 +50,16 @@ fn renew(clerk: Clerk, request: Request, id: Str, sale: Sale) -> Response {
   record(clerk.caller, request, id, :renewal(sale.issues), sale.note)
 }
 
+data Remark is Json { note: Note = "" }
+
+fn suspend(clerk: Clerk, request: Request, id: Str, remark: Remark) -> Response {
+  record(clerk.caller, request, id, :suspension, remark.note)
+}
+
+fn resume(clerk: Clerk, request: Request, id: Str, remark: Remark) -> Response {
+  record(clerk.caller, request, id, :resumption, remark.note)
+}
+
 fn record(
   caller: SignedIn<Text>,
   request: Request,
@@ -54,7 +69,10 @@ fn record(
 ) -> Response {
   database.write(request, caller, (state, tx) => {
     var reader = state.reader(reader_id)
-    reader.account.apply(event)
+    reader.account.apply(event) catch refusal {
+      fail error.conflict("{refusal.message}", code: "{refusal}")
+    }
+
     state.readers.put(reader_id, reader)
 
     id = tx.new_id()

@@ -50,3 +50,24 @@ test "a sale that's sent again under its idempotency key is recorded once" {
     expect balance(ann) == 6
   })
 }
+
+test "a suspension keeps the balance, and lasts until a clerk ends it" {
+  with_server(() => {
+    ann = add_reader("Ann")
+    expect clerk().post("/readers/{ann}/resumptions", "\{}").text_at("error") == "not_suspended"
+    expect clerk().post("/readers/{ann}/suspensions", `{"note":"abroad"}`).status() == 201
+    again = clerk().post("/readers/{ann}/suspensions", "\{}")
+    expect again.status() == 409 and again.text_at("error") == "already_suspended"
+    expect again.text_at("message") == "The reader is already suspended."
+
+    expect clerk().post("/readers/{ann}/renewals", `{"issues":4}`).status() == 201
+    expect clerk().get("/readers/{ann}").json_at("suspended") == "true"
+    expect clerk().post("/readers/{ann}/resumptions", "\{}").int_at("balance") == 4
+    expect clerk().get("/readers/{ann}").json_at("suspended") == "false"
+
+    history = clerk().get("/readers/{ann}/entries")
+    expect history.int_at("items.size") == 3
+    expect history.text_at("items.0.kind") == "suspension" and history.int_at("items.0.issues") == 0
+    expect history.text_at("items.2.kind") == "resumption"
+  })
+}

@@ -15,10 +15,16 @@ pub fn add_routes(edit router: http.Router<Text>) {
 }
 
 data Details is Json { name: Name, address: Address }
-data ReaderView is Json { id: Text, name: Text, address: Text, balance: Int }
+data ReaderView is Json { id: Text, name: Text, address: Text, balance: Int, suspended: Bool }
 
 fn view(id: Str, reader: Reader) -> ReaderView {
-  ReaderView { id, name: reader.name, address: reader.address, balance: reader.account.balance() }
+  ReaderView {
+    id,
+    name: reader.name,
+    address: reader.address,
+    balance: reader.account.balance(),
+    suspended: reader.account.is_suspended,
+  }
 }
 
 fn add(clerk: Clerk, request: Request, details: Details) -> Response {

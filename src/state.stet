@@ -67,6 +67,13 @@ pub State is saved_state.Stored {
     kept_bought = tx.keeps_rule("issues bought add up", bought_adds_up)
     proved require kept_bought
 
+    is_explained = readers.all_changes(before.readers, (id, was, now) => {
+      (was?.account.is_suspended else false) == (now?.account.is_suspended else false)
+        or entries.count_by(it => it.reader, id) > before.entries.count_by(it => it.reader, id)
+    })
+
+    tx.guard_rule("a suspension begins and ends with an entry", is_explained)
+
     guard_roles(before, after, edit tx)
   }
 }

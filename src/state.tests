@@ -44,6 +44,12 @@ test "an entry never changes" {
   expect broken_by(clerk_role, state => state.entries.put("first", entry(:renewal(3)))) == rule
 }
 
+test "a suspension begins and ends with an entry" {
+  expect broken_by(clerk_role, state => state.enter(:suspension)) == ""
+  expect broken_by(clerk_role, state => state.edit_ann(ann => ann.account.is_suspended = true))
+    == "a suspension begins and ends with an entry"
+}
+
 test "the manager can't do a clerk's work" {
   expect broken_by(manager_role, state => state.edit_ann(ann => ann.address = "2 Oak St"))
     == "only a clerk keeps a reader's details"
