@@ -48,3 +48,16 @@ pub Clerk is verbs.Caller<Text> {
     Clerk { caller: by }
   }
 }
+
+pub check Manager { pub readonly caller: SignedIn<Text> }
+
+pub Manager is verbs.Caller<Text> {
+  checks = ["manager"]
+  fn admit(take by: SignedIn<Text>, _given: (), edit _tx: verbs.NoDatabase) -> Manager {
+    if by.role != manager_role {
+      fail error.new(403, "Only the circulation manager may do this.", code: "forbidden")
+    }
+
+    Manager { caller: by }
+  }
+}

@@ -5,6 +5,8 @@ pub const max_issues = 10_000
 
 pub type Quantity = Int where 1 <= it <= max_issues
 
+pub type IssueKind = regular | double
+
 pub data Account { bought: Size = 0, is_suspended: Bool = false }
 
 pub fn Account.balance(self) -> Int { @bought }

@@ -8,12 +8,14 @@ import server/http
 import server/saved_state
 import ./access { StaffTokens }
 import ./entries
+import ./issues
 import ./readers
 import ./state { database }
 
 fn add_routes(edit router: http.Router<Text>) {
   readers.add_routes(edit router)
   entries.add_routes(edit router)
+  issues.add_routes(edit router)
   router.health("/healthz", () => true)
 }
 
@@ -22,7 +24,7 @@ fn main() {
   host = settings.host("HOST") else "127.0.0.1"
   port = settings.port("PORT") else 8080
   tokens = StaffTokens.from_env()
-  http_config = http.Config { max_body: 65_536, logged_params: ["id"] }
+  http_config = http.Config { max_body: 65_536, logged_params: ["id", "number"] }
 
   // Check the settings first, since opening the data may upgrade it, and that can't be undone.
   http_config.validate(host)

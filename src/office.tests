@@ -27,3 +27,9 @@ pub fn details(name: Str, address: Str) -> Text {
 }
 
 pub fn balance(reader_id: Str) -> Int { clerk().get("/readers/{reader_id}").int_at("balance") }
+
+pub fn schedule(number: Int, kind: Str) {
+  issue = json.object().put("number", number).put("title", "Issue {number}")
+  body = issue.put("date", "2027-04-01").put("kind", kind).finish()
+  expect manager().post("/issues", body).status() == 201
+}

@@ -1,9 +1,10 @@
 // The stored data, and the rules that every change to it has to follow.
 import error
+import time
 import server/saved_state { Tx }
 import server/store
-import ./access { clerk_role }
-import ./account { Account, Event }
+import ./access { clerk_role, manager_role }
+import ./account { Account, Event, IssueKind }
 
 pub type Name = Text
   where it.size <= 200 and is_label(it) and not it.has('\n'),
@@ -33,9 +34,14 @@ pub EntryIndexes is store.Indexes<Text, Entry> {
   fn add_keys(edit self, _id: Text, entry: Entry) { @reader.add(entry.reader_id) }
 }
 
+pub type IssueNumber = Int where 0 <= it <= 999_999_999
+
+pub data Issue { title: Name, date: time.Date, kind: IssueKind }
+
 pub type State {
   pub readers: store.Table<Text, Reader> = store.Table(),                               // by id
   pub entries: store.Table<Text, Entry, store.InMemory, EntryIndexes> = store.Table(),  // by id
+  pub issues: store.Table<Int, Issue> = store.Table(),                                  // by number
 }
 
 pub State is store.Tables
@@ -46,11 +52,16 @@ pub fn State.reader(self, id: Str) -> Reader {
   @readers.get(id) else fail error.new(404, "There's no such reader.", code: "not_found")
 }
 
+pub fn State.issue(self, number: Int) -> Issue {
+  @issues.get(number) else fail error.new(404, "There's no such issue.", code: "not_found")
+}
+
 pub State is saved_state.Stored {
   // This runs after every change. If a rule is broken, nothing is saved. Each `proved require` also
   // has the prover show that no route can break its rule.
   fn rules(before: State, after: State, edit tx: Tx) {
-    State { readers, entries } = after  // A new table won't compile until it's listed here.
+    // A new table won't compile until it's listed here.
+    State { readers, entries, issues: _ } = after
 
     entries_are_fixed = entries.all_old_rows(before.entries, _ => false)
     kept_entries_fixed = tx.keeps_rule("an entry never changes", entries_are_fixed)
@@ -93,4 +104,7 @@ fn guard_roles(before: State, after: State, edit tx: Tx) {
     event => role == access.role_that_records(event),
   )
   tx.guard_rule("each entry is made by its own role", by_own_role)
+
+  same_issues = after.issues.all_changes(before.issues, (_, _, _) => false)
+  tx.guard_rule("only the manager keeps the schedule", role == manager_role or same_issues)
 }

@@ -1,15 +1,16 @@
 // These tests break each rule in `State.rules` on purpose. The routes never do, so nothing else
 // would notice if a rule were weakened or removed.
-import ./access { manager_role }
 
 const stamp = Stamp { by: "cleo", at: Moment.epoch() }
 
-// Ann has bought three issues.
+// Ann has bought three issues, and issue 1 is a double.
 fn sample() -> State {
   var state = State {}
   ann = Reader { name: "Ann", address: "1 Elm St", account: Account { bought: 3 } }
   state.readers.insert("ann", ann)
   state.entries.insert("first", entry(:purchase(3)))
+  date = time.Date.of(2027, 4, 1) else panic("that's a date")
+  state.issues.insert(1, Issue { title: "Spring", date, kind: :double })
   state
 }
 
@@ -55,4 +56,10 @@ test "the manager can't do a clerk's work" {
     == "only a clerk keeps a reader's details"
   expect broken_by(manager_role, state => state.enter(:purchase(1)))
     == "each entry is made by its own role"
+}
+
+test "a clerk can't do the manager's work" {
+  expect broken_by(manager_role, state => state.issues.remove(1)) == ""
+  expect broken_by(clerk_role, state => state.issues.remove(1))
+    == "only the manager keeps the schedule"
 }

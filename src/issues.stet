@@ -1,0 +1,83 @@
+// The routes for the schedule of issues.
+import error
+import json { Json }
+import time
+import server/http { Created, Reply, Request, Response, SignedIn }
+import server/verbs { Verbs }
+import ./access { Manager }
+import ./account { IssueKind }
+import ./paging { PageView, Wanted }
+import ./state { database, Issue, IssueNumber, Name }
+
+pub fn add_routes(edit router: http.Router<Text>) {
+  router.write("POST /issues", add)
+  router.read("GET /issues", list)
+  router.read("GET /issues/:number", show)
+  router.write("PATCH /issues/:number", amend)
+  router.write("DELETE /issues/:number", cancel)
+}
+
+data IssueView is Json { number: Int, title: Text, date: time.Date, kind: IssueKind }
+
+fn view(number: IssueNumber, issue: Issue) -> IssueView {
+  IssueView { number, title: issue.title, date: issue.date, kind: issue.kind }
+}
+
+data NewIssue is Json {
+  number: IssueNumber,
+  title: Name,
+  date: time.Date,
+  kind: IssueKind = :regular,
+}
+
+fn add(manager: Manager, request: Request, new: NewIssue) -> Response {
+  database.write(request, manager.caller, (state, _) => {
+    if state.issues.has(new.number) {
+      fail error.conflict("Another issue has that number.", code: "number_taken")
+    }
+
+    issue = Issue { title: new.title, date: new.date, kind: new.kind }
+    state.issues.insert(new.number, issue)
+    Created(view(new.number, issue)).respond()
+  })
+}
+
+fn list(_: SignedIn<Text>, request: Request, wanted: Wanted) -> PageView<IssueView> {
+  database.read(request, state => {
+    issues = state.issues.all()
+    paging.view(
+      issues.page<IssueView>(wanted.from, wanted.limit, (number, issue) => view(number, issue))
+    )
+  })
+}
+
+fn show(_: SignedIn<Text>, request: Request, number: IssueNumber) -> IssueView {
+  database.read(request, state => view(number, state.issue(number)))
+}
+
+data Plan is Json { title: Name, date: time.Date, kind: IssueKind }
+
+fn amend(
+  manager: Manager,
+  request: Request,
+  number: IssueNumber,
+  patch: http.Patch<Plan>,
+) -> Response {
+  database.write(request, manager.caller, (state, _) => {
+    var issue = state.issue(number)
+    plan = patch.applied_to(Plan { title: issue.title, date: issue.date, kind: issue.kind })
+    issue.title = plan.title
+    issue.date = plan.date
+    issue.kind = plan.kind
+    state.issues.put(number, issue)
+    http.json_of(200, view(number, issue))
+  })
+}
+
+fn cancel(manager: Manager, request: Request, number: IssueNumber) -> Response {
+  database.write(request, manager.caller, (state, _) => {
+    _ = state.issue(number)
+    state.issues.remove(number)
+    http.empty(204)
+  })
+}

@@ -1,0 +1,47 @@
+import server/scenarios
+import ./office { clerk, manager, schedule, with_server }
+
+with scenarios
+
+test "the manager schedules issues, which are listed by number" {
+  with_server(() => {
+    schedule(10, "double")
+    spring = manager().post("/issues", `{"number":9,"title":"Spring","date":"2027-03-15"}`)
+    expect spring.status() == 201 and spring.text_at("kind") == "regular"
+
+    listed = clerk().get("/issues")
+    expect listed.int_at("items.0.number") == 9 and listed.text_at("items.0.date") == "2027-03-15"
+    expect listed.int_at("items.1.number") == 10 and listed.text_at("items.1.kind") == "double"
+  })
+}
+
+test "an issue needs a free number, a real date and a known kind" {
+  with_server(() => {
+    schedule(1, "regular")
+    taken = manager().post("/issues", `{"number":1,"title":"Again","date":"2027-03-15"}`)
+    expect taken.status() == 409 and taken.text_at("error") == "number_taken"
+    for body in [
+      `{"number":-1,"title":"Spring","date":"2027-03-15"}`,
+      `{"number":2,"title":"Spring","date":"2027-02-30"}`,
+      `{"number":2,"title":"Spring","date":"2027-03-15","kind":"triple"}`,
+    ] {
+      expect manager().post("/issues", body).status() == 400
+    }
+
+    expect clerk().get("/issues").int_at("items.size") == 1
+  })
+}
+
+test "a scheduled issue can be marked as double, or canceled" {
+  with_server(() => {
+    schedule(1, "regular")
+    expect manager().patch("/issues/1", `{"kind":"double"}`).status() == 200
+    shown = clerk().get("/issues/1")
+    expect shown.text_at("kind") == "double" and shown.text_at("title") == "Issue 1"
+
+    expect manager().delete("/issues/1").status() == 204
+    expect clerk().get("/issues/1").status() == 404
+    expect manager().patch("/issues/1", `{"kind":"regular"}`).status() == 404
+    expect manager().delete("/issues/1").status() == 404
+  })
+}
