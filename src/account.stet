@@ -5,11 +5,27 @@ pub const max_issues = 10_000
 
 pub type Quantity = Int where 1 <= it <= max_issues
 
-pub type IssueKind = regular | double
+pub table IssueKind | cost: Charge {
+  regular           | 1
+  double            | 2
+}
 
-pub data Account { bought: Size = 0, is_suspended: Bool = false }
+// How many issues one copy takes from a balance.
+pub type Charge = Int where 1 <= it <= 2
 
-pub fn Account.balance(self) -> Int { @bought }
+pub data Account { bought: Size = 0, dispatched: Size = 0, is_suspended: Bool = false }
+  where dispatched <= bought
+
+pub fn Account.balance(self) -> Int { @bought - @dispatched }
+
+// Charges for one copy, or returns none if the reader doesn't get this issue. A reader with one
+// issue left gets a double for that one.
+pub fn Account.dispatch(edit self, kind: IssueKind) -> Charge? {
+  if @is_suspended or @balance() == 0 { return none }
+  charge = min(kind.cost, @balance())
+  @dispatched += charge
+  charge
+}
 
 // What the staff record about a reader.
 pub type Event = purchase(Quantity) | renewal(Quantity) | suspension | resumption

@@ -7,7 +7,7 @@ import server/verbs { Verbs }
 import ./access { Manager }
 import ./account { IssueKind }
 import ./paging { PageView, Wanted }
-import ./state { database, Issue, IssueNumber, Name }
+import ./state { database, Issue, IssueNumber, Name, State }
 
 pub fn add_routes(edit router: http.Router<Text>) {
   router.write("POST /issues", add)
@@ -17,10 +17,17 @@ pub fn add_routes(edit router: http.Router<Text>) {
   router.write("DELETE /issues/:number", cancel)
 }
 
-data IssueView is Json { number: Int, title: Text, date: time.Date, kind: IssueKind }
+data IssueView { number: Int, title: Text, date: time.Date, kind: IssueKind, frozen_at: Moment? }
+IssueView is Json { writes_null = true }
 
 fn view(number: IssueNumber, issue: Issue) -> IssueView {
-  IssueView { number, title: issue.title, date: issue.date, kind: issue.kind }
+  IssueView {
+    number,
+    title: issue.title,
+    date: issue.date,
+    kind: issue.kind,
+    frozen_at: issue.frozen?.at,
+  }
 }
 
 data NewIssue is Json {
@@ -55,6 +62,15 @@ fn show(_: SignedIn<Text>, request: Request, number: IssueNumber) -> IssueView {
   database.read(request, state => view(number, state.issue(number)))
 }
 
+fn unfrozen(state: State, number: Int) -> Issue {
+  issue = state.issue(number)
+  if issue.frozen is not none {
+    fail error.conflict("The issue's list is frozen.", code: "frozen")
+  }
+
+  issue
+}
+
 data Plan is Json { title: Name, date: time.Date, kind: IssueKind }
 
 fn amend(
@@ -64,7 +80,7 @@ fn amend(
   patch: http.Patch<Plan>,
 ) -> Response {
   database.write(request, manager.caller, (state, _) => {
-    var issue = state.issue(number)
+    var issue = unfrozen(state, number)
     plan = patch.applied_to(Plan { title: issue.title, date: issue.date, kind: issue.kind })
     issue.title = plan.title
     issue.date = plan.date
@@ -76,7 +92,7 @@ fn amend(
 
 fn cancel(manager: Manager, request: Request, number: IssueNumber) -> Response {
   database.write(request, manager.caller, (state, _) => {
-    _ = state.issue(number)
+    _ = unfrozen(state, number)
     state.issues.remove(number)
     http.empty(204)
   })

@@ -9,6 +9,7 @@ import server/saved_state
 import ./access { StaffTokens }
 import ./entries
 import ./issues
+import ./lists
 import ./readers
 import ./state { database }
 
@@ -16,6 +17,7 @@ fn add_routes(edit router: http.Router<Text>) {
   readers.add_routes(edit router)
   entries.add_routes(edit router)
   issues.add_routes(edit router)
+  lists.add_routes(edit router)
   router.health("/healthz", () => true)
 }
 

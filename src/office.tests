@@ -1,6 +1,6 @@
 // What the scenes share: the server on a simulated network, disk and clock, and its staff.
 import json
-import server/scenarios { TestClient, as_user }
+import server/scenarios { Reply, TestClient, as_user }
 import ./main
 
 pub const staff_settings: List<Str> = [
@@ -32,4 +32,14 @@ pub fn schedule(number: Int, kind: Str) {
   issue = json.object().put("number", number).put("title", "Issue {number}")
   body = issue.put("date", "2027-04-01").put("kind", kind).finish()
   expect manager().post("/issues", body).status() == 201
+}
+
+pub fn freeze_issue(number: Int) -> Reply { manager().post("/issues/{number}/freeze", "") }
+
+// Returns the id of a new reader who has bought that many issues.
+pub fn subscriber(name: Str, issues: Int) -> Text {
+  id = add_reader(name)
+  sale = json.object().put("issues", issues).finish()
+  expect clerk().post("/readers/{id}/purchases", sale).status() == 201
+  id
 }

@@ -4,7 +4,7 @@ import time
 import server/saved_state { Tx }
 import server/store
 import ./access { clerk_role, manager_role }
-import ./account { Account, Event, IssueKind }
+import ./account { Account, Charge, Event, IssueKind }
 
 pub type Name = Text
   where it.size <= 200 and is_label(it) and not it.has('\n'),
@@ -36,12 +36,23 @@ pub EntryIndexes is store.Indexes<Text, Entry> {
 
 pub type IssueNumber = Int where 0 <= it <= 999_999_999
 
-pub data Issue { title: Name, date: time.Date, kind: IssueKind }
+pub data Issue { title: Name, date: time.Date, kind: IssueKind, frozen: Stamp? = none }
+
+// One line of a dispatch list, with the name and address as they were at the freeze. It repeats the
+// reader's id from its key, since `totals_match` only sees rows.
+pub data Label { reader_id: Text, name: Name, address: Address, charged: Charge }
+pub data LabelIndexes { reader: store.Index<Text> }
+
+pub LabelIndexes is store.Indexes<(Int, Text), Label> {
+  fn add_keys(edit self, key: (Int, Text), _label: Label) { @reader.add(key.1) }
+}
 
 pub type State {
   pub readers: store.Table<Text, Reader> = store.Table(),                               // by id
   pub entries: store.Table<Text, Entry, store.InMemory, EntryIndexes> = store.Table(),  // by id
   pub issues: store.Table<Int, Issue> = store.Table(),                                  // by number
+  // The key is the issue's number and the reader's id, so nobody can be on a list twice.
+  pub labels: store.Table<(Int, Text), Label, store.InMemory, LabelIndexes> = store.Table(),
 }
 
 pub State is store.Tables
@@ -56,12 +67,16 @@ pub fn State.issue(self, number: Int) -> Issue {
   @issues.get(number) else fail error.new(404, "There's no such issue.", code: "not_found")
 }
 
+fn State.is_frozen(self, number: Int) -> Bool {
+  @issues.get(number) is some(issue) and issue.frozen is not none
+}
+
 pub State is saved_state.Stored {
   // This runs after every change. If a rule is broken, nothing is saved. Each `proved require` also
   // has the prover show that no route can break its rule.
   fn rules(before: State, after: State, edit tx: Tx) {
     // A new table won't compile until it's listed here.
-    State { readers, entries, issues: _ } = after
+    State { readers, entries, issues, labels } = after
 
     entries_are_fixed = entries.all_old_rows(before.entries, _ => false)
     kept_entries_fixed = tx.keeps_rule("an entry never changes", entries_are_fixed)
@@ -77,6 +92,26 @@ pub State is saved_state.Stored {
     )
     kept_bought = tx.keeps_rule("issues bought add up", bought_adds_up)
     proved require kept_bought
+
+    dispatched_adds_up = labels.totals_match(
+      before.labels,
+      key: label => label.reader_id,
+      amount: label => label.charged,
+      totals: readers,
+      totals_before: before.readers,
+      total: reader => reader.account.dispatched,
+    )
+    kept_dispatched = tx.keeps_rule("issues dispatched add up", dispatched_adds_up)
+    proved require kept_dispatched
+
+    // Labels are only ever added, and only by the change that freezes their issue.
+    lists_are_fixed = issues.all_old_rows(before.issues, issue => issue.frozen is none)
+      and labels.all_changes(before.labels, ((number, _), was, _) => {
+        was is none and not before.is_frozen(number) and after.is_frozen(number)
+      })
+
+    kept_lists_fixed = tx.keeps_rule("a frozen list never changes", lists_are_fixed)
+    proved require kept_lists_fixed
 
     is_explained = readers.all_changes(before.readers, (id, was, now) => {
       (was?.account.is_suspended else false) == (now?.account.is_suspended else false)

@@ -18,7 +18,10 @@ fn entry(event: Event) -> Entry { Entry { reader_id: "ann", event, note: "", mad
 
 // Returns the first rule that this edit of the sample breaks, or "" if it breaks none.
 fn broken_by(role: Int, make_edit: fn(edit State)) -> Text {
-  before = sample()
+  broken_from(sample(), role, make_edit)
+}
+
+fn broken_from(before: State, role: Int, make_edit: fn(edit State)) -> Text {
   var after = copy before, tx = saved_state.fake_tx("cleo", Moment.epoch(), role)
   make_edit(edit after)
   saved_state.run_rules(before, after, edit tx)
@@ -32,11 +35,43 @@ fn State.enter(edit self, event: Event) {
   @edit_ann(ann => ann.account.apply(event))
 }
 
+fn label(charged: Charge) -> Label {
+  Label { reader_id: "ann", name: "Ann", address: "1 Elm St", charged }
+}
+
+fn State.mark_frozen(edit self) { expect @issues.update(1, issue => issue.frozen = stamp) }
+
+// Freezes issue 1 with this as Ann's label.
+fn State.send(edit self, sent: Label) {
+  @mark_frozen()
+  @labels.insert((1, "ann"), sent)
+  @edit_ann(ann => ann.account.dispatched += sent.charged)
+}
+
 test "what a reader has bought is the sum of their purchases and renewals" {
   rule = "issues bought add up"
   expect broken_by(clerk_role, state => state.enter(:renewal(2))) == ""
   expect broken_by(clerk_role, state => state.edit_ann(ann => ann.account.bought += 1)) == rule
   expect broken_by(clerk_role, state => state.entries.insert("x", entry(:purchase(1)))) == rule
+}
+
+test "what a reader is charged is the sum of their labels" {
+  rule = "issues dispatched add up"
+  expect broken_by(manager_role, state => state.send(label(2))) == ""
+  expect broken_by(manager_role, state => state.edit_ann(ann => ann.account.dispatched = 1)) == rule
+}
+
+test "a frozen list never changes" {
+  rule = "a frozen list never changes"
+  var frozen = sample()
+  frozen.send(label(2))
+  moved = Label { ..label(2), address: "2 Oak St" }
+  expect broken_from(frozen, manager_role, state => state.labels.put((1, "ann"), moved)) == rule
+  expect broken_from(frozen, manager_role, state => state.issues.remove(1)) == rule
+
+  var frozen_empty = sample()
+  frozen_empty.mark_frozen()
+  expect broken_from(frozen_empty, manager_role, state => state.send(label(2))) == rule
 }
 
 test "an entry never changes" {

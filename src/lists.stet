@@ -1,0 +1,78 @@
+// Freezing an issue's dispatch list, and reading it back.
+import error
+import json { Json }
+import server/http { Request, Response, SignedIn }
+import server/verbs { Verbs }
+import ./access { Manager }
+import ./paging { PageView, Wanted }
+import ./state { database, IssueNumber, Label, Stamp, State }
+
+pub fn add_routes(edit router: http.Router<Text>) {
+  router.write("POST /issues/:number/freeze", freeze)
+  router.read("GET /issues/:number/list", list_for_issue)
+  router.read("GET /readers/:id/dispatches", list_for_reader)
+}
+
+data Summary is Json { issue: Int, copies: Int, frozen_by: Text, frozen_at: Moment }
+
+// A repeat saves nothing. It gets the first freeze's summary, with 200 in place of 201.
+fn freeze(manager: Manager, request: Request, number: IssueNumber) -> Response {
+  database.write(request, manager.caller, (state, tx) => {
+    var issue = state.issue(number)
+    if issue.frozen is some(earlier) { return http.json_of(200, summary(state, number, earlier)) }
+
+    for reader_id in state.readers.all().keys() {
+      var reader = state.reader(reader_id)
+      charged = reader.account.dispatch(issue.kind) else continue
+      label = Label { reader_id, name: reader.name, address: reader.address, charged }
+      state.labels.insert((number, reader_id), label)
+      state.readers.put(reader_id, reader)
+    }
+
+    stamp = Stamp.of(tx)
+    issue.frozen = stamp
+    state.issues.put(number, issue)
+    http.json_of(201, summary(state, number, stamp))
+  })
+}
+
+fn summary(state: State, number: Int, frozen: Stamp) -> Summary {
+  copies = state.labels.count_under(number)
+  Summary { issue: number, copies, frozen_by: frozen.by, frozen_at: frozen.at }
+}
+
+data LabelView is Json { issue: Int, reader: Text, name: Text, address: Text, charged: Int }
+
+fn view(key: (Int, Text), label: Label) -> LabelView? {
+  (issue, reader) = key
+  LabelView { issue, reader, name: label.name, address: label.address, charged: label.charged }
+}
+
+fn list_for_issue(
+  _: SignedIn<Text>,
+  request: Request,
+  number: IssueNumber,
+  wanted: Wanted,
+) -> PageView<LabelView> {
+  database.read(request, state => {
+    // An empty page would say that nobody gets the issue.
+    if state.issue(number).frozen is none {
+      fail error.conflict("The issue's list hasn't been frozen yet.", code: "not_frozen")
+    }
+
+    paging.view(state.labels.all().under(number).page(wanted.from, wanted.limit, view))
+  })
+}
+
+fn list_for_reader(
+  _: SignedIn<Text>,
+  request: Request,
+  id: Str,
+  wanted: Wanted,
+) -> PageView<LabelView> {
+  database.read(request, state => {
+    _ = state.reader(id)
+    labels = state.labels.all_with_key(it => it.reader, id)
+    paging.view(labels.page(wanted.from, wanted.limit, view))
+  })
+}

@@ -1,0 +1,78 @@
+import tasks
+import server/scenarios { kill, start }
+import ./office { balance, clerk, freeze_issue, manager, schedule, subscriber, with_server }
+
+with scenarios
+
+test "a list has just the readers who have issues left and aren't suspended" {
+  with_server(() => {
+    (ann, bo) = (subscriber("Ann", 1), subscriber("Bo", 3))
+    unpaid = office.add_reader("Cy")
+    expect clerk().post("/readers/{bo}/suspensions", "\{}").status() == 201
+    for number in 1..=3 { schedule(number, "regular") }
+    expect clerk().get("/issues/1/list").text_at("error") == "not_frozen"
+
+    frozen = freeze_issue(1)
+    expect frozen.status() == 201 and frozen.int_at("copies") == 1
+    expect clerk().get("/issues/1/list").text_at("items.0.reader") == ann
+    expect balance(ann) == 0 and balance(bo) == 3 and balance(unpaid) == 0
+
+    expect freeze_issue(2).int_at("copies") == 0
+    expect clerk().post("/readers/{bo}/resumptions", "\{}").status() == 201
+    expect freeze_issue(3).int_at("copies") == 1 and balance(bo) == 2
+    received = clerk().get("/readers/{bo}/dispatches")
+    expect received.int_at("items.size") == 1 and received.int_at("items.0.issue") == 3
+    expect freeze_issue(4).status() == 404
+  })
+}
+
+test "a double uses two issues, or a reader's last one" {
+  with_server(() => {
+    ids = [subscriber("Ann", 1), subscriber("Bo", 2), subscriber("Cy", 3)]
+    schedule(1, "double")
+    expect freeze_issue(1).int_at("copies") == 3
+
+    list = clerk().get("/issues/1/list")
+    expect [0, 1, 2].map(at => list.int_at("items.{at}.charged")) == [1, 2, 2]
+    expect ids.map(id => balance(id)) == [0, 0, 1]
+  })
+}
+
+test "nothing that happens later changes a frozen list, or charges for it again" {
+  with_server(() => {
+    ann = subscriber("Ann", 5)
+    schedule(1, "regular")
+    first = freeze_issue(1)
+    list = clerk().get("/issues/1/list")
+
+    late = subscriber("Bo", 5)
+    expect clerk().patch("/readers/{ann}", `{"name":"Ann Oak","address":"2 Oak St"}`).status()
+      == 200
+    expect manager().patch("/issues/1", `{"kind":"double"}`).text_at("error") == "frozen"
+    expect manager().delete("/issues/1").text_at("error") == "frozen"
+    kill()
+    start([])
+
+    again = freeze_issue(1)
+    expect again.status() == 200 and again.body == first.body
+    expect clerk().get("/issues/1/list").body == list.body
+    expect clerk().get("/issues/1").text_at("frozen_at") == first.text_at("frozen_at")
+    expect balance(ann) == 4 and balance(late) == 5
+
+    schedule(2, "regular")
+    _ = freeze_issue(2)
+    expect clerk().get("/issues/2/list").text_at("items.0.address") == "2 Oak St"
+  })
+}
+
+test "freezes that arrive together charge once, and never spend the same issue twice" {
+  with_server(() => {
+    (ann, bo) = (subscriber("Ann", 1), subscriber("Bo", 9))
+    for number in 0..2 { schedule(number, "double") }
+    statuses = simulate(only: [], () => tasks.map_index(4, i => freeze_issue(i % 2).status()))
+
+    expect statuses.sorted() == [200, 200, 201, 201]
+    expect balance(ann) == 0 and balance(bo) == 5
+    expect clerk().get("/readers/{ann}/dispatches").int_at("items.size") == 1
+  })
+}
