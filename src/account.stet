@@ -21,6 +21,18 @@ pub fn Account.balance(self) -> Int { @bought - @dispatched }
 // Charges for one copy, or returns none if the reader doesn't get this issue. A reader with one
 // issue left gets a double for that one.
 pub fn Account.dispatch(edit self, kind: IssueKind) -> Charge? {
+  claim (result is not none) == (old @balance() > 0 and not old @is_suspended)
+  claim if result is some(charged) {
+    charged == if kind is :double and old @balance() >= 2 { 2 } else { 1 }
+  }
+
+  claim self == Account { ..old self, dispatched: @dispatched }
+  claim @balance() == old @balance() - (result else 0)
+
+  // Nobody ends up in debt, and a suspended reader keeps all that they had.
+  claim @balance() >= 0
+  claim if old @is_suspended { @balance() == old @balance() }
+
   if @is_suspended or @balance() == 0 { return none }
   charge = min(kind.cost, @balance())
   @dispatched += charge

@@ -4,8 +4,9 @@ import json { Json }
 import server/http { Request, Response, SignedIn }
 import server/verbs { Verbs }
 import ./access { Manager }
+import ./account { IssueKind }
 import ./paging { PageView, Wanted }
-import ./state { database, IssueNumber, Label, Stamp, State }
+import ./state { database, is_owed, IssueNumber, Label, Stamp, State }
 
 pub fn add_routes(edit router: http.Router<Text>) {
   router.write("POST /issues/:number/freeze", freeze)
@@ -21,19 +22,41 @@ fn freeze(manager: Manager, request: Request, number: IssueNumber) -> Response {
     var issue = state.issue(number)
     if issue.frozen is some(earlier) { return http.json_of(200, summary(state, number, earlier)) }
 
-    for reader_id in state.readers.all().keys() {
-      var reader = state.reader(reader_id)
-      charged = reader.account.dispatch(issue.kind) else continue
-      label = Label { reader_id, name: reader.name, address: reader.address, charged }
-      state.labels.insert((number, reader_id), label)
-      state.readers.put(reader_id, reader)
-    }
-
+    add_labels(edit state, number, issue.kind)
     stamp = Stamp.of(tx)
     issue.frozen = stamp
     state.issues.put(number, issue)
     http.json_of(201, summary(state, number, stamp))
   })
+}
+
+// Puts each reader who gets the issue on its list, and charges them.
+fn add_labels(edit state: State, number: Int, kind: IssueKind) {
+  claim every id: Text {
+    if (old state).readers.row(id) is some(was) and is_owed(was) {
+      state.labels.row((number, id)) is not none
+    }
+  }
+
+  ids = state.readers.all().keys()
+  for done, reader_id in ids {
+    invariant every id: Text {
+      state.labels.row((number, id)) is not none
+        or state.readers.row(id) == (old state).readers.row(id)
+    }
+
+    invariant every i in 0..done {
+      if (old state).readers.row(ids[i]) is some(was) and is_owed(was) {
+        state.labels.row((number, ids[i])) is not none
+      }
+    }
+
+    var reader = state.reader(reader_id)
+    charged = reader.account.dispatch(kind) else continue
+    label = Label { reader_id, name: reader.name, address: reader.address, charged }
+    state.labels.insert((number, reader_id), label)
+    state.readers.put(reader_id, reader)
+  }
 }
 
 fn summary(state: State, number: Int, frozen: Stamp) -> Summary {

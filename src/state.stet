@@ -113,6 +113,24 @@ pub State is saved_state.Stored {
     kept_lists_fixed = tx.keeps_rule("a frozen list never changes", lists_are_fixed)
     proved require kept_lists_fixed
 
+    labels_are_right = labels.all_changes(before.labels, ((number, reader_id), _, now) => {
+      now is some(label)
+        and issues.get(number) is some(issue)
+        and before.readers.get(reader_id) is some(reader)
+        and is_owed(reader)
+        and label == expected_label(reader_id, reader, issue.kind)
+    })
+
+    kept_labels_right = tx.keeps_rule("a label is for a reader who is owed it", labels_are_right)
+    proved require kept_labels_right
+
+    nobody_is_missed = issues.all_changes(before.issues, (number, _, _) => {
+      not after.is_frozen(number) or lists_everyone_owed(before, after, number)
+    })
+
+    kept_nobody_missed = tx.keeps_rule("a list has everyone who is owed it", nobody_is_missed)
+    proved require kept_nobody_missed
+
     is_explained = readers.all_changes(before.readers, (id, was, now) => {
       (was?.account.is_suspended else false) == (now?.account.is_suspended else false)
         or entries.count_by(it => it.reader, id) > before.entries.count_by(it => it.reader, id)
@@ -122,6 +140,24 @@ pub State is saved_state.Stored {
 
     guard_roles(before, after, edit tx)
   }
+}
+
+// The rules state who gets an issue, and at what charge, apart from `Account.dispatch`, so that one
+// slip can't change both.
+pub fn is_owed(reader: Reader) -> Bool {
+  reader.account.balance() > 0 and not reader.account.is_suspended
+}
+
+fn expected_label(reader_id: Str, reader: Reader, kind: IssueKind) -> Label {
+  charged: Charge = if kind is :double and reader.account.balance() >= 2 { 2 } else { 1 }
+  Label { reader_id, name: reader.name, address: reader.address, charged }
+}
+
+fn lists_everyone_owed(before: State, after: State, number: Int) -> Bool {
+  before.readers.all().keys().all(id => {
+    not (before.readers.get(id) is some(reader) and is_owed(reader))
+      or after.labels.has((number, id))
+  })
 }
 
 // Each route has already refused the wrong role. These rules are for one that forgets to.

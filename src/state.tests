@@ -74,6 +74,23 @@ test "a frozen list never changes" {
   expect broken_from(frozen_empty, manager_role, state => state.send(label(2))) == rule
 }
 
+test "a label is for a reader who is owed it" {
+  rule = "a label is for a reader who is owed it"
+  expect broken_by(manager_role, state => state.send(label(1))) == rule
+  expect broken_by(manager_role, state => state.send(Label { ..label(2), address: "2 Oak St" }))
+    == rule
+
+  var suspended = sample()
+  suspended.enter(:suspension)
+  expect broken_from(suspended, manager_role, state => state.send(label(2))) == rule
+  expect broken_from(suspended, manager_role, state => state.mark_frozen()) == ""
+}
+
+test "a list has everyone who is owed it" {
+  expect broken_by(manager_role, state => state.mark_frozen())
+    == "a list has everyone who is owed it"
+}
+
 test "an entry never changes" {
   rule = "an entry never changes"
   expect broken_by(clerk_role, state => state.entries.remove("first")) == rule
