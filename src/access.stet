@@ -13,6 +13,7 @@ pub const manager_role = 2
 pub fn role_that_records(event: Event) -> Int {
   match event {
     :purchase(_) | :renewal(_) | :suspension | :resumption => clerk_role
+    :correction(_) => manager_role
   }
 }
 

@@ -5,6 +5,9 @@ pub const max_issues = 10_000
 
 pub type Quantity = Int where 1 <= it <= max_issues
 
+pub type Adjustment = Int
+  where -max_issues <= it <= max_issues and it != 0, "must be from -10,000 to 10,000, and not 0"
+
 pub table IssueKind | cost: Charge {
   regular           | 1
   double            | 2
@@ -13,10 +16,19 @@ pub table IssueKind | cost: Charge {
 // How many issues one copy takes from a balance.
 pub type Charge = Int where 1 <= it <= 2
 
-pub data Account { bought: Size = 0, dispatched: Size = 0, is_suspended: Bool = false }
-  where dispatched <= bought
+pub data Account {
+  bought: Size = 0,
+  dispatched: Size = 0,
+  corrected: Int = 0,
+  is_suspended: Bool = false,
+} where corrected >= dispatched - bought
 
-pub fn Account.balance(self) -> Int { @bought - @dispatched }
+pub fn Account.balance(self) -> Int {
+  claim result == @bought - @dispatched + @corrected
+  claim result >= 0
+
+  @bought - @dispatched + @corrected
+}
 
 // Charges for one copy, or returns none if the reader doesn't get this issue. A reader with one
 // issue left gets a double for that one.
@@ -40,21 +52,52 @@ pub fn Account.dispatch(edit self, kind: IssueKind) -> Charge? {
 }
 
 // What the staff record about a reader.
-pub type Event = purchase(Quantity) | renewal(Quantity) | suspension | resumption
+pub type Event =
+  | purchase(Quantity)
+  | renewal(Quantity)
+  | suspension
+  | resumption
+  | correction(Adjustment)
 
 pub fn Event.bought(self) -> Int {
   match self {
     :purchase(issues) | :renewal(issues) => issues
-    :suspension | :resumption => 0
+    :suspension | :resumption | :correction(_) => 0
+  }
+}
+
+pub fn Event.corrected(self) -> Int {
+  match self {
+    :correction(issues) => issues
+    :purchase(_) | :renewal(_) | :suspension | :resumption => 0
   }
 }
 
 pub table Refusal   | message: Literal {
   already_suspended | "The reader is already suspended."
   not_suspended     | "The reader isn't suspended."
+  negative_balance  | "That would take the balance below zero."
 }
 
 pub fn Account.apply(edit self, event: Event) {
+  claim fails == match event {
+    :purchase(_) | :renewal(_) => false
+    :suspension => old @is_suspended
+    :resumption => not old @is_suspended
+    :correction(issues) => old @balance() + issues < 0
+  }
+
+  claim if fails { self == old self }
+  claim if succeeds {
+    match event {
+      :purchase(issues) | :renewal(issues) => self
+        == Account { ..old self, bought: old @bought + issues }
+      :correction(issues) => self == Account { ..old self, corrected: old @corrected + issues }
+      :suspension => self == Account { ..old self, is_suspended: true }
+      :resumption => self == Account { ..old self, is_suspended: false }
+    }
+  }
+
   match event {
     :purchase(issues) | :renewal(issues) => @bought += issues
     :suspension => {
@@ -64,6 +107,10 @@ pub fn Account.apply(edit self, event: Event) {
     :resumption => {
       if not @is_suspended { fail Refusal.not_suspended }
       @is_suspended = false
+    }
+    :correction(issues) => {
+      if @balance() + issues < 0 { fail Refusal.negative_balance }
+      @corrected += issues
     }
   }
 }

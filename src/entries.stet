@@ -3,8 +3,8 @@ import error
 import json { Json }
 import server/http { Created, Reply, Request, Response, SignedIn }
 import server/verbs { Verbs }
-import ./access { Clerk }
-import ./account { Event, Quantity }
+import ./access { Clerk, Manager }
+import ./account { Adjustment, Event, Quantity }
 import ./paging { PageView, Wanted }
 import ./state { database, Entry, Note, Stamp }
 
@@ -13,6 +13,7 @@ pub fn add_routes(edit router: http.Router<Text>) {
   router.write("POST /readers/:id/renewals", renew)
   router.write("POST /readers/:id/suspensions", suspend)
   router.write("POST /readers/:id/resumptions", resume)
+  router.write("POST /readers/:id/corrections", correct)
   router.read("GET /readers/:id/entries", list)
 }
 
@@ -26,6 +27,7 @@ fn kind_of(event: Event) -> Str {
     :renewal(_) => "renewal"
     :suspension => "suspension"
     :resumption => "resumption"
+    :correction(_) => "correction"
   }
 }
 
@@ -33,7 +35,7 @@ fn view(id: Str, entry: Entry) -> EntryView {
   EntryView {
     id,
     kind: kind_of(entry.event),
-    issues: entry.event.bought(),
+    issues: entry.event.bought() + entry.event.corrected(),
     note: entry.note,
     by: entry.made.by,
     at: entry.made.at,
@@ -58,6 +60,13 @@ fn suspend(clerk: Clerk, request: Request, id: Str, remark: Remark) -> Response 
 
 fn resume(clerk: Clerk, request: Request, id: Str, remark: Remark) -> Response {
   record(clerk.caller, request, id, :resumption, remark.note)
+}
+
+type Reason = Note where not it.is_blank(), "must say why the balance is being corrected"
+data Correction is Json { issues: Adjustment, note: Reason }
+
+fn correct(manager: Manager, request: Request, id: Str, correction: Correction) -> Response {
+  record(manager.caller, request, id, :correction(correction.issues), correction.note)
 }
 
 fn record(

@@ -1,5 +1,8 @@
+import tasks
 import server/scenarios { kill, start }
-import ./office { add_reader, balance, clerk, manager, with_server }
+import ./office {
+  add_reader, balance, clerk, freeze_issue, manager, schedule, subscriber, with_server,
+}
 
 with scenarios
 
@@ -69,5 +72,56 @@ test "a suspension keeps the balance, and lasts until a clerk ends it" {
     expect history.int_at("items.size") == 3
     expect history.text_at("items.0.kind") == "suspension" and history.int_at("items.0.issues") == 0
     expect history.text_at("items.2.kind") == "resumption"
+  })
+}
+
+test "a correction gives back a lost copy, and leaves the frozen list alone" {
+  with_server(() => {
+    ann = subscriber("Ann", 2)
+    schedule(1, "double")
+    _ = freeze_issue(1)
+    list = clerk().get("/issues/1/list")
+
+    lost = manager().post("/readers/{ann}/corrections", `{"issues":2,"note":"Issue 1 was lost"}`)
+    expect lost.status() == 201 and lost.int_at("balance") == 2
+    expect lost.text_at("entry.kind") == "correction" and lost.int_at("entry.issues") == 2
+    expect clerk().get("/issues/1/list").body == list.body
+  })
+}
+
+test "a correction needs a reason, and can't take a balance below zero" {
+  with_server(() => {
+    ann = subscriber("Ann", 3)
+    path = "/readers/{ann}/corrections"
+    for body in [
+      `{"issues":1}`,
+      `{"issues":1,"note":" "}`,
+      `{"issues":0,"note":"typo"}`,
+      `{"issues":-10001,"note":"typo"}`,
+    ] {
+      expect manager().post(path, body).status() == 400
+    }
+
+    overdrawn = manager().post(path, `{"issues":-4,"note":"refund"}`)
+    expect overdrawn.status() == 409 and overdrawn.text_at("error") == "negative_balance"
+    expect clerk().get("/readers/{ann}/entries").int_at("items.size") == 1
+    expect manager().post(path, `{"issues":-3,"note":"refund"}`).int_at("balance") == 0
+  })
+}
+
+test "when a refund races a freeze for a reader's last issue, just one gets it" {
+  with_server(() => {
+    ann = subscriber("Ann", 1)
+    schedule(1, "regular")
+    (refund, frozen) = simulate(
+      only: [],
+      () => tasks.all(
+        () => manager().post("/readers/{ann}/corrections", `{"issues":-1,"note":"refund"}`),
+        () => freeze_issue(1),
+      ),
+    )
+
+    expect (refund.status(), frozen.int_at("copies")) is (201, 0) | (409, 1)
+    expect balance(ann) == 0
   })
 }

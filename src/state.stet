@@ -93,6 +93,17 @@ pub State is saved_state.Stored {
     kept_bought = tx.keeps_rule("issues bought add up", bought_adds_up)
     proved require kept_bought
 
+    corrected_adds_up = entries.totals_match(
+      before.entries,
+      key: entry => entry.reader_id,
+      amount: entry => entry.event.corrected(),
+      totals: readers,
+      totals_before: before.readers,
+      total: reader => reader.account.corrected,
+    )
+    kept_corrected = tx.keeps_rule("corrections add up", corrected_adds_up)
+    proved require kept_corrected
+
     dispatched_adds_up = labels.totals_match(
       before.labels,
       key: label => label.reader_id,

@@ -55,6 +55,12 @@ test "what a reader has bought is the sum of their purchases and renewals" {
   expect broken_by(clerk_role, state => state.entries.insert("x", entry(:purchase(1)))) == rule
 }
 
+test "a reader's corrections are the sum of their entries" {
+  expect broken_by(manager_role, state => state.enter(:correction(-3))) == ""
+  expect broken_by(manager_role, state => state.edit_ann(ann => ann.account.corrected = 1))
+    == "corrections add up"
+}
+
 test "what a reader is charged is the sum of their labels" {
   rule = "issues dispatched add up"
   expect broken_by(manager_role, state => state.send(label(2))) == ""
@@ -114,4 +120,6 @@ test "a clerk can't do the manager's work" {
   expect broken_by(manager_role, state => state.issues.remove(1)) == ""
   expect broken_by(clerk_role, state => state.issues.remove(1))
     == "only the manager keeps the schedule"
+  expect broken_by(clerk_role, state => state.enter(:correction(1)))
+    == "each entry is made by its own role"
 }
