@@ -11,6 +11,7 @@ import ./entries
 import ./issues
 import ./lists
 import ./readers
+import ./reconciliation
 import ./state { database }
 
 fn add_routes(edit router: http.Router<Text>) {
@@ -18,6 +19,7 @@ fn add_routes(edit router: http.Router<Text>) {
   entries.add_routes(edit router)
   issues.add_routes(edit router)
   lists.add_routes(edit router)
+  reconciliation.add_routes(edit router)
   router.health("/healthz", () => true)
 }
 

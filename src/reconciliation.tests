@@ -1,0 +1,50 @@
+import server/scenarios
+import ./account { Account }
+import ./office { clerk, freeze_issue, manager, schedule, subscriber, with_server }
+import ./state { Entry, Label, Reader, Stamp }
+
+test "the report sets each balance beside its records" with scenarios {
+  with_server(() => {
+    (ann, bo) = (subscriber("Ann", 6), subscriber("Bo", 2))
+    for number, kind in ["regular", "double", "regular"] { schedule(number, kind) }
+    for number in 0..2 { _ = freeze_issue(number) }
+    _ = clerk().post("/readers/{bo}/renewals", `{"issues":4}`)
+    _ = manager().post("/readers/{ann}/corrections", `{"issues":-1,"note":"typo"}`)
+
+    report = manager().get("/reconciliation")
+    expect report.json_at("reconciled") == "true" and report.json_at("mismatched") == "[]"
+    expect report.json_at("totals") == `{"bought":12,"dispatched":5,"corrections":-1,"balance":6}`
+    expect report.json_at("issues")
+      == `[{"number":0,"copies":2,"charged":2},{"number":1,"copies":2,"charged":3}]`
+    expect report.json_at("readers.0").replace(ann, "ann")
+      == `{"id":"ann","bought":6,"dispatched":3,"corrections":-1,"balance":2,"difference":0}`
+    expect report.json_at("readers.1").replace(bo, "bo")
+      == `{"id":"bo","bought":6,"dispatched":2,"corrections":0,"balance":4,"difference":0}`
+  })
+}
+
+test "a magazine with no readers reconciles" { expect reconcile(State {}).reconciled }
+
+fn reader(account: Account) -> Reader { Reader { name: "Ann", address: "1 Elm St", account } }
+
+// No route can make such a State, so the test builds it.
+test "balances that have drifted are reported, even if they cancel out in the totals" {
+  var state = State {}
+  state.readers.insert("high", reader(Account { bought: 1 }))
+  state.readers.insert("low", reader(Account {}))
+  state.readers.insert("right", reader(Account {}))
+  made = Stamp { by: "cleo", at: Moment.epoch() }
+  state.entries.insert("e", Entry { reader_id: "low", event: :purchase(1), note: "", made })
+
+  report = reconcile(state)
+  expect report.totals.difference() == 0
+  expect not report.reconciled and report.mismatched == ["high", "low"]
+  expect report.readers.map(line => line.difference) == [1, -1, 0]
+}
+
+test "a label whose reader is missing is reported" {
+  var state = State {}
+  label = Label { reader_id: "gone", name: "Ann", address: "1 Elm St", charged: 1 }
+  state.labels.insert((1, "gone"), label)
+  expect reconcile(state).mismatched == ["gone"]
+}
