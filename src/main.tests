@@ -1,0 +1,79 @@
+// Tests of the whole server, under faults and under generated requests.
+import tasks
+import server/access_test { Customer }
+import server/request_search
+import server/scenarios { Reply }
+import ./office {
+  balance, clerk, freeze_issue, manager, schedule, signed_in, subscriber, with_server,
+}
+
+with scenarios
+
+test "whatever fails, a freeze happens in full or not at all, and a retry charges once" {
+  with_server(() => {
+    ids = [subscriber("Ann", 5), subscriber("Bo", 1)]
+    schedule(1, "double")
+    reply = simulate(() => freeze_issue(1))
+
+    was_saved = clerk().get("/issues/1").json_at("frozen_at") != "null"
+    if reply.end is :status(201) { expect was_saved }
+    expect ids.map(id => balance(id)) == if was_saved { [3, 0] } else { [5, 1] }
+
+    retry = freeze_issue(1)
+    expect retry.status() == if was_saved { 200 } else { 201 }
+    expect retry.int_at("copies") == 2 and ids.map(id => balance(id)) == [3, 0]
+    expect clerk().get("/reconciliation").json_at("reconciled") == "true"
+  })
+}
+
+fn renew(reader_id: Str, cheque: Int) -> Reply {
+  retrying = clerk().with_header("idempotency-key", "cheque-{cheque}")
+  retrying.post("/readers/{reader_id}/renewals", `{"issues":4}`)
+}
+
+test "whatever fails, an acknowledged renewal is kept, and a retry doesn't add it twice" {
+  with_server(() => {
+    ann = subscriber("Ann", 1)
+    replies = simulate(() => tasks.map_index(3, cheque => renew(ann, cheque)))
+
+    history = clerk().get("/readers/{ann}/entries")
+    for reply in replies {
+      if reply.end is :status(201) { expect history.contains(reply.text_at("entry.id")) }
+    }
+
+    for cheque in 0..3 { expect renew(ann, cheque).status() == 201 }
+    expect balance(ann) == 13
+  })
+}
+
+// All of the staff share one magazine, so a "customer" is just some of its data. This takes each
+// route through a request that works, for the next two tests to vary.
+fn set_up(name: Str) -> Customer {
+  id = subscriber(name, 2)
+  _ = clerk().patch("/readers/{id}", `{"address":"2 Oak St"}`)
+  _ = clerk().post("/readers/{id}/suspensions", "\{}")
+  _ = clerk().post("/readers/{id}/resumptions", "\{}")
+  _ = manager().post("/readers/{id}/corrections", `{"issues":1,"note":"lost"}`)
+
+  first = clerk().get("/issues").int_at("items.size") + 1
+  for number in first..first + 3 { schedule(number, "regular") }
+  _ = manager().patch("/issues/{first}", `{"kind":"double"}`)
+  _ = freeze_issue(first)
+  Customer {
+    people: [manager(), clerk(), signed_in("carl")],
+    refused: [
+      (clerk(), "POST PATCH DELETE /issues/*"),
+      (clerk(), "POST /readers/:id/corrections"),
+      (manager(), "POST PATCH /readers/* except /readers/:id/corrections"),
+    ],
+  }
+}
+
+test "each route refuses strangers and the wrong role" {
+  set_time_limit(5m)
+  access_test.run(with_server, set_up, [:shared("/*")])
+}
+
+test "no sequence of requests breaks a rule" (seed: request_search.Seed) {
+  request_search.run(with_server, seed, set_up)
+}
