@@ -9,7 +9,10 @@ import ./paging { PageView, Wanted }
 import ./state { database, is_owed, IssueNumber, Label, Stamp, State }
 
 pub fn add_routes(edit router: http.Router<Text>) {
-  router.write("POST /issues/:number/freeze", freeze)
+  router.with(http.Options { cpu: 30s, memory: 1 << 30, time_limit: 120s }, group => {
+    group.write("POST /issues/:number/freeze", freeze)
+  })
+
   router.read("GET /issues/:number/list", list_for_issue)
   router.read("GET /readers/:id/dispatches", list_for_reader)
 }

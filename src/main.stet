@@ -12,7 +12,7 @@ import ./issues
 import ./lists
 import ./readers
 import ./reconciliation
-import ./state { database }
+import ./state { database, store_options }
 
 fn add_routes(edit router: http.Router<Text>) {
   readers.add_routes(edit router)
@@ -32,7 +32,7 @@ fn main() {
 
   // Check the settings first, since opening the data may upgrade it, and that can't be undone.
   http_config.validate(host)
-  with saved_state.Store = database.open() {
+  with saved_state.Store = database.open(store_options) {
     cores.each(config.core_count(port), _ => {
       http.serve(
         host,

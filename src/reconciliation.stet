@@ -6,7 +6,10 @@ import server/http { Request, SignedIn }
 import server/verbs { Verbs }
 import ./state { database, State }
 
-pub fn add_routes(edit router: http.Router<Text>) { router.read("GET /reconciliation", show) }
+pub fn add_routes(edit router: http.Router<Text>) {
+  // The report reads every list that was ever frozen, so it takes longer each year.
+  router.with(http.Options { time_limit: 120s }, group => group.read("GET /reconciliation", show))
+}
 
 fn show(_: SignedIn<Text>, request: Request) -> Report {
   database.read(request, state => reconcile(state))

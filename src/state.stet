@@ -57,6 +57,12 @@ pub type State {
 
 pub State is store.Tables
 
+// A freeze is one change that may touch every reader, so there has to be a limit to their number.
+// The limits on that change, here and in lists.stet, leave room for this many of the largest.
+const max_readers = 100_000
+
+pub const store_options: saved_state.Options = saved_state.Options { max_change_bytes: 256 << 20 }
+
 pub const database = saved_state.Database<State>.new()
 
 pub fn State.reader(self, id: Str) -> Reader {
@@ -148,6 +154,12 @@ pub State is saved_state.Stored {
     })
 
     tx.guard_rule("a suspension begins and ends with an entry", is_explained)
+
+    tx.guard_rule(
+      "a freeze has room for every reader",
+      readers.size() <= max_readers,
+      message: "The service holds at most 100,000 readers.",
+    )
 
     guard_roles(before, after, edit tx)
   }

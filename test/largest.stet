@@ -1,0 +1,111 @@
+// Runs the built server at its limits: as many readers as it takes, each with the longest name and
+// address, and all on every list. It also kills the server, to see that the lists are on the disk.
+import exec
+import json { Json }
+import settings
+import tasks
+import web
+
+const max_readers = 100_000
+const clerks_at_once = 100
+const clerk_token: Literal = "clerk-token-0123456789"
+const manager_token: Literal = "manager-token-0123456789"
+
+data Reader is Json { id: Text }
+data Summary is Json { copies: Int }
+data Label is Json { reader: Text, charged: Int }
+data Page<T> { items: List<T>, next: Text? }
+Page<T: Json> is Json
+data Totals is Json { bought: Int, dispatched: Int, balance: Int }
+data Report is Json { reconciled: Bool, totals: Totals, readers: List<Reader> }
+
+fn start() -> exec.Child {
+  program = settings.program("PROGRAM") else panic("PROGRAM isn't set")
+  options = exec.Start {
+    output: :pipe,
+    settings: [
+      exec.EnvVar { name: "CLERK_TOKENS", value: "cleo:{clerk_token}" },
+      exec.EnvVar { name: "MANAGER_TOKENS", value: "meg:{manager_token}" },
+    ],
+    overrides: exec.any_environment(),
+  }
+
+  :started(server) = exec.start(program, options) else panic("the server didn't start")
+  if Exec.stream(server, :output)?.next() is none { panic("the server didn't start") }
+  server
+}
+
+fn client(token: Str) -> web.Client {
+  url = settings.url("URL") else panic("URL isn't set")
+  web.Client { site: web.site(url), auth: web.bearer_from_secret(copy token, url), timeout: 120s }
+}
+
+fn timed<E>(name: Str, step: fn() fails E) {
+  began = Clock.monotonic()
+  step()
+  Console.print("{name}: {Clock.monotonic() - began}")
+}
+
+fn fill(clerk: web.Client) {
+  details = json.object().put("name", "n".repeat(200)).put("address", "a".repeat(500)).finish()
+  _ = tasks.map_index(clerks_at_once, _ => {
+    for _ in 0..max_readers / clerks_at_once {
+      id = clerk.post_json<Reader>("/readers", details).id
+      _ = clerk.post_json<json.RawJson>("/readers/{id}/purchases", `{"issues":3}`)
+    }
+  })
+
+  one_more = web.Request { method: "POST", body: :bytes("application/json", details) }
+  if clerk.send("/readers", one_more).status() != 409 { panic("the limit on readers isn't kept") }
+}
+
+fn freeze(manager: web.Client, number: Int) {
+  summary = manager.post_json<Summary>("/issues/{number}/freeze", "\{}")
+  if summary.copies != max_readers { panic("the list has {summary.copies} copies") }
+}
+
+fn check_list(manager: web.Client, number: Int, charged: Int) {
+  var readers = Set<Text>(), from = ""
+  loop {
+    page = manager.get_json<Page<Label>>("/issues/{number}/list?limit=1000&from={from}")
+    for label in page.items {
+      if label.charged != charged or readers.has(label.reader) { panic("a label is wrong") }
+      readers.add(label.reader)
+    }
+
+    from = page.next else break
+  }
+
+  if readers.size != max_readers { panic("the list has {readers.size} readers") }
+}
+
+fn check_report(manager: web.Client) {
+  report = manager.get_json<Report>("/reconciliation")
+  spent = Totals { bought: 3 * max_readers, dispatched: 3 * max_readers, balance: 0 }
+  if not report.reconciled or report.totals != spent or report.readers.size != max_readers {
+    panic("the report is wrong")
+  }
+}
+
+fn main() {
+  var server = start()
+  (clerk, manager) = (client(clerk_token), client(manager_token))
+  timed("adding readers", () => fill(clerk))
+  for number in 1..=2 {
+    issue = json.object().put("number", number).put("title", "Double").put("date", "2027-04-01")
+    _ = manager.post_json<json.RawJson>("/issues", issue.put("kind", "double").finish())
+    timed("freezing", () => freeze(manager, number))
+  }
+
+  _ = exec.stop(server, :kill, 0s)
+  timed("restarting", () => server = start())
+  timed("freezing again", () => freeze(manager, 1))
+  timed("reading a list", () => check_list(manager, 2, charged: 1))
+  timed("reconciling", () => check_report(manager))
+  timed("searching", () => {
+    found = clerk.get_json<Page<Reader>>("/readers?name=nobody")
+    if not found.items.is_empty() { panic("the search found someone") }
+  })
+
+  if exec.stop(server, :term, 30s) is not :exited(0) { panic("the server didn't stop cleanly") }
+}
