@@ -1,12 +1,12 @@
-// Runs the built server at its limits: as many readers as it takes, each with the longest name and
-// address, and all on every list. It also kills the server, to see that the lists are on the disk.
+// Takes the built server through two print runs, with readers who have the longest names and
+// addresses. It also kills the server, to see that the lists are on the disk.
 import exec
 import json { Json }
 import settings
 import tasks
 import web
 
-const max_readers = 100_000
+pub const max_readers = 100_000
 const clerks_at_once = 100
 const clerk_token: Literal = "clerk-token-0123456789"
 const manager_token: Literal = "manager-token-0123456789"
@@ -46,25 +46,26 @@ fn timed<E>(name: Str, step: fn() fails E) {
   Console.print("{name}: {Clock.monotonic() - began}")
 }
 
-fn fill(clerk: web.Client) {
+fn fill(clerk: web.Client, count: Int) {
   details = json.object().put("name", "n".repeat(200)).put("address", "a".repeat(500)).finish()
   _ = tasks.map_index(clerks_at_once, _ => {
-    for _ in 0..max_readers / clerks_at_once {
+    for _ in 0..count / clerks_at_once {
       id = clerk.post_json<Reader>("/readers", details).id
       _ = clerk.post_json<json.RawJson>("/readers/{id}/purchases", `{"issues":3}`)
     }
   })
 
+  if count < max_readers { return }
   one_more = web.Request { method: "POST", body: :bytes("application/json", details) }
   if clerk.send("/readers", one_more).status() != 409 { panic("the limit on readers isn't kept") }
 }
 
-fn freeze(manager: web.Client, number: Int) {
+fn freeze(manager: web.Client, number: Int, count: Int) {
   summary = manager.post_json<Summary>("/issues/{number}/freeze", "\{}")
-  if summary.copies != max_readers { panic("the list has {summary.copies} copies") }
+  if summary.copies != count { panic("the list has {summary.copies} copies") }
 }
 
-fn check_list(manager: web.Client, number: Int, charged: Int) {
+fn check_list(manager: web.Client, number: Int, count: Int, charged: Int) {
   var readers = Set<Text>(), from = ""
   loop {
     page = manager.get_json<Page<Label>>("/issues/{number}/list?limit=1000&from={from}")
@@ -76,32 +77,33 @@ fn check_list(manager: web.Client, number: Int, charged: Int) {
     from = page.next else break
   }
 
-  if readers.size != max_readers { panic("the list has {readers.size} readers") }
+  if readers.size != count { panic("the list has {readers.size} readers") }
 }
 
-fn check_report(manager: web.Client) {
+fn check_report(manager: web.Client, count: Int) {
   report = manager.get_json<Report>("/reconciliation")
-  spent = Totals { bought: 3 * max_readers, dispatched: 3 * max_readers, balance: 0 }
-  if not report.reconciled or report.totals != spent or report.readers.size != max_readers {
+  spent = Totals { bought: 3 * count, dispatched: 3 * count, balance: 0 }
+  if not report.reconciled or report.totals != spent or report.readers.size != count {
     panic("the report is wrong")
   }
 }
 
-fn main() {
+// `count` is the number of readers, in whole hundreds.
+pub fn run(count: Int) {
   var server = start()
   (clerk, manager) = (client(clerk_token), client(manager_token))
-  timed("adding readers", () => fill(clerk))
+  timed("adding readers", () => fill(clerk, count))
   for number in 1..=2 {
     issue = json.object().put("number", number).put("title", "Double").put("date", "2027-04-01")
     _ = manager.post_json<json.RawJson>("/issues", issue.put("kind", "double").finish())
-    timed("freezing", () => freeze(manager, number))
+    timed("freezing", () => freeze(manager, number, count))
   }
 
   _ = exec.stop(server, :kill, 0s)
   timed("restarting", () => server = start())
-  timed("freezing again", () => freeze(manager, 1))
-  timed("reading a list", () => check_list(manager, 2, charged: 1))
-  timed("reconciling", () => check_report(manager))
+  timed("freezing again", () => freeze(manager, 1, count))
+  timed("reading a list", () => check_list(manager, 2, count, charged: 1))
+  timed("reconciling", () => check_report(manager, count))
   timed("searching", () => {
     found = clerk.get_json<Page<Reader>>("/readers?name=nobody")
     if not found.items.is_empty() { panic("the search found someone") }
