@@ -21,3 +21,18 @@
 6. A frozen list never changes, and nor does any entry. A mistake is put right by a new entry.
 7. Only a clerk records readers, purchases, renewals and suspensions. Only the manager schedules
    issues, freezes lists and enters corrections.
+
+## Other rules
+- A renewal adds issues just as a purchase does, and needs no earlier purchase. Neither ends a
+  suspension.
+- Suspending a reader who is suspended, or resuming one who isn't, gets 409.
+- A correction has to give a reason, and gets 409 if it would take the balance below zero.
+- A double that was sent for a reader's last issue counts as one dispatched. The other is never owed,
+  even after a renewal.
+- Until an issue is frozen it has no list, and asking for one gets 409. A list may be frozen empty.
+- Readers are never deleted, and two may share a name and an address.
+- There may be 100,000 readers, counting those who have lapsed. One more gets 409.
+- One entry moves at most 10,000 issues. An issue's number is from 0 to 999,999,999.
+- A name or a title is one line of up to 200 bytes, and an address has up to 500. They can't be
+  blank, or have control characters other than an address's line feeds. A note has up to 1,000 bytes.
+- The server won't start unless both lists of tokens are set, with no token in both.

@@ -1,3 +1,85 @@
 # Issue entitlement fulfilment service
 
-An HTTP service that tracks magazine subscriptions by the number of issues owed. SPEC.md describes it.
+An HTTP service for a small magazine that sells subscriptions as a number of issues. Clerks record
+readers, purchases, renewals and suspensions. The circulation manager schedules issues, freezes each
+one's dispatch list and enters corrections. A report reconciles every balance with those records.
+
+A regular issue uses one issue of a balance, and a double uses two. **A reader with one issue left
+still gets a double, and is charged that one.** NOTES.md has the other rules and decisions.
+
+## Running it
+
+    stet build
+    export CLERK_TOKENS=cleo:[REDACTED] MANAGER_TOKENS=meg:[REDACTED]
+    tmp/main
+
+Each of those settings is a comma-separated list of `name:token`. Use random tokens of at least 16
+bytes. To revoke one, remove it and restart. The server listens on `HOST` (127.0.0.1) and `PORT`
+(8080), and keeps its data in the folder `DATA` (data).
+
+In another shell:
+
+    clerk() { curl -s -H 'Authorization: Bearer [REDACTED]' "127.0.0.1:8080$@"; }
+    manager() { curl -s -H 'Authorization: Bearer [REDACTED]' "127.0.0.1:8080$@"; }
+
+    ann=$(clerk /readers --json '{"name":"Ann Ash","address":"1 Elm St\nLeeds"}' | cut -d'"' -f4)
+    clerk /readers/$ann/purchases --json '{"issues":6}' -H 'Idempotency-Key: cheque-41'
+    manager /issues --json '{"number":1,"title":"Summer","date":"2027-07-01","kind":"double"}'
+    manager /issues/1/freeze -X POST
+    manager /issues/1/list
+    manager /readers/$ann/corrections --json '{"issues":2,"note":"Issue 1 was lost in the post"}'
+    manager /reconciliation
+
+## Routes
+
+| Route | Who | What it takes, or gives |
+|-|-|-|
+| `POST /readers` | clerk | `name`, `address` |
+| `PATCH /readers/:id` | clerk | Either of those |
+| `POST /readers/:id/purchases`, `/renewals` | clerk | `issues`, and optionally `note` |
+| `POST /readers/:id/suspensions`, `/resumptions` | clerk | `{}`, or a `note` |
+| `POST /readers/:id/corrections` | manager | `issues` to add, or to remove if negative, and `note` |
+| `POST /issues` | manager | `number`, `title`, `date`, and `kind`: `regular` (the default) or `double` |
+| `PATCH /issues/:number` | manager | Any of `title`, `date` and `kind`, until it's frozen |
+| `DELETE /issues/:number` | manager | Cancels an issue that isn't frozen |
+| `POST /issues/:number/freeze` | manager | 201 the first time, and then 200 with the same summary |
+| `GET /readers`, `/readers/:id` | both | Details, `balance` and `suspended`. `?name=` searches the list |
+| `GET /readers/:id/entries` | both | What was recorded for the reader, by whom and when |
+| `GET /readers/:id/dispatches` | both | The reader's line in each frozen list |
+| `GET /issues`, `/issues/:number` | both | The schedule, with each issue's `frozen_at` |
+| `GET /issues/:number/list` | both | Each `reader`, `name`, `address` and the issues `charged` |
+| `GET /reconciliation` | both | `reconciled`, any `mismatched` readers, `totals`, and a line for each frozen issue and each reader |
+| `GET /healthz` | anyone | 200 while the server is up |
+
+- Lists come in pages, as `{"items":[…],"next":…}`. Pass `next` as `?from=` until it's null.
+  `?limit=` is 100 by default, and at most 1,000.
+- An error is `{"error":"code","message":"…"}`, with a status such as 400, 403, 404 or 409.
+- Send an `Idempotency-Key` header with a write, and a retry within a day won't be recorded twice.
+  A freeze needs none.
+
+## What's proved, and what's tested
+
+**Proved** for every route, trusting the store's library, and also checked as each change is saved:
+- A list has exactly the readers who had issues left and weren't suspended at its freeze, with
+  their name and address at that time.
+- Each is charged one for a regular issue, and two for a double, or one if that's all they had.
+- A frozen issue and its list never change, so nobody is charged for it again.
+- An entry is never edited or removed.
+- A stored balance equals the reader's purchases and renewals, less their charges in the frozen
+  lists, plus their corrections.
+
+It's also proved that an account takes any correction that it can cover and refuses any other.
+
+**Checked at run time:** no balance is negative, each change is made by the right role, and a
+suspension only begins or ends along with an entry.
+
+**Only tested:** signing in, that a route stores what it was sent and shows what's stored, the
+reconciliation report's sums, and what happens when requests race, the disk fails or the power is
+cut. The tests compare the server with a plain model, and slow/largest.stet runs the built server
+with 100,000 readers.
+
+## Size
+
+All rows are held in memory. With 10,000 readers and 240 frozen issues, the server used about 500 MB,
+and took 0.3 s to freeze a list, 1 s to reconcile and 9 s to start. With 100,000 readers who all have
+the longest names and addresses, a freeze took about 3 s, and other writes wait for it.
