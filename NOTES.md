@@ -21,6 +21,7 @@
 6. A frozen list never changes, and nor does any entry. A mistake is put right by a new entry.
 7. Only a clerk records readers, purchases, renewals and suspensions. Only the manager schedules
    issues, freezes lists and enters corrections.
+8. I'm suspended just when I have a suspension entry that no resumption has ended.
 
 ## Other rules
 - A renewal adds issues just as a purchase does, and needs no earlier purchase. Neither ends a

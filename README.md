@@ -67,11 +67,12 @@ In another shell:
 - An entry is never edited or removed.
 - A stored balance equals the reader's purchases and renewals, less their charges in the frozen
   lists, plus their corrections.
+- A suspension entry always suspends its reader, and a resumption always ends that. Nothing else
+  does either.
 
 It's also proved that an account takes any correction that it can cover and refuses any other.
 
-**Checked at run time:** no balance is negative, each change is made by the right role, and a
-suspension only begins or ends along with an entry.
+**Checked at run time:** no balance is negative, and each change is made by the right role.
 
 **Only tested:** signing in, that a route stores what it was sent and shows what's stored, the
 reconciliation report's sums, and what happens when requests race, the disk fails or the power is

@@ -73,6 +73,15 @@ pub fn Event.corrected(self) -> Int {
   }
 }
 
+// How the event changes the number of suspensions that are running.
+pub fn Event.suspensions(self) -> Int {
+  match self {
+    :suspension => 1
+    :resumption => -1
+    :purchase(_) | :renewal(_) | :correction(_) => 0
+  }
+}
+
 pub table Refusal   | message: Literal {
   already_suspended | "The reader is already suspended."
   not_suspended     | "The reader isn't suspended."

@@ -148,12 +148,17 @@ pub State is saved_state.Stored {
     kept_nobody_missed = tx.keeps_rule("a list has everyone who is owed it", nobody_is_missed)
     proved require kept_nobody_missed
 
-    is_explained = readers.all_changes(before.readers, (id, was, now) => {
-      (was?.account.is_suspended else false) == (now?.account.is_suspended else false)
-        or entries.count_by(it => it.reader, id) > before.entries.count_by(it => it.reader, id)
-    })
-
-    tx.guard_rule("a suspension begins and ends with an entry", is_explained)
+    // Since the total is 0 or 1, a reader's suspensions and resumptions have to take turns.
+    suspensions_add_up = entries.totals_match(
+      before.entries,
+      key: entry => entry.reader_id,
+      amount: entry => entry.event.suspensions(),
+      totals: readers,
+      totals_before: before.readers,
+      total: reader => if reader.account.is_suspended { 1 } else { 0 },
+    )
+    kept_suspensions = tx.keeps_rule("suspensions and resumptions add up", suspensions_add_up)
+    proved require kept_suspensions
 
     tx.guard_rule(
       "a freeze has room for every reader",

@@ -103,10 +103,41 @@ test "an entry never changes" {
   expect broken_by(clerk_role, state => state.entries.put("first", entry(:renewal(3)))) == rule
 }
 
-test "a suspension begins and ends with an entry" {
-  expect broken_by(clerk_role, state => state.enter(:suspension)) == ""
-  expect broken_by(clerk_role, state => state.edit_ann(ann => ann.account.is_suspended = true))
-    == "a suspension begins and ends with an entry"
+const events: List<Event> = [:purchase(1), :renewal(1), :suspension, :resumption, :correction(1)]
+
+test "only a suspension entry begins a suspension, only a resumption ends one, and each must" {
+  (was, is_now) = (each(false, true), each(false, true))
+  event = if each(false, true) { some(events[each(0..events.size)]) } else { none }
+  var before = sample()
+  if was { before.enter(:suspension) }
+
+  role = if event is some(:correction(_)) { manager_role } else { clerk_role }
+  broken = broken_from(before, role, state => {
+    state.edit_ann(ann => ann.account.is_suspended = is_now)
+    if event is some(made) {
+      state.entries.insert("third", entry(made))
+      state.edit_ann(ann => ann.account.bought += made.bought())
+      state.edit_ann(ann => ann.account.corrected += made.corrected())
+    }
+  })
+
+  is_allowed = match event {
+    some(:suspension) => not was and is_now
+    some(:resumption) => was and not is_now
+    else => was == is_now
+  }
+
+  expect broken == if is_allowed { "" } else { "suspensions and resumptions add up" }
+}
+
+test "one reader's entry doesn't suspend another" {
+  broken = broken_by(clerk_role, state => {
+    state.entries.insert("second", entry(:suspension))
+    away = Account { is_suspended: true }
+    state.readers.insert("bo", Reader { name: "Bo", address: "2 Oak St", account: away })
+  })
+
+  expect broken == "suspensions and resumptions add up"
 }
 
 test "the manager can't do a clerk's work" {
