@@ -22,6 +22,7 @@
 7. Only a clerk records readers, purchases, renewals and suspensions. Only the manager schedules
    issues, freezes lists and enters corrections.
 8. I'm suspended just when I have a suspension entry that no resumption has ended.
+9. I'm never deleted, so every entry and every line of a list is about a reader who can be looked up.
 
 ## Other rules
 - A renewal adds issues just as a purchase does, and needs no earlier purchase. Neither ends a
@@ -31,7 +32,7 @@
 - A double that was sent for a reader's last issue counts as one dispatched. The other is never owed,
   even after a renewal.
 - Until an issue is frozen it has no list, and asking for one gets 409. A list may be frozen empty.
-- Readers are never deleted, and two may share a name and an address.
+- Two readers may share a name and an address.
 - There may be 100,000 readers, counting those who have lapsed. One more gets 409.
 - One entry moves at most 10,000 issues. An issue's number is from 0 to 999,999,999.
 - A name or a title is one line of up to 200 bytes, and an address has up to 500. They can't be

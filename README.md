@@ -64,7 +64,7 @@ In another shell:
   their name and address at that time.
 - Each is charged one for a regular issue, and two for a double, or one if that's all they had.
 - A frozen issue and its list never change, so nobody is charged for it again.
-- An entry is never edited or removed.
+- An entry is never edited or removed, and is about a reader who exists. A reader is never deleted.
 - A stored balance equals the reader's purchases and renewals, less their charges in the frozen
   lists, plus their corrections.
 - A suspension entry always suspends its reader, and a resumption always ends that. Nothing else

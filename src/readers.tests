@@ -1,5 +1,5 @@
 import server/scenarios { stored_rows }
-import ./office { add_reader, clerk, details, with_server }
+import ./office { add_reader, clerk, details, manager, with_server }
 
 with scenarios
 
@@ -50,5 +50,13 @@ test "readers are listed in pages, oldest first, and found by part of a name" {
 
     expect clerk().get("/readers?name=ASH").int_at("items.size") == 2
     expect clerk().get("/readers?name=%C3%A9mile").int_at("items.size") == 1
+  })
+}
+
+test "no route deletes a reader" {
+  with_server(() => {
+    ann = add_reader("Ann")
+    for staff in [clerk(), manager()] { expect staff.delete("/readers/{ann}").status() == 405 }
+    expect clerk().get("/readers/{ann}").status() == 200
   })
 }

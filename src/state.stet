@@ -88,6 +88,15 @@ pub State is saved_state.Stored {
     kept_entries_fixed = tx.keeps_rule("an entry never changes", entries_are_fixed)
     proved require kept_entries_fixed
 
+    readers_stay = readers.all_changes(before.readers, (_, _, now) => now is not none)
+    kept_readers = tx.keeps_rule("a reader is never deleted", readers_stay)
+    proved require kept_readers
+
+    // The totals below would miss an entry for nobody if another one canceled it out.
+    has_reader = entries.all_new_values(before.entries, it => it.reader_id, id => readers.has(id))
+    kept_has_reader = tx.keeps_rule("an entry is about a reader", has_reader)
+    proved require kept_has_reader
+
     bought_adds_up = entries.totals_match(
       before.entries,
       key: entry => entry.reader_id,

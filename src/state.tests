@@ -14,6 +14,8 @@ fn sample() -> State {
   state
 }
 
+fn newcomer() -> Reader { Reader { name: "Bo", address: "2 Oak St" } }
+
 fn entry(event: Event) -> Entry { Entry { reader_id: "ann", event, note: "", made: stamp } }
 
 // Returns the first rule that this edit of the sample breaks, or "" if it breaks none.
@@ -103,6 +105,22 @@ test "an entry never changes" {
   expect broken_by(clerk_role, state => state.entries.put("first", entry(:renewal(3)))) == rule
 }
 
+test "a reader is never deleted, even one who has no records" {
+  var before = sample()
+  before.readers.insert("bo", newcomer())
+  expect broken_from(before, clerk_role, state => state.readers.remove(each("ann", "bo")))
+    == "a reader is never deleted"
+}
+
+test "an entry is about a reader" {
+  broken = broken_by(manager_role, state => {
+    state.entries.insert("up", Entry { ..entry(:correction(1)), reader_id: "nobody" })
+    state.entries.insert("down", Entry { ..entry(:correction(-1)), reader_id: "nobody" })
+  })
+
+  expect broken == "an entry is about a reader"
+}
+
 const events: List<Event> = [:purchase(1), :renewal(1), :suspension, :resumption, :correction(1)]
 
 test "only a suspension entry begins a suspension, only a resumption ends one, and each must" {
@@ -133,8 +151,7 @@ test "only a suspension entry begins a suspension, only a resumption ends one, a
 test "one reader's entry doesn't suspend another" {
   broken = broken_by(clerk_role, state => {
     state.entries.insert("second", entry(:suspension))
-    away = Account { is_suspended: true }
-    state.readers.insert("bo", Reader { name: "Bo", address: "2 Oak St", account: away })
+    state.readers.insert("bo", Reader { ..newcomer(), account: Account { is_suspended: true } })
   })
 
   expect broken == "suspensions and resumptions add up"
