@@ -112,6 +112,18 @@ test "a reader is never deleted, even one who has no records" {
     == "a reader is never deleted"
 }
 
+test "there's room for 100,000 readers, and no more" {
+  set_time_limit(120s)
+  var state = sample()
+  while state.readers.size() < 99_999 { state.readers.insert("{state.readers.size()}", newcomer()) }
+  expect broken_from(state, clerk_role, after => after.readers.insert("last", newcomer())) == ""
+
+  state.readers.insert("last", newcomer())
+  expect broken_from(state, clerk_role, after => after.enter(:renewal(1))) == ""
+  expect broken_from(state, clerk_role, after => after.readers.insert("extra", newcomer()))
+    == "The service holds at most 100,000 readers."
+}
+
 test "an entry is about a reader" {
   broken = broken_by(manager_role, state => {
     state.entries.insert("up", Entry { ..entry(:correction(1)), reader_id: "nobody" })

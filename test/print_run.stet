@@ -7,9 +7,9 @@ import tasks
 import web
 
 pub const max_readers = 100_000
-const clerks_at_once = 100
-const clerk_token: Literal = "clerk-token-0123456789"
-const manager_token: Literal = "manager-token-0123456789"
+pub const clerks_at_once = 100
+pub const clerk_token: Literal = "clerk-token-0123456789"
+pub const manager_token: Literal = "manager-token-0123456789"
 
 data Reader is Json { id: Text }
 data Summary is Json { copies: Int }
@@ -19,7 +19,7 @@ Page<T: Json> is Json
 data Totals is Json { bought: Int, dispatched: Int, balance: Int }
 data Report is Json { reconciled: Bool, totals: Totals, readers: List<Reader> }
 
-fn start() -> exec.Child {
+pub fn start() -> exec.Child {
   program = settings.program("PROGRAM") else panic("PROGRAM isn't set")
   options = exec.Start {
     output: :pipe,
@@ -35,7 +35,7 @@ fn start() -> exec.Child {
   server
 }
 
-fn client(token: Str) -> web.Client {
+pub fn client(token: Str) -> web.Client {
   url = settings.url("URL") else panic("URL isn't set")
   web.Client { site: web.site(url), auth: web.bearer_from_secret(copy token, url), timeout: 120s }
 }
@@ -60,7 +60,7 @@ fn fill(clerk: web.Client, count: Int) {
   if clerk.send("/readers", one_more).status() != 409 { panic("the limit on readers isn't kept") }
 }
 
-fn freeze(manager: web.Client, number: Int, count: Int) {
+pub fn freeze(manager: web.Client, number: Int, count: Int) {
   summary = manager.post_json<Summary>("/issues/{number}/freeze", "\{}")
   if summary.copies != count { panic("the list has {summary.copies} copies") }
 }
