@@ -69,10 +69,13 @@ In another shell:
   lists, plus their corrections.
 - A suspension entry always suspends its reader, and a resumption always ends that. Nothing else
   does either.
+- Only a change with a clerk's role adds or amends a reader, or records a purchase, a renewal, a
+  suspension or a resumption. Only one with the manager's changes the schedule, freezes a list or
+  enters a correction. Which role a token gets is only tested.
 
 It's also proved that an account takes any correction that it can cover and refuses any other.
 
-**Checked at run time:** no balance is negative, and each change is made by the right role.
+**Checked at run time:** no balance is negative.
 
 **Only tested:** signing in, that a route stores what it was sent and shows what's stored, the
 reconciliation report's sums, and what happens when requests race, the disk fails or the power is

@@ -10,7 +10,25 @@ import ./account { Event }
 pub const clerk_role = 1
 pub const manager_role = 2
 
+claim clerk_role != manager_role
+
+// Each change starts by calling this on `tx.role`. Its `Clerk` or `Manager` has passed already, but
+// a proof doesn't know that the change is made for that same caller.
+pub fn require_role(role: Int, needed: Int) {
+  claim fails == (role != needed)
+
+  if role == needed { return }
+  if needed == clerk_role {
+    fail error.new(403, "Only a clerk may do this.", code: "forbidden")
+  }
+
+  fail error.new(403, "Only the circulation manager may do this.", code: "forbidden")
+}
+
 pub fn role_that_records(event: Event) -> Int {
+  // Both the routes and the rules ask this function, so only its claim would notice a slip.
+  claim result == if event is :correction(_) { manager_role } else { clerk_role }
+
   match event {
     :purchase(_) | :renewal(_) | :suspension | :resumption => clerk_role
     :correction(_) => manager_role
@@ -42,10 +60,7 @@ pub check Clerk { pub readonly caller: SignedIn<Text> }
 pub Clerk is verbs.Caller<Text> {
   checks = ["clerk"]
   fn admit(take by: SignedIn<Text>, _given: (), edit _tx: verbs.NoDatabase) -> Clerk {
-    if by.role != clerk_role {
-      fail error.new(403, "Only a clerk may do this.", code: "forbidden")
-    }
-
+    require_role(by.role, clerk_role)
     Clerk { caller: by }
   }
 }
@@ -55,10 +70,7 @@ pub check Manager { pub readonly caller: SignedIn<Text> }
 pub Manager is verbs.Caller<Text> {
   checks = ["manager"]
   fn admit(take by: SignedIn<Text>, _given: (), edit _tx: verbs.NoDatabase) -> Manager {
-    if by.role != manager_role {
-      fail error.new(403, "Only the circulation manager may do this.", code: "forbidden")
-    }
-
+    require_role(by.role, manager_role)
     Manager { caller: by }
   }
 }

@@ -14,6 +14,14 @@ test "only a clerk's token adds a reader" {
   })
 }
 
+test "the wrong role is told who may do it, before its body is read" {
+  with_server(() => {
+    expect manager().post("/readers", "\{}").text_at("message") == "Only a clerk may do this."
+    expect clerk().post("/issues", "\{}").text_at("message")
+      == "Only the circulation manager may do this."
+  })
+}
+
 test "the server won't start if one token has both roles" {
   both = ["CLERK_TOKENS=cleo:one-token-0123456789", "MANAGER_TOKENS=meg:one-token-0123456789"]
   scenarios.run(main.main, autostart: false, settings: both, () => {

@@ -3,7 +3,7 @@ import error
 import json { Json }
 import server/http { Created, Reply, Request, Response, SignedIn }
 import server/verbs { Verbs }
-import ./access { Clerk, Manager }
+import ./access { Clerk, Manager, require_role, role_that_records }
 import ./account { Adjustment, Event, Quantity }
 import ./paging { PageView, Wanted }
 import ./state { database, Entry, Note, Stamp }
@@ -77,6 +77,7 @@ fn record(
   note: Note,
 ) -> Response {
   database.write(request, caller, (state, tx) => {
+    require_role(tx.role, role_that_records(event))
     var reader = state.reader(reader_id)
     reader.account.apply(event) catch refusal {
       fail error.conflict("{refusal.message}", code: "{refusal}")

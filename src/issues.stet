@@ -4,7 +4,7 @@ import json { Json }
 import time
 import server/http { Created, Reply, Request, Response, SignedIn }
 import server/verbs { Verbs }
-import ./access { Manager }
+import ./access { Manager, manager_role, require_role }
 import ./account { IssueKind }
 import ./paging { PageView, Wanted }
 import ./state { database, Issue, IssueNumber, Name, State }
@@ -38,7 +38,8 @@ data NewIssue is Json {
 }
 
 fn add(manager: Manager, request: Request, new: NewIssue) -> Response {
-  database.write(request, manager.caller, (state, _) => {
+  database.write(request, manager.caller, (state, tx) => {
+    require_role(tx.role, manager_role)
     if state.issues.has(new.number) {
       fail error.conflict("Another issue has that number.", code: "number_taken")
     }
@@ -79,7 +80,8 @@ fn amend(
   number: IssueNumber,
   patch: http.Patch<Plan>,
 ) -> Response {
-  database.write(request, manager.caller, (state, _) => {
+  database.write(request, manager.caller, (state, tx) => {
+    require_role(tx.role, manager_role)
     var issue = unfrozen(state, number)
     plan = patch.applied_to(Plan { title: issue.title, date: issue.date, kind: issue.kind })
     issue.title = plan.title
@@ -91,7 +93,8 @@ fn amend(
 }
 
 fn cancel(manager: Manager, request: Request, number: IssueNumber) -> Response {
-  database.write(request, manager.caller, (state, _) => {
+  database.write(request, manager.caller, (state, tx) => {
+    require_role(tx.role, manager_role)
     _ = unfrozen(state, number)
     state.issues.remove(number)
     http.empty(204)

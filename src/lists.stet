@@ -3,7 +3,7 @@ import error
 import json { Json }
 import server/http { Request, Response, SignedIn }
 import server/verbs { Verbs }
-import ./access { Manager }
+import ./access { Manager, manager_role, require_role }
 import ./account { IssueKind }
 import ./paging { PageView, Wanted }
 import ./state { database, is_owed, IssueNumber, Label, Stamp, State }
@@ -22,6 +22,7 @@ data Summary is Json { issue: Int, copies: Int, frozen_by: Text, frozen_at: Mome
 // A repeat saves nothing. It gets the first freeze's summary, with 200 in place of 201.
 fn freeze(manager: Manager, request: Request, number: IssueNumber) -> Response {
   database.write(request, manager.caller, (state, tx) => {
+    require_role(tx.role, manager_role)
     var issue = state.issue(number)
     if issue.frozen is some(earlier) { return http.json_of(200, summary(state, number, earlier)) }
 

@@ -3,7 +3,7 @@ import json { Json }
 import unicode
 import server/http { Created, Reply, Request, Response, SignedIn }
 import server/verbs { Verbs }
-import ./access { Clerk }
+import ./access { Clerk, clerk_role, require_role }
 import ./paging { PageSize, PageView }
 import ./state { Address, database, Name, Reader }
 
@@ -29,6 +29,7 @@ fn view(id: Str, reader: Reader) -> ReaderView {
 
 fn add(clerk: Clerk, request: Request, details: Details) -> Response {
   database.write(request, clerk.caller, (state, tx) => {
+    require_role(tx.role, clerk_role)
     id = tx.new_id()
     reader = Reader { name: details.name, address: details.address }
     state.readers.insert(id, reader)
@@ -52,7 +53,8 @@ fn show(_: SignedIn<Text>, request: Request, id: Str) -> ReaderView {
 }
 
 fn amend(clerk: Clerk, request: Request, id: Str, patch: http.Patch<Details>) -> Response {
-  database.write(request, clerk.caller, (state, _) => {
+  database.write(request, clerk.caller, (state, tx) => {
+    require_role(tx.role, clerk_role)
     var reader = state.reader(id)
     details = patch.applied_to(Details { name: reader.name, address: reader.address })
     reader.name = details.name

@@ -197,22 +197,27 @@ fn lists_everyone_owed(before: State, after: State, number: Int) -> Bool {
   })
 }
 
-// Each route has already refused the wrong role. These rules are for one that forgets to.
-fn guard_roles(before: State, after: State, edit tx: Tx) {
+// Each route has already refused the wrong role. One that forgets to can't prove these rules.
+inline fn guard_roles(before: State, after: State, edit tx: Tx) {
   role = tx.role
   same_details = after.readers.all_changes(before.readers, (_, was, now) => {
     was?.name == now?.name and was?.address == now?.address
   })
 
-  tx.guard_rule("only a clerk keeps a reader's details", role == clerk_role or same_details)
+  details_by_clerk = role == clerk_role or same_details
+  kept_details = tx.keeps_rule("only a clerk keeps a reader's details", details_by_clerk)
+  proved require kept_details
 
   by_own_role = after.entries.all_new_values(
     before.entries,
     entry => entry.event,
     event => role == access.role_that_records(event),
   )
-  tx.guard_rule("each entry is made by its own role", by_own_role)
+  kept_own_role = tx.keeps_rule("each entry is made by its own role", by_own_role)
+  proved require kept_own_role
 
   same_issues = after.issues.all_changes(before.issues, (_, _, _) => false)
-  tx.guard_rule("only the manager keeps the schedule", role == manager_role or same_issues)
+  issues_by_manager = role == manager_role or same_issues
+  kept_schedule = tx.keeps_rule("only the manager keeps the schedule", issues_by_manager)
+  proved require kept_schedule
 }

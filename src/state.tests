@@ -176,6 +176,15 @@ test "the manager can't do a clerk's work" {
     == "each entry is made by its own role"
 }
 
+test "a change with neither role can't do anyone's work" {
+  role = each(0, 3)
+  expect broken_by(role, state => state.readers.insert("bo", newcomer()))
+    == "only a clerk keeps a reader's details"
+  expect broken_by(role, state => state.enter(each(Event.purchase(1), :suspension, :correction(1))))
+    == "each entry is made by its own role"
+  expect broken_by(role, state => state.send(label(2))) == "only the manager keeps the schedule"
+}
+
 test "a clerk can't do the manager's work" {
   expect broken_by(manager_role, state => state.issues.remove(1)) == ""
   expect broken_by(clerk_role, state => state.issues.remove(1))
