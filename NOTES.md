@@ -23,6 +23,7 @@
    issues, freezes lists and enters corrections.
 8. I'm suspended just when I have a suspension entry that no resumption has ended.
 9. I'm never deleted, so every entry and every line of a list is about a reader who can be looked up.
+10. An entry or a freeze says who made it, and when.
 
 ## Other rules
 - A renewal adds issues just as a purchase does, and needs no earlier purchase. Neither ends a

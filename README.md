@@ -72,6 +72,7 @@ In another shell:
 - Only a change with a clerk's role adds or amends a reader, or records a purchase, a renewal, a
   suspension or a resumption. Only one with the manager's changes the schedule, freezes a list or
   enters a correction. Which role a token gets is only tested.
+- An entry or a freeze is stored with the user and the time of the change that made it.
 
 It's also proved that an account takes any correction that it can cover and refuses any other.
 

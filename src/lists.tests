@@ -1,6 +1,9 @@
 import tasks
-import server/scenarios { kill, start }
-import ./office { balance, clerk, freeze_issue, manager, schedule, subscriber, with_server }
+import time
+import server/scenarios { checkpoint, kill, start, wait }
+import ./office {
+  balance, clerk, freeze_issue, manager, schedule, signed_in, subscriber, with_server,
+}
 
 with scenarios
 
@@ -62,6 +65,23 @@ test "nothing that happens later changes a frozen list, or charges for it again"
     schedule(2, "regular")
     _ = freeze_issue(2)
     expect clerk().get("/issues/2/list").text_at("items.0.address") == "2 Oak St"
+  })
+}
+
+test "a list says who froze it and when, whoever repeats the freeze" {
+  with_server(() => {
+    for number in 1..=2 { schedule(number, "regular") }
+    wait(1m)
+    began = Moment.from_ms(checkpoint().at)
+    first = freeze_issue(1)
+    expect first.text_at("frozen_by") == "meg"
+    expect time.parse(first.text_at("frozen_at")) is some(at)
+      and began <= at <= Moment.from_ms(checkpoint().at)
+
+    wait(1m)
+    deputy = signed_in("max")
+    expect deputy.post("/issues/1/freeze", "").body == first.body
+    expect deputy.post("/issues/2/freeze", "").text_at("frozen_by") == "max"
   })
 }
 

@@ -5,7 +5,7 @@ import ./main
 
 pub const staff_settings: List<Str> = [
   "CLERK_TOKENS=cleo:cleo-token-0123456789,carl:carl-token-0123456789",
-  "MANAGER_TOKENS=meg:meg-token-0123456789",
+  "MANAGER_TOKENS=meg:meg-token-0123456789,max:max-token-0123456789",
 ]
 
 pub fn with_server(scene: fn()) { scenarios.run(main.main, settings: staff_settings, scene) }

@@ -176,6 +176,7 @@ pub State is saved_state.Stored {
     )
 
     guard_roles(before, after, edit tx)
+    guard_stamps(before, after, edit tx)
   }
 }
 
@@ -220,4 +221,14 @@ inline fn guard_roles(before: State, after: State, edit tx: Tx) {
   issues_by_manager = role == manager_role or same_issues
   kept_schedule = tx.keeps_rule("only the manager keeps the schedule", issues_by_manager)
   proved require kept_schedule
+}
+
+// This doesn't call `Stamp.of`, as the routes do, so that one slip can't change both.
+inline fn guard_stamps(before: State, after: State, edit tx: Tx) {
+  truth = Stamp { by: tx.user_id, at: tx.now }
+  are_true = after.entries.all_new_values(before.entries, it => it.made, made => made == truth)
+    and after.issues.all_changes(before.issues, (_, _, now) => (now?.frozen else truth) == truth)
+
+  kept_stamps = tx.keeps_rule("a record says who made it, and when", are_true)
+  proved require kept_stamps
 }

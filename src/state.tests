@@ -169,6 +169,22 @@ test "one reader's entry doesn't suspend another" {
   expect broken == "suspensions and resumptions add up"
 }
 
+test "a record says who made it, and when" {
+  rule = "a record says who made it, and when"
+  forged = each(Stamp { ..stamp, by: "carl" }, Stamp { ..stamp, at: Moment.epoch() + 1s })
+  by_entry = broken_by(clerk_role, state => {
+    state.enter(:renewal(1))
+    expect state.entries.update("second", second => second.made = forged)
+  })
+
+  by_freeze = broken_by(manager_role, state => {
+    state.send(label(2))
+    expect state.issues.update(1, issue => issue.frozen = forged)
+  })
+
+  expect by_entry == rule and by_freeze == rule
+}
+
 test "the manager can't do a clerk's work" {
   expect broken_by(manager_role, state => state.edit_ann(ann => ann.address = "2 Oak St"))
     == "only a clerk keeps a reader's details"
