@@ -1,9 +1,9 @@
-// The report that sets every balance beside the records behind it. It adds up the entries and the
-// frozen lists afresh, so that it would show an account that had drifted from them.
+// The report that sets every balance beside the records behind it.
 import format
 import json { Json }
 import server/http { Request, SignedIn }
 import server/verbs { Verbs }
+import ./figures { Figures, figures_by_reader }
 import ./state { database, State }
 
 pub fn add_routes(edit router: http.Router<Text>) {
@@ -14,11 +14,6 @@ pub fn add_routes(edit router: http.Router<Text>) {
 fn show(_: SignedIn<Text>, request: Request) -> Report {
   database.read(request, state => reconcile(state))
 }
-
-data Figures { bought: Int = 0, dispatched: Int = 0, corrections: Int = 0, balance: Int = 0 }
-
-// How far the balance is above what the records call for.
-fn Figures.difference(self) -> Int { @balance - (@bought - @dispatched + @corrections) }
 
 data ReaderLine { id: Text, figures: format.Flat<Figures>, difference: Int }
 data IssueLine { number: Int, copies: Int = 0, charged: Int = 0 }
@@ -49,28 +44,6 @@ fn reconcile(state: State) -> Report {
     issues: frozen_issues(state),
     readers,
   }
-}
-
-// A record whose reader was missing would get a line too, with a balance of 0.
-fn figures_by_reader(state: State) -> Map<Text, Figures> {
-  var by_reader = Map<Text, Figures>()
-  for row in state.readers.all() {
-    by_reader[row.key()] = Figures { balance: row.value().account.balance() }
-  }
-
-  for row in state.entries.all() {
-    entry = row.value()
-    edit figures = by_reader.get_or_insert(entry.reader_id, Figures {})
-    figures.bought += entry.event.bought()
-    figures.corrections += entry.event.corrected()
-  }
-
-  for row in state.labels.all() {
-    label = row.value()
-    by_reader.get_or_insert(label.reader_id, Figures {}).dispatched += label.charged
-  }
-
-  by_reader
 }
 
 fn frozen_issues(state: State) -> List<IssueLine> {
