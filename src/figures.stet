@@ -15,6 +15,13 @@ pub spec fn Figures.are_true(self, state: State, id: Text) -> Bool {
     and @balance == stored_balance(state, id)
 }
 
+// The spec's own rule: a balance is what was bought, less what was dispatched, plus corrections.
+pub spec fn is_balance_right(state: State, id: Text) -> Bool {
+  (entries, labels) = (state.entries.contents(), state.labels.contents())
+  stored_balance(state, id)
+    == bought_in(entries, id) - charged_in(labels, id) + corrected_in(entries, id)
+}
+
 spec fn bought_in(entries: SpecMap<Text, Entry>, id: Text) -> Int {
   entries.entry_list().sum(it => if it.value.reader_id == id { it.value.event.bought() } else { 0 })
 }
@@ -34,7 +41,7 @@ spec fn stored_balance(state: State, id: Text) -> Int {
   reader.account.bought - reader.account.dispatched + reader.account.corrected
 }
 
-pub spec fn figures_of(by_reader: Map<Text, Figures>, id: Text) -> Figures {
+spec fn figures_of(by_reader: Map<Text, Figures>, id: Text) -> Figures {
   by_reader.get(id) else Figures {}
 }
 

@@ -3,7 +3,7 @@ import format
 import json { Json }
 import server/http { Request, SignedIn }
 import server/verbs { Verbs }
-import ./figures { Figures, figures_by_reader }
+import ./figures { Figures, figures_by_reader, is_balance_right }
 import ./state { database, State }
 
 pub fn add_routes(edit router: http.Router<Text>) {
@@ -27,23 +27,72 @@ data Report is Json {
 }
 
 fn reconcile(state: State) -> Report {
-  var totals = Figures {}, readers = List<ReaderLine>()
-  for id, figures in figures_by_reader(state) {
-    totals.bought += figures.bought
-    totals.dispatched += figures.dispatched
-    totals.corrections += figures.corrections
-    totals.balance += figures.balance
-    readers.push(ReaderLine { id, figures: format.Flat(figures), difference: figures.difference() })
-  }
+  // A wrong balance is never passed over, and a right one is never blamed.
+  claim every id: Text { result.mismatched.has(id) == not is_balance_right(state, id) }
+  claim result.reconciled == every id: Text { is_balance_right(state, id) }
 
+  claim are_true_lines(result.readers, state)
+  claim are_totals_of(result.totals, result.readers)
+
+  readers = reader_lines(state)
   mismatched = readers.filter(line => line.difference != 0).map(line => copy line.id)
   Report {
     reconciled: mismatched.is_empty(),
     mismatched,
-    totals,
+    totals: totals_of(readers),
     issues: frozen_issues(state),
     readers,
   }
+}
+
+// Each line is right, nobody has two, and no reader or record is left out.
+spec fn are_true_lines(lines: [ReaderLine], state: State) -> Bool {
+  (every line in lines { line.is_true(state) })
+    and (every i in 0..lines.size {
+      every j in 0..i { lines[i].id != lines[j].id }
+    })
+    and every id: Text {
+      (any line in lines { line.id == id })
+        or (state.readers.row(id) is none and Figures {}.are_true(state, id))
+    }
+}
+
+spec fn ReaderLine.is_true(self, state: State) -> Bool {
+  shown = @figures.value
+  shown.are_true(state, @id)
+    and @difference == shown.balance - (shown.bought - shown.dispatched + shown.corrections)
+}
+
+fn reader_lines(state: State) -> List<ReaderLine> {
+  claim are_true_lines(result, state)
+
+  figures_by_reader(state).map((id, figures) => {
+    ReaderLine { id, figures: format.Flat(figures), difference: figures.difference() }
+  })
+}
+
+spec fn are_totals_of(totals: Figures, lines: [ReaderLine]) -> Bool {
+  totals.bought == lines.sum(line => line.figures.value.bought)
+    and totals.dispatched == lines.sum(line => line.figures.value.dispatched)
+    and totals.corrections == lines.sum(line => line.figures.value.corrections)
+    and totals.balance == lines.sum(line => line.figures.value.balance)
+}
+
+fn totals_of(lines: [ReaderLine]) -> Figures {
+  claim are_totals_of(result, lines)
+
+  var totals = Figures {}
+  for done, line in lines {
+    invariant are_totals_of(totals, lines[..done])
+
+    figures = line.figures.value
+    totals.bought += figures.bought
+    totals.dispatched += figures.dispatched
+    totals.corrections += figures.corrections
+    totals.balance += figures.balance
+  }
+
+  totals
 }
 
 fn frozen_issues(state: State) -> List<IssueLine> {
