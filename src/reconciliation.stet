@@ -4,7 +4,7 @@ import json { Json }
 import server/http { Request, SignedIn }
 import server/verbs { Verbs }
 import ./figures { Figures, figures_by_reader, is_balance_right }
-import ./state { database, State }
+import ./state { database, Label, State }
 
 pub fn add_routes(edit router: http.Router<Text>) {
   // The report reads every list that was ever frozen, so it takes longer each year.
@@ -33,6 +33,7 @@ fn reconcile(state: State) -> Report {
 
   claim are_true_lines(result.readers, state)
   claim are_totals_of(result.totals, result.readers)
+  claim are_true_issues(result.issues, state)
 
   readers = reader_lines(state)
   mismatched = readers.filter(line => line.difference != 0).map(line => copy line.id)
@@ -95,18 +96,69 @@ fn totals_of(lines: [ReaderLine]) -> Figures {
   totals
 }
 
+// Each frozen issue has one line, which is right, and no other issue has any.
+spec fn are_true_issues(lines: [IssueLine], state: State) -> Bool {
+  (every line in lines { line.is_true(state) })
+    and (every i in 0..lines.size {
+      every j in 0..i { lines[i].number != lines[j].number }
+    })
+    and every number: Int {
+      (any line in lines { line.number == number }) == is_frozen(state, number)
+    }
+}
+
+spec fn is_frozen(state: State, number: Int) -> Bool {
+  state.issues.row(number)?.frozen is not none
+}
+
+spec fn IssueLine.is_true(self, state: State) -> Bool {
+  @copies == list_of(state, @number).size() and @charged == charges(list_of(state, @number))
+}
+
+spec fn list_of(state: State, number: Int) -> SpecMap<(Int, Text), Label> {
+  state.labels.contents().filter((key, _) => key.0 == number)
+}
+
+spec fn charges(list: SpecMap<(Int, Text), Label>) -> Int {
+  list.entry_list().sum(it => it.value.charged)
+}
+
 fn frozen_issues(state: State) -> List<IssueLine> {
+  claim are_true_issues(result, state)
+
   var lines = List<IssueLine>()
   for issue in state.issues.all() {
-    if issue.value().frozen is none { continue }
-    var line = IssueLine { number: issue.key() }
-    for label in state.labels.all().under(issue.key()) {
-      line.copies += 1
-      line.charged += label.value().charged
+    invariant every line in lines { line.is_true(state) }
+    invariant every i in 0..lines.size {
+      every j in 0..i { lines[i].number != lines[j].number }
     }
 
-    lines.push(line)
+    invariant every number: Int {
+      (any line in lines { line.number == number })
+        == (is_frozen(state, number) and not _rest.rows_left().has(number))
+    }
+
+    if issue.value().frozen is not none { lines.push(issue_line(state, issue.key())) }
   }
 
   lines
+}
+
+fn issue_line(state: State, number: Int) -> IssueLine {
+  claim result.number == number and result.is_true(state)
+
+  spec list = list_of(state, number)
+  spec var left = list
+  var line = IssueLine { number }
+  for label in state.labels.all().under(number) {
+    invariant left == _rest.rows_left()
+    invariant line.copies + left.size() == list.size()
+    invariant line.charged + charges(left) == charges(list)
+
+    spec left = left.without(label.key())
+    line.copies += 1
+    line.charged += label.value().charged
+  }
+
+  line
 }
