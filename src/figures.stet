@@ -9,17 +9,43 @@ pub fn Figures.difference(self) -> Int { @balance - (@bought - @dispatched + @co
 
 // Whether these are the figures that the stored rows give for that reader.
 pub spec fn Figures.are_true(self, state: State, id: Text) -> Bool {
-  @bought == bought_in(state.entries.contents(), id)
-    and @corrections == corrected_in(state.entries.contents(), id)
-    and @dispatched == charged_in(state.labels.contents(), id)
+  @bought == bought_by(state, id)
+    and @corrections == corrected_for(state, id)
+    and @dispatched == charged_to(state, id)
     and @balance == stored_balance(state, id)
 }
 
 // The spec's own rule: a balance is what was bought, less what was dispatched, plus corrections.
 pub spec fn is_balance_right(state: State, id: Text) -> Bool {
-  (entries, labels) = (state.entries.contents(), state.labels.contents())
   stored_balance(state, id)
-    == bought_in(entries, id) - charged_in(labels, id) + corrected_in(entries, id)
+    == bought_by(state, id) - charged_to(state, id) + corrected_for(state, id)
+}
+
+// `State.rules` proves that every change keeps this true.
+pub spec fn all_balances_right(state: State) -> Bool {
+  every id: Text { is_balance_right(state, id) }
+}
+
+pub proof fn a_new_magazine_reconciles() { claim all_balances_right(State {}) }
+
+// Each sum has two forms. A proof follows a table's `sum` through the routes' edits, and a sum over
+// its contents through the loops below.
+spec fn bought_by(state: State, id: Text) -> Int {
+  claim result == bought_in(state.entries.contents(), id)
+
+  state.entries.sum(entry => if entry.reader_id == id { entry.event.bought() } else { 0 })
+}
+
+spec fn corrected_for(state: State, id: Text) -> Int {
+  claim result == corrected_in(state.entries.contents(), id)
+
+  state.entries.sum(entry => if entry.reader_id == id { entry.event.corrected() } else { 0 })
+}
+
+spec fn charged_to(state: State, id: Text) -> Int {
+  claim result == charged_in(state.labels.contents(), id)
+
+  state.labels.sum(label => if label.reader_id == id { label.charged } else { 0 })
 }
 
 spec fn bought_in(entries: SpecMap<Text, Entry>, id: Text) -> Int {

@@ -3,7 +3,7 @@ import format
 import json { Json }
 import server/http { Request, SignedIn }
 import server/verbs { Verbs }
-import ./figures { Figures, figures_by_reader, is_balance_right }
+import ./figures { all_balances_right, Figures, figures_by_reader, is_balance_right }
 import ./state { database, Label, State }
 
 pub fn add_routes(edit router: http.Router<Text>) {
@@ -29,7 +29,7 @@ data Report is Json {
 fn reconcile(state: State) -> Report {
   // A wrong balance is never passed over, and a right one is never blamed.
   claim every id: Text { result.mismatched.has(id) == not is_balance_right(state, id) }
-  claim result.reconciled == every id: Text { is_balance_right(state, id) }
+  claim result.reconciled == all_balances_right(state)
 
   claim are_true_lines(result.readers, state)
   claim are_totals_of(result.totals, result.readers)

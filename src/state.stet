@@ -5,6 +5,7 @@ import server/saved_state { Tx }
 import server/store
 import ./access { clerk_role, manager_role }
 import ./account { Account, Charge, Event, IssueKind }
+import ./figures { all_balances_right }
 
 pub type Name = Text
   where it.size <= 200 and is_label(it) and not it.has('\n'),
@@ -177,6 +178,11 @@ pub State is saved_state.Stored {
 
     guard_roles(before, after, edit tx)
     guard_stamps(before, after, edit tx)
+
+    // The rules above only read what has changed. This says what they come to, over all the rows.
+    if not tx.skips_proof {
+      proved require if all_balances_right(before) { all_balances_right(after) }
+    }
   }
 }
 
