@@ -123,3 +123,24 @@ pub fn Account.apply(edit self, event: Event) {
     }
   }
 }
+
+// The claims above say nothing of a call that panics, as one would if it overdrew an Account and
+// broke its `where`. These two are never called. They prove that it doesn't come to that.
+pub fn dispatch_never_overdraws(edit account: Account, kind: IssueKind) {
+  require account.is_far_from_overflow()
+  claim never panics
+
+  _ = account.dispatch(kind)
+}
+
+pub fn apply_never_overdraws(edit account: Account, event: Event) {
+  require account.is_far_from_overflow()
+  claim never panics
+
+  account.apply(event)
+}
+
+// It would take a hundred billion of the largest entries to leave this range.
+fn Account.is_far_from_overflow(self) -> Bool {
+  @bought <= 1 << 50 and -(1 << 50) <= @corrected <= 1 << 50
+}
