@@ -43,3 +43,21 @@ pub fn subscriber(name: Str, issues: Int) -> Text {
   expect clerk().post("/readers/{id}/purchases", sale).status() == 201
   id
 }
+
+// Reads a whole list, `limit` items at a time, and returns each item's JSON. Every page but the
+// last has to be full, and the last can't be empty unless it's the first.
+pub fn read_pages(path: Str, limit: Int) -> List<Text> {
+  var items = List<Text>(), from = ""
+  loop {
+    page = clerk().get("{path}{if path.has('?') { "&" } else { "?" }}limit={limit}&from={from}")
+    size = page.int_at("items.size")
+    for at in 0..size { items.push(page.json_at("items.{at}")) }
+    if page.json_at("next") == "null" {
+      expect size <= limit and (size > 0 or from == "")
+      return items
+    }
+
+    expect size == limit and page.text_at("next") != from
+    from = page.text_at("next")
+  }
+}
