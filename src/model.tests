@@ -1,13 +1,17 @@
 // Runs generated actions on the server and on a plain model, and compares them after each one. The
 // model is written from the spec and NOTES.md, and calls nothing of the server's.
+import json { Json }
 import server/scenarios { power_loss, start }
-import ./office { add_reader, clerk, freeze_issue, manager, schedule, with_server }
+import ./office { add_reader, clerk, manager, signed_in, with_server }
 
-type Who = Int where 0 <= it <= 1
+type Who = Int where 0 <= it <= 3  // It counts round the readers that there are so far.
 type Number = Int where 0 <= it <= 3
 type Few = Int where 1 <= it <= 3
+type Kind = regular | double
+type Boss = meg | max
 
 type Action =
+  | join(Few)
   | buy(Who, Few)
   | renew(Who, Few)
   | credit(Who, Few)
@@ -15,74 +19,138 @@ type Action =
   | suspend(Who)
   | resume(Who)
   | move_house(Who, Few)
-  | mark_double(Number)
-  | freeze(Number)
+  | rename(Who, Few)
+  | schedule(Number, Kind)
+  | mark(Number, Kind)
+  | cancel(Number)
+  | freeze(Number, Boss)
   | lose_power
 
 type Actions = List<Action> where it.size <= 30
 
-data ModelReader { id: Text, left: Int = 0, is_away: Bool = false, address: Text = "1 Elm St" }
-data ModelCopy { reader: Text, address: Text, charged: Int }
-data ModelIssue { is_double: Bool, list: List<ModelCopy>? = none }
-data Model { readers: List<ModelReader>, issues: List<ModelIssue> }
+// The model keeps its data in the shapes that the routes show it in.
+data Reader is Json { id: Text, name: Text, address: Text, balance: Int, suspended: Bool }
+data Entry is Json { kind: Text, issues: Int, note: Text, by: Text }
+data Issue is Json { number: Int, kind: Kind, frozen_at: Text? = none }
+data Sent is Json { issue: Int, reader: Text, name: Text, address: Text, charged: Int }
+data Line is Json { id: Text, bought: Int, dispatched: Int, corrections: Int, balance: Int }
+data IssueLine is Json { number: Int, copies: Int, charged: Int }
 
-fn ModelReader.sell(edit self, route: Str, issues: Int) {
-  expect clerk().post("/readers/{@id}/{route}", "\{\"issues\":{issues}}").status() == 201
-  @left += issues
+data Model {
+  readers: List<Reader> = [],
+  entries: List<(Text, Entry)> = [],  // each with its reader's id
+  issues: Map<Int, Issue> = Map(),
+  frozen_by: Map<Int, Boss> = Map(),
+  sent: List<Sent> = [],
 }
 
-fn ModelReader.correct(edit self, issues: Int) {
-  reply = manager().post("/readers/{@id}/corrections", "\{\"issues\":{issues},\"note\":\"typo\"}")
-  is_covered = @left + issues >= 0
-  expect reply.status() == if is_covered { 201 } else { 409 }
-  if is_covered { @left += issues }
+fn Model.join(edit self, name: Str) {
+  id = add_reader(name)
+  @readers.push(Reader { id, name, address: "1 Elm St", balance: 0, suspended: false })
 }
 
-fn ModelReader.set_away(edit self, route: Str, is_away: Bool) {
-  reply = clerk().post("/readers/{@id}/{route}", "\{}")
-  expect reply.status() == if @is_away == is_away { 409 } else { 201 }
-  @is_away = is_away
-}
+fn Model.enter(edit self, who: Who, kind: Str, issues: Int) {
+  edit reader = @readers[who % @readers.size]
+  by = if kind == "correction" { "meg" } else if who % 2 == 0 { "cleo" } else { "carl" }
+  note = "note {@entries.size}"
+  var body = json.object().put("note", note)
+  if issues != 0 { body = body.put("issues", issues) }
+  reply = signed_in(by).post("/readers/{reader.id}/{kind}s", body.finish())
 
-fn ModelReader.move_to(edit self, address: Str) {
-  expect clerk().patch("/readers/{@id}", "\{\"address\":\"{address}\"}").status() == 200
-  @address = address
-}
-
-fn Model.mark_double(edit self, number: Number) {
-  is_open = @issues[number].list is none
-  reply = manager().patch("/issues/{number}", `{"kind":"double"}`)
-  expect reply.status() == if is_open { 200 } else { 409 }
-  if is_open { @issues[number].is_double = true }
-}
-
-fn Model.freeze(edit self, number: Number) {
-  is_open = @issues[number].list is none
-  expect freeze_issue(number).status() == if is_open { 201 } else { 200 }
-  if not is_open { return }
-
-  var list = List<ModelCopy>()
-  for edit reader in @readers {
-    if reader.is_away or reader.left == 0 { continue }
-    charged = if @issues[number].is_double and reader.left > 1 { 2 } else { 1 }
-    reader.left -= charged
-    list.push(ModelCopy { reader: reader.id, address: reader.address, charged })
+  is_allowed = match kind {
+    "suspension" => not reader.suspended
+    "resumption" => reader.suspended
+    else => reader.balance + issues >= 0
   }
 
-  @issues[number].list = list
+  expect reply.status() == if is_allowed { 201 } else { 409 }
+  if not is_allowed { return }
+
+  reader.balance += issues
+  if kind is "suspension" | "resumption" { reader.suspended = not reader.suspended }
+  expect reply.int_at("balance") == reader.balance
+  @entries.push((reader.id, Entry { kind, issues, note, by }))
 }
+
+fn Model.amend(edit self, who: Who, field: Str, value: Str) {
+  edit reader = @readers[who % @readers.size]
+  body = json.object().put(field, value).finish()
+  expect clerk().patch("/readers/{reader.id}", body).status() == 200
+  if field == "name" { reader.name = value } else { reader.address = value }
+}
+
+fn Model.schedule(edit self, number: Number, kind: Kind) {
+  plan = json.object().put("number", number).put("title", "Spring").put("date", "2027-04-01")
+  reply = manager().post("/issues", plan.put("kind", kind.name).finish())
+  expect reply.status() == if @issues.has(number) { 409 } else { 201 }
+  if not @issues.has(number) { @issues[number] = Issue { number, kind } }
+}
+
+// What a change to an issue's plan should get.
+fn Model.status_of_change(self, number: Number, if_open: Int) -> Int {
+  if not @issues.has(number) { 404 } else if @frozen_by.has(number) { 409 } else { if_open }
+}
+
+fn Model.mark(edit self, number: Number, kind: Kind) {
+  status = @status_of_change(number, if_open: 200)
+  expect manager().patch("/issues/{number}", "\{\"kind\":\"{kind.name}\"}").status() == status
+  if status == 200 { @issues[number].kind = kind }
+}
+
+fn Model.cancel(edit self, number: Number) {
+  status = @status_of_change(number, if_open: 204)
+  expect manager().delete("/issues/{number}").status() == status
+  if status == 204 { _ = @issues.swap_remove(number) }
+}
+
+fn Model.freeze(edit self, number: Number, boss: Boss) {
+  reply = signed_in(boss.name).post("/issues/{number}/freeze", "")
+  if not @issues.has(number) {
+    expect reply.status() == 404
+    return
+  }
+
+  expect reply.status() == if @frozen_by.has(number) { 200 } else { 201 }
+  if not @frozen_by.has(number) {
+    @frozen_by[number] = boss
+    @issues[number].frozen_at = reply.text_at("frozen_at")
+    @send(number)
+  }
+
+  expect reply.text_at("frozen_by") == @frozen_by[number].name
+  expect reply.int_at("copies") == @list(number).size
+}
+
+fn Model.send(edit self, issue: Number) {
+  for edit reader in @readers {
+    if reader.suspended or reader.balance == 0 { continue }
+    charged = if @issues[issue].kind is :double and reader.balance > 1 { 2 } else { 1 }
+    reader.balance -= charged
+    (name, address) = (reader.name, reader.address)
+    @sent.push(Sent { issue, reader: reader.id, name, address, charged })
+  }
+}
+
+fn Model.list(self, number: Int) -> List<Sent> { @sent.filter(sent => sent.issue == number) }
 
 fn Model.act(edit self, action: Action) {
   match action {
-    :buy(who, issues) => @readers[who].sell("purchases", issues)
-    :renew(who, issues) => @readers[who].sell("renewals", issues)
-    :credit(who, issues) => @readers[who].correct(issues)
-    :debit(who, issues) => @readers[who].correct(-issues)
-    :suspend(who) => @readers[who].set_away("suspensions", true)
-    :resume(who) => @readers[who].set_away("resumptions", false)
-    :move_house(who, house) => @readers[who].move_to("{house} Oak St")
-    :mark_double(number) => @mark_double(number)
-    :freeze(number) => @freeze(number)
+    :join(issues) => if @readers.size < 4 {
+      @join("Cy")
+      @enter(@readers.size - 1, "purchase", issues)
+    }
+    :buy(who, issues) => @enter(who, "purchase", issues)
+    :renew(who, issues) => @enter(who, "renewal", issues)
+    :credit(who, issues) => @enter(who, "correction", issues)
+    :debit(who, issues) => @enter(who, "correction", -issues)
+    :suspend(who) => @enter(who, "suspension", 0)
+    :resume(who) => @enter(who, "resumption", 0)
+    :move_house(who, house) => @amend(who, "address", "{house} Oak St")
+    :rename(who, suffix) => @amend(who, "name", "Di {suffix}")
+    :schedule(number, kind) => @schedule(number, kind)
+    :mark(number, kind) => @mark(number, kind)
+    :cancel(number) => @cancel(number)
+    :freeze(number, boss) => @freeze(number, boss)
     :lose_power => {
       power_loss()
       start([])
@@ -90,41 +158,101 @@ fn Model.act(edit self, action: Action) {
   }
 }
 
-fn Model.expect_same_balances(self) {
-  report = clerk().get("/reconciliation")
-  expect report.json_at("reconciled") == "true"
-  for at, reader in @readers { expect report.int_at("readers.{at}.balance") == reader.left }
+fn shown<T: Json + Owned>(path: Str) -> List<T> {
+  json.decode<List<T>>(clerk().get(path).json_at("items"))
 }
 
-fn Model.expect_same_lists(self) {
-  for number, issue in @issues {
-    expected = issue.list else continue
-    list = clerk().get("/issues/{number}/list")
-    copies = List.filled_by(list.int_at("items.size"), at => ModelCopy {
-      reader: list.text_at("items.{at}.reader"),
-      address: list.text_at("items.{at}.address"),
-      charged: list.int_at("items.{at}.charged"),
-    })
+fn Model.history(self, id: Str) -> List<Entry> {
+  @entries.filter(it => it.0 == id).map(it => copy it.1)
+}
 
-    expect copies == expected
+fn Model.expect_same_readers(self) {
+  expect shown<Reader>("/readers") == @readers
+  for reader in @readers {
+    expect shown<Entry>("/readers/{reader.id}/entries") == @history(reader.id)
+    received = @sent.filter(sent => sent.reader == reader.id).sorted_by(sent => sent.issue)
+    expect shown<Sent>("/readers/{reader.id}/dispatches") == received
   }
+}
+
+fn Model.expect_same_issues(self) {
+  expect shown<Issue>("/issues") == @issues.values().sorted_by(issue => issue.number)
+  for number, _ in @frozen_by { expect shown<Sent>("/issues/{number}/list") == @list(number) }
+}
+
+fn Model.line(self, reader: Reader) -> Line {
+  history = @history(reader.id)
+  Line {
+    id: reader.id,
+    bought: history.filter(entry => entry.kind != "correction").sum(entry => entry.issues),
+    dispatched: @sent.filter(sent => sent.reader == reader.id).sum(sent => sent.charged),
+    corrections: history.filter(entry => entry.kind == "correction").sum(entry => entry.issues),
+    balance: reader.balance,
+  }
+}
+
+fn Model.expect_same_report(self) {
+  report = clerk().get("/reconciliation")
+  expect report.json_at("reconciled") == "true"
+  expect json.decode<List<Line>>(report.json_at("readers")) == @readers.map(it => @line(it))
+
+  issues = @frozen_by.keys().sorted().map(number => {
+    list = @list(number)
+    IssueLine { number, copies: list.size, charged: list.sum(sent => sent.charged) }
+  })
+
+  expect json.decode<List<IssueLine>>(report.json_at("issues")) == issues
+}
+
+fn compare(actions: [Action]) {
+  with_server(() => {
+    var model = Model {}
+    for name in ["Ann", "Bo"] { model.join(name) }
+    for number in 0..4 { model.schedule(number, Kind.all[number % 2]) }
+    for action in actions {
+      model.act(action)
+      model.expect_same_readers()
+      model.expect_same_issues()
+      model.expect_same_report()
+    }
+  })
 }
 
 test "the server agrees with a plain model" (actions: Actions) with scenarios {
   set_time_limit(120s)
-  with_server(() => {
-    var model = Model { readers: [], issues: [] }
-    for name in ["Ann", "Bo"] { model.readers.push(ModelReader { id: add_reader(name) }) }
-    for number, kind in ["regular", "double", "regular", "double"] {
-      schedule(number, kind)
-      model.issues.push(ModelIssue { is_double: kind == "double" })
-    }
 
-    // The last freezes show the effect of whatever came before them.
-    for action in actions + [:freeze(3), :freeze(2)] {
-      model.act(action)
-      model.expect_same_balances()
-      model.expect_same_lists()
-    }
-  })
+  // The last freezes show the effect of whatever came before them.
+  compare(actions + [:freeze(3, :meg), :freeze(2, :meg)])
+}
+
+// Generated actions seldom line up like this.
+test "it also agrees through a year of changes of mind" with scenarios {
+  compare([
+    :buy(0, 3),
+    :renew(0, 3),
+    :buy(1, 3),
+    :mark(1, :regular),
+    :freeze(1, :max),
+    :join(3),
+    :rename(0, 1),
+    :suspend(1),
+    :freeze(1, :meg),
+    :mark(1, :double),
+    :cancel(1),
+    :cancel(0),
+    :freeze(0, :meg),
+    :mark(0, :double),
+    :schedule(0, :double),
+    :lose_power,
+    :freeze(0, :meg),
+    :resume(1),
+    :move_house(1, 2),
+    :debit(2, 2),
+    :credit(0, 1),
+    :join(1),
+    :cancel(3),
+    :schedule(3, :regular),
+    :schedule(3, :double),
+    :freeze(3, :max),
+  ])
 }
