@@ -1,6 +1,7 @@
-import server/scenarios { anonymous, run_command }
+import server/scenarios { anonymous, checkpoint, count_writes_containing, run_command }
+import server/two_worlds
 import ./main
-import ./office { clerk, details, manager, signed_in, with_server }
+import ./office { clerk, details, manager, signed_in, staff_settings, with_server }
 
 with scenarios
 
@@ -26,5 +27,32 @@ test "the server won't start if one token has both roles" {
   both = ["CLERK_TOKENS=cleo:one-token-0123456789", "MANAGER_TOKENS=meg:one-token-0123456789"]
   scenarios.run(main.main, autostart: false, settings: both, () => {
     expect run_command("").exit_code == 2
+  })
+}
+
+test "the server won't start without tokens for both roles" {
+  scenarios.run(main.main, autostart: false, settings: [staff_settings[each(0, 1)]], () => {
+    expect run_command("").exit_code == 2
+  })
+}
+
+test "a stranger can't tell that someone subscribes" {
+  two_worlds.run(with_server, worlds => {
+    outsiders = [anonymous(), signed_in("stranger")]
+    ann = details("Ann", "1 Elm St")
+    _ = worlds.secretly(owner: clerk(), outsiders, () => clerk().post("/readers", ann))
+  })
+}
+
+test "no token is logged or saved, and no address is logged" {
+  with_server(() => {
+    since = checkpoint()
+    ann = details("Ann", "1 Elm St")
+    for name in ["cleo", "meg", "stranger"] { _ = signed_in(name).post("/readers", ann) }
+    expect clerk().post("/readers", details("", "1 Elm St")).status() == 400
+
+    expect since.was_logged("/readers") and count_writes_containing("1 Elm St") > 0
+    expect not since.was_logged("-token-") and count_writes_containing("-token-") == 0
+    expect not since.was_logged("1 Elm St")
   })
 }

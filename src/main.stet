@@ -15,6 +15,11 @@ import ./reconciliation
 import ./state { database, store_options }
 
 fn add_routes(edit router: http.Router<Text>) {
+  // The rules on roles only cover changes. This keeps readers' addresses from strangers.
+  claim before http.Router.adds(_, route, _) {
+    route.entry is :credential or route.text == "GET /healthz"
+  }
+
   readers.add_routes(edit router)
   entries.add_routes(edit router)
   issues.add_routes(edit router)
