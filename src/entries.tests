@@ -1,5 +1,7 @@
+import json
 import tasks
-import server/scenarios { kill, start }
+import time
+import server/scenarios { checkpoint, kill, start }
 import ./office {
   add_reader, balance, clerk, freeze_issue, manager, schedule, subscriber, with_server,
 }
@@ -39,6 +41,34 @@ test "a sale needs a reader and a sensible number of issues" {
 
     expect balance(ann) == 0
     expect clerk().get("/readers/nobody/entries").status() == 404
+  })
+}
+
+test "an entry may move 10,000 issues, and have a note of 1,000 bytes" {
+  with_server(() => {
+    ann = add_reader("Ann")
+    for (staff, route, issues) in [
+      (clerk(), "purchases", 10_000),
+      (clerk(), "renewals", 10_000),
+      (manager(), "corrections", 10_000),
+      (manager(), "corrections", -10_000),
+    ] {
+      for (size, status) in [(1001, 400), (1000, 201)] {
+        body = json.object().put("issues", issues).put("note", "n".repeat(size)).finish()
+        expect staff.post("/readers/{ann}/{route}", body).status() == status
+      }
+    }
+
+    expect balance(ann) == 20_000
+  })
+}
+
+test "an entry shows when it was made" {
+  with_server(() => {
+    began = Moment.from_ms(checkpoint().at)
+    history = clerk().get("/readers/{subscriber("Ann", 1)}/entries")
+    expect time.parse(history.text_at("items.0.at")) is some(at)
+      and began <= at <= Moment.from_ms(checkpoint().at)
   })
 }
 

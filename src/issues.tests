@@ -1,5 +1,5 @@
 import server/scenarios
-import ./office { clerk, manager, schedule, with_server }
+import ./office { clerk, freeze_issue, manager, schedule, with_server }
 
 with scenarios
 
@@ -22,6 +22,8 @@ test "an issue needs a free number, a real date and a known kind" {
     expect taken.status() == 409 and taken.text_at("error") == "number_taken"
     for body in [
       `{"number":-1,"title":"Spring","date":"2027-03-15"}`,
+      `{"number":1000000000,"title":"Spring","date":"2027-03-15"}`,
+      `{"number":2,"title":" ","date":"2027-03-15"}`,
       `{"number":2,"title":"Spring","date":"2027-02-30"}`,
       `{"number":2,"title":"Spring","date":"2027-03-15","kind":"triple"}`,
     ] {
@@ -43,5 +45,17 @@ test "a scheduled issue can be marked as double, or canceled" {
     expect clerk().get("/issues/1").status() == 404
     expect manager().patch("/issues/1", `{"kind":"regular"}`).status() == 404
     expect manager().delete("/issues/1").status() == 404
+  })
+}
+
+test "an issue's title and date can be changed, and a freeze keeps them" {
+  with_server(() => {
+    schedule(1, "double")
+    expect manager().patch("/issues/1", `{"title":"Late"}`).text_at("date") == "2027-04-01"
+    expect manager().patch("/issues/1", `{"date":"2027-05-02"}`).status() == 200
+    _ = freeze_issue(1)
+    shown = clerk().get("/issues/1")
+    expect shown.text_at("title") == "Late" and shown.text_at("date") == "2027-05-02"
+    expect shown.text_at("kind") == "double"
   })
 }
