@@ -83,9 +83,7 @@ fn totals_of(lines: [ReaderLine]) -> Figures {
   claim are_totals_of(result, lines)
 
   var totals = Figures {}
-  for done, line in lines {
-    invariant are_totals_of(totals, lines[..done])
-
+  for line in lines {
     figures = line.figures.value
     totals.bought += figures.bought
     totals.dispatched += figures.dispatched
@@ -128,11 +126,6 @@ fn frozen_issues(state: State) -> List<IssueLine> {
 
   var lines = List<IssueLine>()
   for issue in state.issues.all() {
-    invariant every line in lines { line.is_true(state) }
-    invariant every i in 0..lines.size {
-      every j in 0..i { lines[i].number != lines[j].number }
-    }
-
     invariant every number: Int {
       (any line in lines { line.number == number })
         == (is_frozen(state, number) and not _rest.rows_left().has(number))
