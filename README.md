@@ -59,7 +59,10 @@ In another shell:
 
 ## What's proved, and what's tested
 
-**Proved** for every route, trusting the store's library, and also checked as each change is saved:
+The proofs trust the store's library, and are about calls that return. A change that panics saves
+nothing.
+
+**Proved for every route,** and also checked as each change is saved (src/state.stet):
 - A list has exactly the readers who had issues left and weren't suspended at its freeze, with
   their name and address at that time.
 - Each is charged one for a regular issue, and two for a double, or one if that's all they had.
@@ -67,21 +70,41 @@ In another shell:
 - An entry is never edited or removed, and is about a reader who exists. A reader is never deleted.
 - A stored balance equals the reader's purchases and renewals, less their charges in the frozen
   lists, plus their corrections.
-- A suspension entry always suspends its reader, and a resumption always ends that. Nothing else
-  does either.
+- A suspended reader has one more suspension than resumptions. Any other has as many of each.
 - Only a change with a clerk's role adds or amends a reader, or records a purchase, a renewal, a
   suspension or a resumption. Only one with the manager's changes the schedule, freezes a list or
-  enters a correction. Which role a token gets is only tested.
+  enters a correction. So no route can leave out its test of the role.
 - An entry or a freeze is stored with the user and the time of the change that made it.
 
-It's also proved that an account takes any correction that it can cover and refuses any other.
+These say what may be saved. That a valid request is accepted, and that what's saved is what was
+sent, is only tested.
 
-**Checked at run time:** no balance is negative.
+**Proved of the reconciliation report,** whatever rows are stored (src/reconciliation.stet):
+- Each reader has one line, with their stored balance, the sums of their entries and charges, and
+  the difference. The totals are the sums of those lines.
+- Each frozen issue has one line, with the size of its list and the sum of its charges.
+- `mismatched` has just the readers whose balance is wrong, and `reconciled` is true just when there
+  are none. It's true of an empty store, and no route can make it false.
 
-**Only tested:** signing in, that a route stores what it was sent and shows what's stored, the
-reconciliation report's sums, and what happens when requests race, the disk fails or the power is
-cut. The tests compare the server with a plain model, and slow/largest.stet runs the built server
-with 100,000 readers.
+That proof ends at the report's values. Sending them as JSON is only tested.
+
+**Also proved:**
+- An account takes any sale, and any correction that it can cover, and refuses any other correction.
+  No charge or entry overdraws it, or panics while its totals are within 2^50.
+- Every route but `/healthz` needs a caller who has signed in.
+
+**Checked at run time:** the limit of 100,000 readers, the limits on each text and number, and, for
+any code that edits an account directly, that no balance is negative.
+
+**Only tested:**
+- Signing in, and which name and role a token gets. A stranger can't tell who subscribes, and no
+  token or address is logged.
+- What the other routes show, including their paging and the search.
+- What happens when requests race, the disk fails or the power is cut.
+
+src/model.tests compares the server with a plain model, and src/state.tests breaks each stored rule
+on purpose. On the built server, test/quota.stet fills all 100,000 places and freezes that list.
+slow/largest.stet, which the gate doesn't run, does so with the longest names and addresses.
 
 ## Size
 
