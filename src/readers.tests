@@ -53,6 +53,29 @@ test "readers are listed in pages, oldest first, and found by part of a name" {
   })
 }
 
+test "a search finds a name however its capitals and accents were typed" {
+  (name, typed) = each(
+    ("Κώστας", "ΚΏΣ"),     // A word's last Σ has a lower case of its own.
+    ("Κώστας", "ΚΩΣΤΑΣ"),  // Greek capitals usually drop their accents.
+    ("Jo Strauß", "STRAUSS"),
+    ("İpek Işık", "ipek"),
+    ("İpek Işık", "IŞIK"),
+    ("Zoe\u{308} Ash", "Zo\u{eb}"),  // These are two ways to write ë.
+    ("Zo\u{eb} Ash", "Zoe\u{308}"),
+    ("\u{1112}\u{1161}\u{11ab}", "\u{d55c}"),  // And these are two ways to write 한.
+    ("Ann\u{a0}Ash", "Ann Ash"),
+    ("Pat O’Neil", "O'Neil"),
+  )
+
+  with_server(() => {
+    _ = add_reader("Cy Young")
+    id = add_reader(name)
+    found = clerk().get("/readers?name={typed.percent_encode()}")
+    expect found.int_at("items.size") == 1
+    expect found.text_at("items.0.id") == id and found.text_at("items.0.name") == name
+  })
+}
+
 test "no route deletes a reader" {
   with_server(() => {
     ann = add_reader("Ann")
