@@ -34,6 +34,7 @@
   even after a renewal.
 - Until an issue is frozen it has no list, and asking for one gets 409. A list may be frozen empty.
 - Two readers may share a name and an address.
+- A search finds any part of a name. It ignores case, accents and any spaces around what was typed.
 - There may be 100,000 readers, counting those who have lapsed. One more gets 409.
 - One entry moves at most 10,000 issues. An issue's number is from 0 to 999,999,999.
 - A name or a title is one line of up to 200 bytes, and an address has up to 500. They can't be

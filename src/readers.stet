@@ -1,5 +1,6 @@
 // The routes for readers and their addresses.
 import json { Json }
+import text_search
 import unicode
 import server/http { Created, Reply, Request, Response, SignedIn }
 import server/verbs { Verbs }
@@ -39,11 +40,14 @@ fn add(clerk: Clerk, request: Request, details: Details) -> Response {
 
 data Search is http.Query { name: Text = "", from: Text = "", limit: PageSize = paging.usual_size }
 
+// `fold` drops case and accents, but needs Korean and Japanese to be composed, as `name_key` does.
+fn search_key(name: Str) -> Text { text_search.fold(unicode.name_key(name)) }
+
 fn list(_: SignedIn<Text>, request: Request, search: Search) -> PageView<ReaderView> {
-  part = unicode.lower(search.name)
+  part = search_key(search.name)
   database.read(request, state => {
     paging.view(state.readers.all().page<ReaderView>(search.from, search.limit, (id, reader) => {
-      if unicode.lower(reader.name).contains(part) { view(id, reader) } else { none }
+      if search_key(reader.name).contains(part) { view(id, reader) } else { none }
     }))
   })
 }
