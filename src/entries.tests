@@ -3,7 +3,8 @@ import tasks
 import time
 import server/scenarios { checkpoint, kill, start }
 import ./office {
-  add_reader, balance, clerk, freeze_issue, manager, schedule, subscriber, with_server,
+  add_reader, balance, clerk, freeze_issue, invisible_texts, manager, schedule, subscriber,
+  with_server,
 }
 
 with scenarios
@@ -136,6 +137,16 @@ test "a correction needs a reason, and can't take a balance below zero" {
     expect overdrawn.status() == 409 and overdrawn.text_at("error") == "negative_balance"
     expect clerk().get("/readers/{ann}/entries").int_at("items.size") == 1
     expect manager().post(path, `{"issues":-3,"note":"refund"}`).int_at("balance") == 0
+  })
+}
+
+test "a reason that prints as nothing is refused" {
+  with_server(() => {
+    ann = add_reader("Ann")
+    for note in invisible_texts {
+      correction = json.object().put("issues", 1).put("note", note).finish()
+      expect manager().post("/readers/{ann}/corrections", correction).status() == 400
+    }
   })
 }
 

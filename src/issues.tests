@@ -1,5 +1,6 @@
+import json
 import server/scenarios
-import ./office { clerk, freeze_issue, manager, schedule, with_server }
+import ./office { clerk, freeze_issue, invisible_texts, manager, schedule, with_server }
 
 with scenarios
 
@@ -31,6 +32,18 @@ test "an issue needs a free number, a real date and a known kind" {
     }
 
     expect clerk().get("/issues").int_at("items.size") == 1
+  })
+}
+
+test "a title that prints as nothing is refused" {
+  with_server(() => {
+    schedule(1, "regular")
+    for title in invisible_texts {
+      issue = json.object().put("number", 2).put("title", title).put("date", "2027-03-15")
+      expect manager().post("/issues", issue.finish()).status() == 400
+      expect manager().patch("/issues/1", json.object().put("title", title).finish()).status()
+        == 400
+    }
   })
 }
 

@@ -8,6 +8,16 @@ pub const staff_settings: List<Str> = [
   "MANAGER_TOKENS=meg:meg-token-0123456789,max:max-token-0123456789",
 ]
 
+// Texts that aren't empty, but print as nothing.
+pub const invisible_texts: List<Str> = [
+  "\u{200b}",    // a zero-width space
+  " \u{feff} ",  // a byte order mark, as from an empty cell of a spreadsheet
+  "\u{ad}",      // a soft hyphen
+  "\u{3164}",    // a Hangul filler, which counts as a letter
+  "\u{2800}",    // an empty Braille cell, which counts as a symbol
+  "\u{0}",
+]
+
 pub fn with_server(scene: fn()) { scenarios.run(main.main, settings: staff_settings, scene) }
 
 pub fn signed_in(name: Str) -> TestClient {

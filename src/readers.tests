@@ -1,5 +1,6 @@
+import json
 import server/scenarios { stored_rows }
-import ./office { add_reader, clerk, details, manager, with_server }
+import ./office { add_reader, clerk, details, invisible_texts, manager, with_server }
 
 with scenarios
 
@@ -23,6 +24,23 @@ test "details that can't go on a label are refused" {
     }
 
     expect clerk().post("/readers", details("a".repeat(200), "a".repeat(500))).status() == 201
+  })
+}
+
+test "a name or an address that prints as nothing is refused" {
+  with_server(() => {
+    ann = add_reader("Ann")
+    for blank in invisible_texts {
+      expect clerk().post("/readers", details("Bo", blank)).status() == 400
+      expect clerk().post("/readers", details(blank, "2 Oak St")).status() == 400
+      for field in ["name", "address"] {
+        change = json.object().put(field, blank).finish()
+        expect clerk().patch("/readers/{ann}", change).status() == 400
+      }
+    }
+
+    // Persian is spelled with an invisible character between some of its letters.
+    expect clerk().post("/readers", details("علی\u{200c}رضا", "東京")).status() == 201
   })
 }
 
