@@ -6,6 +6,7 @@ import server/store
 import ./access { clerk_role, manager_role }
 import ./account { Account, Charge, Event, IssueKind }
 import ./figures { all_balances_right }
+import ./wording { is_visible }
 
 pub type Name = Text
   where it.size <= 200 and is_label(it) and not it.has('\n'),
@@ -178,6 +179,7 @@ pub State is saved_state.Stored {
 
     guard_roles(before, after, edit tx)
     guard_stamps(before, after, edit tx)
+    guard_wording(before, after, edit tx)
 
     // The rules above only read what has changed. This says what they come to, over all the rows.
     if not tx.skips_proof {
@@ -237,4 +239,21 @@ inline fn guard_stamps(before: State, after: State, edit tx: Tx) {
 
   kept_stamps = tx.keeps_rule("a record says who made it, and when", are_true)
   proved require kept_stamps
+}
+
+// These only ask it of new text, so a row that's already blank can still be charged or mended.
+inline fn guard_wording(before: State, after: State, edit tx: Tx) {
+  are_visible = after.readers.all_new_values(before.readers, it => it.name, it => is_visible(it))
+    and after.readers.all_new_values(before.readers, it => it.address, it => is_visible(it))
+    and after.issues.all_new_values(before.issues, it => it.title, it => is_visible(it))
+
+  kept_visible = tx.keeps_rule("a name, an address or a title isn't blank", are_visible)
+  proved require kept_visible
+
+  have_reasons = after.entries.all_changes(before.entries, (_, _, now) => {
+    not (now is some(entry) and entry.event is :correction(_) and not is_visible(entry.note))
+  })
+
+  kept_reasons = tx.keeps_rule("a correction gives a reason", have_reasons)
+  proved require kept_reasons
 }

@@ -16,7 +16,9 @@ fn sample() -> State {
 
 fn newcomer() -> Reader { Reader { name: "Bo", address: "2 Oak St" } }
 
-fn entry(event: Event) -> Entry { Entry { reader_id: "ann", event, note: "", made: stamp } }
+fn entry(event: Event) -> Entry {
+  Entry { reader_id: "ann", event, note: "by phone", made: stamp }
+}
 
 // Returns the first rule that this edit of the sample breaks, or "" if it breaks none.
 fn broken_by(role: Int, make_edit: fn(edit State)) -> Text {
@@ -183,6 +185,39 @@ test "a record says who made it, and when" {
   })
 
   expect by_entry == rule and by_freeze == rule
+}
+
+const blank = "\u{200b}"
+
+test "a name, an address or a title isn't blank" {
+  rule = "a name, an address or a title isn't blank"
+  unnamed = Reader { ..newcomer(), name: blank }
+  expect broken_by(clerk_role, state => state.readers.insert("bo", unnamed)) == rule
+  expect broken_by(clerk_role, state => state.edit_ann(ann => ann.address = blank)) == rule
+  expect broken_by(manager_role, state => _ = state.issues.update(1, it => it.title = blank))
+    == rule
+}
+
+test "an address that's already blank doesn't hold up a freeze, or its own repair" {
+  var before = sample()
+  before.edit_ann(ann => ann.address = blank)
+  sent = Label { ..label(2), address: blank }
+  expect broken_from(before, manager_role, state => state.send(sent)) == ""
+  expect broken_from(before, clerk_role, state => state.edit_ann(it => it.address = "2 Oak St"))
+    == ""
+}
+
+test "a correction gives a reason, though a sale needn't" {
+  (role, event, rule) = each(
+    (manager_role, Event.correction(1), "a correction gives a reason"),
+    (clerk_role, Event.renewal(1), ""),
+  )
+  broken = broken_by(role, state => {
+    state.enter(event)
+    expect state.entries.update("second", second => second.note = each("", blank))
+  })
+
+  expect broken == rule
 }
 
 test "the manager can't do a clerk's work" {
