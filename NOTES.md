@@ -24,12 +24,14 @@
 8. I'm suspended just when I have a suspension entry that no resumption has ended.
 9. I'm never deleted, so every entry and every line of a list is about a reader who can be looked up.
 10. An entry or a freeze says who made it, and when.
+11. No name, address or title is saved blank, and a correction gives a reason. Text is blank if it
+    would print as nothing, as a zero-width space does.
 
 ## Other rules
 - A renewal adds issues just as a purchase does, and needs no earlier purchase. Neither ends a
   suspension.
 - Suspending a reader who is suspended, or resuming one who isn't, gets 409.
-- A correction has to give a reason, and gets 409 if it would take the balance below zero.
+- A correction gets 409 if it would take the balance below zero.
 - A double that was sent for a reader's last issue counts as one dispatched. The other is never owed,
   even after a renewal.
 - Until an issue is frozen it has no list, and asking for one gets 409. A list may be frozen empty.
@@ -37,6 +39,6 @@
 - A search finds any part of a name. It ignores case, accents and any spaces around what was typed.
 - There may be 100,000 readers, counting those who have lapsed. One more gets 409.
 - One entry moves at most 10,000 issues. An issue's number is from 0 to 999,999,999.
-- A name or a title is one line of up to 200 bytes, and an address has up to 500. They can't be
-  blank, or have control characters other than an address's line feeds. A note has up to 1,000 bytes.
+- A name or a title is one line of up to 200 bytes, and an address has up to 500. They can't have
+  control characters other than an address's line feeds. A note has up to 1,000 bytes.
 - The server won't start unless both lists of tokens are set, with no token in both.

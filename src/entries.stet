@@ -7,6 +7,7 @@ import ./access { Clerk, Manager, require_role, role_that_records }
 import ./account { Adjustment, Event, Quantity }
 import ./paging { PageView, Wanted }
 import ./state { database, Entry, Note, Stamp }
+import ./wording { Reason }
 
 pub fn add_routes(edit router: http.Router<Text>) {
   router.write("POST /readers/:id/purchases", purchase)
@@ -62,8 +63,7 @@ fn resume(clerk: Clerk, request: Request, id: Str, remark: Remark) -> Response {
   record(clerk.caller, request, id, :resumption, remark.note)
 }
 
-type Reason = Note where not it.is_blank(), "must say why the balance is being corrected"
-data Correction is Json { issues: Adjustment, note: Reason }
+data Correction is Json { issues: Adjustment, note: Note }
 
 fn correct(manager: Manager, request: Request, id: Str, correction: Correction) -> Response {
   record(manager.caller, request, id, :correction(correction.issues), correction.note)
@@ -78,6 +78,10 @@ fn record(
 ) -> Response {
   database.write(request, caller, (state, tx) => {
     require_role(tx.role, role_that_records(event))
+    if event is :correction(_) {
+      _ = error.check_field("note", Reason.of(note), "must say why the balance is being corrected")
+    }
+
     var reader = state.reader(reader_id)
     reader.account.apply(event) catch refusal {
       fail error.conflict("{refusal.message}", code: "{refusal}")

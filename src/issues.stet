@@ -7,7 +7,8 @@ import server/verbs { Verbs }
 import ./access { Manager, manager_role, require_role }
 import ./account { IssueKind }
 import ./paging { PageView, Wanted }
-import ./state { database, Issue, IssueNumber, Name, State }
+import ./state { database, Issue, IssueNumber, State }
+import ./wording { NewName }
 
 pub fn add_routes(edit router: http.Router<Text>) {
   router.write("POST /issues", add)
@@ -32,7 +33,7 @@ fn view(number: IssueNumber, issue: Issue) -> IssueView {
 
 data NewIssue is Json {
   number: IssueNumber,
-  title: Name,
+  title: NewName,
   date: time.Date,
   kind: IssueKind = :regular,
 }
@@ -72,21 +73,16 @@ fn unfrozen(state: State, number: Int) -> Issue {
   issue
 }
 
-data Plan is Json { title: Name, date: time.Date, kind: IssueKind }
+data Changes { title: NewName?, date: time.Date?, kind: IssueKind? }
+Changes is Json { null_is_none = false }
 
-fn amend(
-  manager: Manager,
-  request: Request,
-  number: IssueNumber,
-  patch: http.Patch<Plan>,
-) -> Response {
+fn amend(manager: Manager, request: Request, number: IssueNumber, changes: Changes) -> Response {
   database.write(request, manager.caller, (state, tx) => {
     require_role(tx.role, manager_role)
     var issue = unfrozen(state, number)
-    plan = patch.applied_to(Plan { title: issue.title, date: issue.date, kind: issue.kind })
-    issue.title = plan.title
-    issue.date = plan.date
-    issue.kind = plan.kind
+    if changes.title is some(title) { issue.title = title }
+    if changes.date is some(date) { issue.date = date }
+    if changes.kind is some(kind) { issue.kind = kind }
     state.issues.put(number, issue)
     http.json_of(200, view(number, issue))
   })

@@ -66,6 +66,7 @@ test "an issue's title and date can be changed, and a freeze keeps them" {
     schedule(1, "double")
     expect manager().patch("/issues/1", `{"title":"Late"}`).text_at("date") == "2027-04-01"
     expect manager().patch("/issues/1", `{"date":"2027-05-02"}`).status() == 200
+    expect manager().patch("/issues/1", `{"kind":null}`).status() == 400
     _ = freeze_issue(1)
     shown = clerk().get("/issues/1")
     expect shown.text_at("title") == "Late" and shown.text_at("date") == "2027-05-02"

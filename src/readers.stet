@@ -6,7 +6,8 @@ import server/http { Created, Reply, Request, Response, SignedIn }
 import server/verbs { Verbs }
 import ./access { Clerk, clerk_role, require_role }
 import ./paging { PageSize, PageView }
-import ./state { Address, database, Name, Reader }
+import ./state { database, Reader }
+import ./wording { NewAddress, NewName }
 
 pub fn add_routes(edit router: http.Router<Text>) {
   router.write("POST /readers", add)
@@ -15,7 +16,7 @@ pub fn add_routes(edit router: http.Router<Text>) {
   router.write("PATCH /readers/:id", amend)
 }
 
-data Details is Json { name: Name, address: Address }
+data Details is Json { name: NewName, address: NewAddress }
 data ReaderView is Json { id: Text, name: Text, address: Text, balance: Int, suspended: Bool }
 
 fn view(id: Str, reader: Reader) -> ReaderView {
@@ -56,13 +57,15 @@ fn show(_: SignedIn<Text>, request: Request, id: Str) -> ReaderView {
   database.read(request, state => view(id, state.reader(id)))
 }
 
-fn amend(clerk: Clerk, request: Request, id: Str, patch: http.Patch<Details>) -> Response {
+data Changes { name: NewName?, address: NewAddress? }
+Changes is Json { null_is_none = false }
+
+fn amend(clerk: Clerk, request: Request, id: Str, changes: Changes) -> Response {
   database.write(request, clerk.caller, (state, tx) => {
     require_role(tx.role, clerk_role)
     var reader = state.reader(id)
-    details = patch.applied_to(Details { name: reader.name, address: reader.address })
-    reader.name = details.name
-    reader.address = details.address
+    if changes.name is some(name) { reader.name = name }
+    if changes.address is some(address) { reader.address = address }
     state.readers.put(id, reader)
     http.json_of(200, view(id, reader))
   })

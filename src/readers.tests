@@ -48,7 +48,9 @@ test "a change of address keeps the name" {
   with_server(() => {
     ann = add_reader("Ann")
     expect clerk().patch("/readers/{ann}", `{"address":"2 Oak St"}`).status() == 200
-    expect clerk().patch("/readers/{ann}", `{"address":""}`).status() == 400
+    for body in [`{"address":""}`, `{"address":null}`, `{"name":"Bo","balance":9}`] {
+      expect clerk().patch("/readers/{ann}", body).status() == 400
+    }
 
     shown = clerk().get("/readers/{ann}")
     expect shown.text_at("name") == "Ann" and shown.text_at("address") == "2 Oak St"
