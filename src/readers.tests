@@ -27,6 +27,17 @@ test "details that can't go on a label are refused" {
   })
 }
 
+test "a refusal for a control character says so" {
+  with_server(() => {
+    for body in [details("Ann", "1 Elm St\r\nLeeds"), details("Ann\tAsh", "1 Elm St")] {
+      refusal = clerk().post("/readers", body)
+      expect refusal.status() == 400 and refusal.text_at("message").contains("control characters")
+    }
+
+    expect clerk().post("/readers", details("Ann", "")).text_at("message").contains("blank")
+  })
+}
+
 test "a name or an address that prints as nothing is refused" {
   with_server(() => {
     ann = add_reader("Ann")
