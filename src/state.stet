@@ -10,9 +10,11 @@ import ./wording { is_visible }
 
 pub type Name = Text
   where it.size <= 200 and is_label(it) and not it.has('\n'),
-    "must be one line of text, of up to 200 bytes"
+    "must be one line of up to 200 bytes that isn't blank, with no control characters"
 
-pub type Address = Text where it.size <= 500 and is_label(it), "must be text of up to 500 bytes"
+pub type Address = Text
+  where it.size <= 500 and is_label(it),
+    "must be text of up to 500 bytes that isn't blank, with no control characters but line feeds"
 
 // Whether this can be printed on a mailing label.
 fn is_label(text: Str) -> Bool {
