@@ -7,8 +7,19 @@
   both jobs has two tokens. Both roles may read everything.
 - **Does a suspension have dates?** It's taken to run from when a clerk records it until a clerk
   ends it. What counts is whether it's running when the list is frozen, and not the issue's date.
+  So a reader who suspends after an early freeze is still sent that issue, and charged.
 - **Must issues be frozen in order, or on their date?** The spec sets no order, so any scheduled
-  issue may be frozen at any time.
+  issue may be frozen at any time. A mistyped number therefore charges everyone for a future issue,
+  and can leave those with little left off the next one. A freeze has no trial run, ignores any body
+  and can't be undone, so the cure is a correction for each reader. The alternative is to refuse a
+  freeze while an earlier issue is open.
+- **Should one payment be refused a second time?** An idempotency key is one person's, and lasts a
+  day, so two clerks who enter the same cheque credit it twice, and the report still reconciles. The
+  alternative is a payment reference that has to be unique.
+- **May a reader's details ever be erased?** Frozen lists never change, so a name and an address on
+  one are kept for good. A reader who was added by mistake also keeps one of the 100,000 places.
+- **Should an address with Windows line endings be accepted?** It gets 400, since a carriage return
+  is a control character. The alternative is to turn them into line feeds.
 
 ## Rules that must always hold
 1. I'm on an issue's list if I have issues left and I'm not suspended when it's frozen, and
@@ -35,6 +46,7 @@
 - A double that was sent for a reader's last issue counts as one dispatched. The other is never owed,
   even after a renewal.
 - Until an issue is frozen it has no list, and asking for one gets 409. A list may be frozen empty.
+- A reader who already has a blank name or address stays on the lists until a clerk mends it.
 - Two readers may share a name and an address.
 - A search finds any part of a name. It ignores case, accents and any spaces around what was typed.
 - There may be 100,000 readers, counting those who have lapsed. One more gets 409.

@@ -15,7 +15,8 @@ still gets a double, and is charged that one.** NOTES.md has the other rules and
 
 Each of those settings is a comma-separated list of `name:token`. Use random tokens of at least 16
 bytes. To revoke one, remove it and restart. The server listens on `HOST` (127.0.0.1) and `PORT`
-(8080), and keeps its data in the folder `DATA` (data).
+(8080), and keeps its data in the folder `DATA` (data). After the first start, set `DATA_THERE=1`.
+Otherwise a wrong folder starts an empty magazine, with only a warning in the log.
 
 In another shell:
 
@@ -52,10 +53,11 @@ In another shell:
 | `GET /healthz` | anyone | 200 while the server is up |
 
 - Lists come in pages, as `{"items":[…],"next":…}`. Pass `next` as `?from=` until it's null.
-  `?limit=` is 100 by default, and at most 1,000.
+  `?limit=` is 100 by default, and at most 1,000. A `from` that isn't one of that list's own gets the
+  first page again, and not an error.
 - An error is `{"error":"code","message":"…"}`, with a status such as 400, 403, 404 or 409.
-- Send an `Idempotency-Key` header with a write, and a retry within a day won't be recorded twice.
-  A freeze needs none.
+- Send an `Idempotency-Key` header with a write, and the same person's retry within a day won't be
+  recorded twice. Someone else who sends that key makes a second entry. A freeze needs none.
 
 ## What's proved, and what's tested
 
@@ -75,6 +77,8 @@ nothing.
   suspension or a resumption. Only one with the manager's changes the schedule, freezes a list or
   enters a correction. So no route can leave out its test of the role.
 - An entry or a freeze is stored with the user and the time of the change that made it.
+- No name, address or title is given a blank value, and a new correction has a reason. Which
+  characters count as blank is only tested.
 
 These say what may be saved. That a valid request is accepted, and that what's saved is what was
 sent, is only tested.
@@ -86,7 +90,8 @@ sent, is only tested.
 - `mismatched` has just the readers whose balance is wrong, and `reconciled` is true just when there
   are none. It's true of an empty store, and no route can make it false.
 
-That proof ends at the report's values. Sending them as JSON is only tested.
+That proof is of the function that works out the report. That the route gives it the stored rows,
+and sends its answer as JSON, is only tested.
 
 **Also proved:**
 - An account takes any sale, and any correction that it can cover, and refuses any other correction.
@@ -110,4 +115,8 @@ slow/largest.stet, which the gate doesn't run, does so with the longest names an
 
 All rows are held in memory. With 10,000 readers and 240 frozen issues, the server used about 500 MB,
 and took 0.3 s to freeze a list, 1 s to reconcile and 9 s to start. With 100,000 readers who all have
-the longest names and addresses, a freeze took about 3 s, and other writes wait for it.
+the longest names and addresses, a freeze took 3 to 8 s, and other writes wait for it.
+
+Every list is kept for good, so the server needs more each year. With 100,000 ordinary readers and
+120 frozen issues, it used 1.8 GB, and took 14 s to reconcile and 96 s to start. If memory runs
+short, a freeze can fail with 500 while smaller writes still work. It's safe to try it again.
