@@ -115,7 +115,7 @@ slow/largest.stet, which the gate doesn't run, does so with the longest names an
 
 All rows are held in memory. With 10,000 readers and 240 frozen issues, the server used about 500 MB,
 and took 0.3 s to freeze a list, 1 s to reconcile and 9 s to start. With 100,000 readers who all have
-the longest names and addresses, a freeze took 3 to 8 s, and other writes wait for it.
+the longest names and addresses, a freeze took 3 to 9 s, and other writes wait for it.
 
 Every list is kept for good, so the server needs more each year. With 100,000 ordinary readers and
 120 frozen issues, it used 1.8 GB, and took 14 s to reconcile and 96 s to start. If memory runs
