@@ -96,3 +96,25 @@ test "freezes that arrive together charge once, and never spend the same issue t
     expect clerk().get("/readers/{ann}/dispatches").int_at("items.size") == 1
   })
 }
+
+test "a freeze that's sent anything is refused, even if the issue is already frozen" {
+  with_server(() => {
+    ann = subscriber("Ann", 2)
+    schedule(1, "regular")
+    for is_frozen in [false, true] {
+      for body in [`{"dry_run":true}`, "not json", "[]", "null", " ", "\{}\{}"] {
+        expect manager().post("/issues/1/freeze", body).status() == 400
+      }
+
+      for query in ["dry_run=true", "dry_run", "dry_run=", "=true"] {
+        expect manager().post("/issues/1/freeze?{query}", "").status() == 400
+      }
+
+      expect clerk().get("/issues/1/list").status() == if is_frozen { 200 } else { 409 }
+      expect balance(ann) == if is_frozen { 1 } else { 2 }
+      expect manager().post("/issues/1/freeze", "\{}").status() == if is_frozen { 200 } else { 201 }
+    }
+
+    expect manager().post("/issues/1/freeze?", " \{ }\n").status() == 200
+  })
+}
