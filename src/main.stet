@@ -14,6 +14,11 @@ import ./readers
 import ./reconciliation
 import ./state { database, store_options }
 
+// No write takes a query, so one that went ahead with `?dry_run=true` would have ignored it.
+claim before saved_state.Database.write(_, request, _, _) {
+  (request.target().cut('?').1 else "") == ""
+}
+
 fn add_routes(edit router: http.Router<Text>) {
   // The rules on roles only cover changes. This keeps readers' addresses from strangers.
   claim before http.Router.adds(_, route, _) {

@@ -1,8 +1,9 @@
 // Tests of the whole server, under faults and under generated requests.
+import json
 import tasks
 import server/access_test { Customer }
 import server/request_search
-import server/scenarios { Reply }
+import server/scenarios { Reply, TestClient, stored_rows }
 import ./office {
   balance, clerk, freeze_issue, manager, schedule, signed_in, subscriber, with_server,
 }
@@ -76,4 +77,50 @@ test "each route refuses strangers and the wrong role" {
 
 test "no sequence of requests breaks a rule" (seed: request_search.Seed) {
   request_search.run(with_server, seed, set_up)
+}
+
+// Something that a caller sends along with a write, and that no route knows.
+type Extra = parameter(Text, Text) | field(Text, Bool) | trailing_text(Text)
+
+// A request that works, for each route that writes. An empty body stands for none.
+fn every_write(reader_id: Str) -> List<(TestClient, Str, Text, Str)> {
+  [
+    (clerk(), "POST", "/readers", `{"name":"Bo","address":"2 Oak St"}`),
+    (clerk(), "PATCH", "/readers/{reader_id}", `{"name":"Ann Oak"}`),
+    (clerk(), "POST", "/readers/{reader_id}/purchases", `{"issues":1}`),
+    (clerk(), "POST", "/readers/{reader_id}/renewals", `{"issues":1}`),
+    (clerk(), "POST", "/readers/{reader_id}/suspensions", `{"note":"away"}`),
+    (clerk(), "POST", "/readers/{reader_id}/resumptions", `{"note":"back"}`),
+    (manager(), "POST", "/readers/{reader_id}/corrections", `{"issues":1,"note":"lost"}`),
+    (manager(), "POST", "/issues", `{"number":2,"title":"May","date":"2027-05-01"}`),
+    (manager(), "PATCH", "/issues/2", `{"kind":"double"}`),
+    (manager(), "DELETE", "/issues/2", ""),
+    (manager(), "POST", "/issues/1/freeze", ""),
+  ]
+}
+
+// The x keeps a drawn name from being one that the route knows.
+fn Extra.added_to(self, path: Str, body: Str) -> (Text, Text) {
+  match self {
+    :parameter(name, value) => ("{path}?x{name.percent_encode()}={value.percent_encode()}", body)
+    :field(name, value) => {
+      rest = if body.strip_prefix("\{") is some(fields) { ",{fields}" } else { "}" }
+      (path, "\{{json.quote("x{name}")}:{value}{rest}")
+    }
+    :trailing_text(text) => (path, "{body}x{text}")
+  }
+}
+
+test "no write goes ahead while ignoring part of what it was sent" (extra: Extra) {
+  with_server(() => {
+    ann = subscriber("Ann", 2)
+    schedule(1, "regular")
+    for (staff, method, path, body) in every_write(ann) {
+      before = stored_rows()
+      (full_path, full_body) = extra.added_to(path, body)
+      expect staff.call(method, full_path, full_body).status() == 400
+      expect stored_rows() == before
+      expect staff.call(method, path, body).status() is 200 | 201 | 204
+    }
+  })
 }
