@@ -10,7 +10,7 @@
   So a reader who suspends after an early freeze is still sent that issue, and charged.
 - **Must issues be frozen in order, or on their date?** The spec sets no order, so any scheduled
   issue may be frozen at any time. A mistyped number therefore charges everyone for a future issue,
-  and can leave those with little left off the next one. A freeze has no trial run, ignores any body
+  and can leave those with little left off the next one. A freeze has no trial run
   and can't be undone, so the cure is a correction for each reader. The alternative is to refuse a
   freeze while an earlier issue is open.
 - **Should one payment be refused a second time?** An idempotency key is one person's, and lasts a
@@ -37,6 +37,8 @@
 10. An entry or a freeze says who made it, and when.
 11. No name, address or title is saved blank, and a correction gives a reason. Text is blank if it
     would print as nothing, as a zero-width space does.
+12. A write never goes ahead while ignoring part of what I sent. A query parameter or an unknown
+    field gets 400 and changes nothing, even on a freeze that's a repeat.
 
 ## Other rules
 - A renewal adds issues just as a purchase does, and needs no earlier purchase. Neither ends a

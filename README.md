@@ -55,6 +55,8 @@ In another shell:
 - Lists come in pages, as `{"items":[…],"next":…}`. Pass `next` as `?from=` until it's null.
   `?limit=` is 100 by default, and at most 1,000. A `from` that isn't one of that list's own gets the
   first page again, and not an error.
+- No write takes query parameters. A freeze or a cancellation takes no body, or `{}`. Anything else
+  gets 400, as an unknown field does.
 - An error is `{"error":"code","message":"…"}`, with a status such as 400, 403, 404 or 409.
 - Send an `Idempotency-Key` header with a write, and the same person's retry within a day won't be
   recorded twice. Someone else who sends that key makes a second entry. A freeze needs none.
@@ -97,6 +99,7 @@ and sends its answer as JSON, is only tested.
 - An account takes any sale, and any correction that it can cover, and refuses any other correction.
   No charge or entry overdraws it, or panics while its totals are within 2^50.
 - Every route but `/healthz` needs a caller who has signed in.
+- No route makes a write for a request that has a query. Refusing an unwanted body is only tested.
 
 **Checked at run time:** the limit of 100,000 readers, the limits on each text and number, and, for
 any code that edits an account directly, that no balance is negative.

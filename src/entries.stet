@@ -7,6 +7,7 @@ import ./access { Clerk, Manager, require_role, role_that_records }
 import ./account { Adjustment, Event, Quantity }
 import ./paging { PageView, Wanted }
 import ./state { database, Entry, Note, Stamp }
+import ./unasked { refuse_query }
 import ./wording { Reason }
 
 pub fn add_routes(edit router: http.Router<Text>) {
@@ -76,6 +77,7 @@ fn record(
   event: Event,
   note: Note,
 ) -> Response {
+  refuse_query(request)
   database.write(request, caller, (state, tx) => {
     require_role(tx.role, role_that_records(event))
     if event is :correction(_) {

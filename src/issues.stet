@@ -8,6 +8,7 @@ import ./access { Manager, manager_role, require_role }
 import ./account { IssueKind }
 import ./paging { PageView, Wanted }
 import ./state { database, Issue, IssueNumber, State }
+import ./unasked { refuse_body, refuse_query }
 import ./wording { NewName }
 
 pub fn add_routes(edit router: http.Router<Text>) {
@@ -39,6 +40,7 @@ data NewIssue is Json {
 }
 
 fn add(manager: Manager, request: Request, new: NewIssue) -> Response {
+  refuse_query(request)
   database.write(request, manager.caller, (state, tx) => {
     require_role(tx.role, manager_role)
     if state.issues.has(new.number) {
@@ -77,6 +79,7 @@ data Changes { title: NewName?, date: time.Date?, kind: IssueKind? }
 Changes is Json { null_is_none = false }
 
 fn amend(manager: Manager, request: Request, number: IssueNumber, changes: Changes) -> Response {
+  refuse_query(request)
   database.write(request, manager.caller, (state, tx) => {
     require_role(tx.role, manager_role)
     var issue = unfrozen(state, number)
@@ -88,7 +91,9 @@ fn amend(manager: Manager, request: Request, number: IssueNumber, changes: Chang
   })
 }
 
-fn cancel(manager: Manager, request: Request, number: IssueNumber) -> Response {
+fn cancel(manager: Manager, request: Request, number: IssueNumber, body: http.Body) -> Response {
+  refuse_body(body)
+  refuse_query(request)
   database.write(request, manager.caller, (state, tx) => {
     require_role(tx.role, manager_role)
     _ = unfrozen(state, number)

@@ -7,6 +7,7 @@ import ./access { Manager, manager_role, require_role }
 import ./account { IssueKind }
 import ./paging { PageView, Wanted }
 import ./state { database, is_owed, IssueNumber, Label, Stamp, State }
+import ./unasked { refuse_body, refuse_query }
 
 pub fn add_routes(edit router: http.Router<Text>) {
   router.with(http.Options { cpu: 30s, memory: 1 << 30, time_limit: 120s }, group => {
@@ -20,7 +21,9 @@ pub fn add_routes(edit router: http.Router<Text>) {
 data Summary is Json { issue: Int, copies: Int, frozen_by: Text, frozen_at: Moment }
 
 // A repeat saves nothing. It gets the first freeze's summary, with 200 in place of 201.
-fn freeze(manager: Manager, request: Request, number: IssueNumber) -> Response {
+fn freeze(manager: Manager, request: Request, number: IssueNumber, body: http.Body) -> Response {
+  refuse_body(body)
+  refuse_query(request)
   database.write(request, manager.caller, (state, tx) => {
     require_role(tx.role, manager_role)
     var issue = state.issue(number)

@@ -57,7 +57,8 @@ fn set_up(name: Str) -> Customer {
   _ = manager().post("/readers/{id}/corrections", `{"issues":1,"note":"lost"}`)
 
   first = clerk().get("/issues").int_at("items.size") + 1
-  for number in first..first + 3 { schedule(number, "regular") }
+  for number in first..first + 4 { schedule(number, "regular") }
+  _ = manager().delete("/issues/{first + 3}")
   _ = manager().patch("/issues/{first}", `{"kind":"double"}`)
   _ = freeze_issue(first)
   Customer {

@@ -7,6 +7,7 @@ import server/verbs { Verbs }
 import ./access { Clerk, clerk_role, require_role }
 import ./paging { PageSize, PageView }
 import ./state { database, Reader }
+import ./unasked { refuse_query }
 import ./wording { NewAddress, NewName }
 
 pub fn add_routes(edit router: http.Router<Text>) {
@@ -30,6 +31,7 @@ fn view(id: Str, reader: Reader) -> ReaderView {
 }
 
 fn add(clerk: Clerk, request: Request, details: Details) -> Response {
+  refuse_query(request)
   database.write(request, clerk.caller, (state, tx) => {
     require_role(tx.role, clerk_role)
     id = tx.new_id()
@@ -61,6 +63,7 @@ data Changes { name: NewName?, address: NewAddress? }
 Changes is Json { null_is_none = false }
 
 fn amend(clerk: Clerk, request: Request, id: Str, changes: Changes) -> Response {
+  refuse_query(request)
   database.write(request, clerk.caller, (state, tx) => {
     require_role(tx.role, clerk_role)
     var reader = state.reader(id)
