@@ -1,25 +1,7 @@
 # Notes
 
 ## Open questions about the spec
-- **Who enters corrections?** The spec doesn't say. Only the manager does, since a correction
-  changes a balance with no sale behind it.
-- **May the manager do a clerk's work?** "A separate role" is read strictly, so no. Someone who does
-  both jobs has two tokens. Both roles may read everything.
-- **Does a suspension have dates?** It's taken to run from when a clerk records it until a clerk
-  ends it. What counts is whether it's running when the list is frozen, and not the issue's date.
-  So a reader who suspends after an early freeze is still sent that issue, and charged.
-- **Must issues be frozen in order, or on their date?** The spec sets no order, so any scheduled
-  issue may be frozen at any time. A mistyped number therefore charges everyone for a future issue,
-  and can leave those with little left off the next one. A freeze has no trial run
-  and can't be undone, so the cure is a correction for each reader. The alternative is to refuse a
-  freeze while an earlier issue is open.
-- **Should one payment be refused a second time?** An idempotency key is one person's, and lasts a
-  day, so two clerks who enter the same cheque credit it twice, and the report still reconciles. The
-  alternative is a payment reference that has to be unique.
-- **May a reader's details ever be erased?** Frozen lists never change, so a name and an address on
-  one are kept for good. A reader who was added by mistake also keeps one of the 100,000 places.
-- **Should an address with Windows line endings be accepted?** It gets 400, since a carriage return
-  is a control character. The alternative is to turn them into line feeds.
+None.
 
 ## Rules that must always hold
 1. I'm on an issue's list if I have issues left and I'm not suspended when it's frozen, and
@@ -39,8 +21,18 @@
     would print as nothing, as a zero-width space does.
 12. A write never goes ahead while ignoring part of what I sent. A query parameter or an unknown
     field gets 400 and changes nothing, even on a freeze that's a repeat.
+13. No list is frozen while an earlier issue is still waiting for its own. One issue is earlier than
+    another if its date is, or if their dates are equal and its number is lower.
+14. I'm never credited twice under one payment reference, even if two clerks enter it at the same
+    moment. References match if they differ only in what the name search ignores.
+15. A refused freeze or payment changes no balance, entry or list.
 
 ## Other rules
+- The owner has decided that only the manager corrects, and that the manager does no clerk's work.
+  Someone who does both jobs has two tokens.
+- The owner has decided that a suspension runs from when it's recorded until a clerk ends it. So a
+  reader who suspends after an early freeze is still sent that issue, and charged.
+- The owner has decided that a reader's details are never erased.
 - A renewal adds issues just as a purchase does, and needs no earlier purchase. Neither ends a
   suspension.
 - Suspending a reader who is suspended, or resuming one who isn't, gets 409.
@@ -48,6 +40,15 @@
 - A double that was sent for a reader's last issue counts as one dispatched. The other is never owed,
   even after a renewal.
 - Until an issue is frozen it has no list, and asking for one gets 409. A list may be frozen empty.
+- A freeze that's out of order gets 409 `out_of_order`, with the number of the earliest open issue.
+  Repeating a freeze gets 200 whatever is open.
+- An issue may be scheduled at, or moved to, any date, even one before a frozen issue's. Today's date
+  plays no part, and lists that were once frozen out of order stay as they are.
+- A payment whose reference matches an earlier one of that reader's gets 409 `duplicate_payment`,
+  with that entry's id. Its clerk, age and size don't matter, and a correction doesn't free it.
+  Different readers may share a reference, and a payment without one is never a duplicate.
+- Only a purchase or a renewal takes a reference. It follows the rules for a name, with at most 100
+  bytes, and is shown as it was sent. A null is the same as leaving it out.
 - A reader who already has a blank name or address stays on the lists until a clerk mends it.
 - Two readers may share a name and an address.
 - A search finds any part of a name. It ignores case, accents and any spaces around what was typed.
@@ -55,4 +56,5 @@
 - One entry moves at most 10,000 issues. An issue's number is from 0 to 999,999,999.
 - A name or a title is one line of up to 200 bytes, and an address has up to 500. They can't have
   control characters other than an address's line feeds. A note has up to 1,000 bytes.
+- Each CR LF in an address is saved as one line feed, and the 500 bytes are counted after that.
 - The server won't start unless both lists of tokens are set, with no token in both.
