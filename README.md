@@ -43,7 +43,7 @@ In another shell:
 | `POST /issues` | manager | `number`, `title`, `date`, and `kind`: `regular` (the default) or `double` |
 | `PATCH /issues/:number` | manager | Any of `title`, `date` and `kind`, until it's frozen |
 | `DELETE /issues/:number` | manager | Cancels an issue that isn't frozen |
-| `POST /issues/:number/freeze` | manager | 201 the first time, and then 200 with the same summary |
+| `POST /issues/:number/freeze` | manager | 201 the first time, and then 200 with the same summary. 409 while an earlier issue is open |
 | `GET /readers`, `/readers/:id` | both | Details, `balance` and `suspended`. `?name=` searches the list |
 | `GET /readers/:id/entries` | both | What was recorded for the reader, by whom and when |
 | `GET /readers/:id/dispatches` | both | The reader's line in each frozen list |
@@ -71,6 +71,7 @@ nothing.
   their name and address at that time.
 - Each is charged one for a regular issue, and two for a double, or one if that's all they had.
 - A frozen issue and its list never change, so nobody is charged for it again.
+- No list is frozen while an earlier issue, by date and then by number, is scheduled and not frozen.
 - An entry is never edited or removed, and is about a reader who exists. A reader is never deleted.
 - A stored balance equals the reader's purchases and renewals, less their charges in the frozen
   lists, plus their corrections.

@@ -1,8 +1,9 @@
 import tasks
 import time
-import server/scenarios { checkpoint, kill, start, wait }
+import server/scenarios { becomes_true, checkpoint, kill, start, stored_rows, wait }
 import ./office {
-  balance, clerk, freeze_issue, manager, schedule, signed_in, subscriber, with_server,
+  balance, clerk, freeze_issue, is_out_of_order, manager, schedule, signed_in, subscriber,
+  with_server,
 }
 
 with scenarios
@@ -85,11 +86,19 @@ test "a list says who froze it and when, whoever repeats the freeze" {
   })
 }
 
+// Returns the status of a freeze of issue 0 or 1, which is sent again if it came too soon.
+fn freeze_in_turn(number: Int) -> Int {
+  reply = freeze_issue(number)
+  if number == 0 or not is_out_of_order(reply, 0) { return reply.status() }
+  expect becomes_true(1m, () => clerk().get("/issues/0/list").status() == 200)
+  freeze_issue(number).status()
+}
+
 test "freezes that arrive together charge once, and never spend the same issue twice" {
   with_server(() => {
     (ann, bo) = (subscriber("Ann", 1), subscriber("Bo", 9))
     for number in 0..2 { schedule(number, "double") }
-    statuses = simulate(only: [], () => tasks.map_index(4, i => freeze_issue(i % 2).status()))
+    statuses = simulate(only: [], () => tasks.map_index(4, i => freeze_in_turn(i % 2)))
 
     expect statuses.sorted() == [200, 200, 201, 201]
     expect balance(ann) == 0 and balance(bo) == 5
@@ -116,5 +125,53 @@ test "a freeze that's sent anything is refused, even if the issue is already fro
     }
 
     expect manager().post("/issues/1/freeze?", " \{ }\n").status() == 200
+  })
+}
+
+fn expect_freeze(number: Int, copies: Int) {
+  reply = freeze_issue(number)
+  expect reply.status() == 201 and reply.int_at("copies") == copies
+}
+
+test "issues are frozen in order of date, and then of number" {
+  with_server(() => {
+    (ann, bo) = (subscriber("Ann", 2), subscriber("Bo", 6))
+    schedule(1, "regular", "2027-01-15")
+    schedule(2, "regular", "2027-02-15")
+    schedule(12, "double", "2027-12-01")
+
+    before = stored_rows()
+    expect is_out_of_order(freeze_issue(12), 1) and stored_rows() == before
+    first = manager().post("/issues/1/freeze", "\{}")
+    expect first.status() == 201 and first.int_at("copies") == 2
+    expect balance(ann) == 1 and balance(bo) == 5
+    expect is_out_of_order(freeze_issue(12), 2)
+
+    schedule(900, "regular", "2027-02-01")
+    schedule(3, "regular", "2027-02-15")
+    expect is_out_of_order(freeze_issue(2), 900)
+    expect_freeze(900, copies: 2)
+    expect balance(ann) == 0 and balance(bo) == 4
+    expect is_out_of_order(freeze_issue(3), 2)
+    expect manager().delete("/issues/2").status() == 204
+    expect_freeze(3, copies: 1)
+    expect balance(bo) == 3
+
+    schedule(4, "regular", "2027-01-01")
+    again = freeze_issue(1)
+    expect again.status() == 200 and again.body == first.body
+    expect is_out_of_order(freeze_issue(12), 4)
+    expect manager().patch("/issues/4", `{"date":"2028-01-01"}`).status() == 200
+    expect_freeze(12, copies: 1)
+    expect balance(bo) == 1
+  })
+}
+
+test "the order holds for the furthest dates and numbers" {
+  with_server(() => {
+    schedule(0, "regular", "9999-12-31")
+    schedule(999_999_999, "regular", "0001-01-01")
+    expect is_out_of_order(freeze_issue(0), 999_999_999)
+    for number in [999_999_999, 0] { expect_freeze(number, copies: 0) }
   })
 }

@@ -59,8 +59,8 @@ fn set_up(name: Str) -> Customer {
   first = clerk().get("/issues").int_at("items.size") + 1
   for number in first..first + 4 { schedule(number, "regular") }
   _ = manager().delete("/issues/{first + 3}")
-  _ = manager().patch("/issues/{first}", `{"kind":"double"}`)
-  _ = freeze_issue(first)
+  _ = manager().patch("/issues/{first}", `{"kind":"double","date":"2027-03-01"}`)
+  expect freeze_issue(first).status() == 201
   Customer {
     people: [manager(), clerk(), signed_in("carl")],
     refused: [

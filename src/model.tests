@@ -2,13 +2,14 @@
 // model is written from the spec and NOTES.md, and calls nothing of the server's.
 import json { Json }
 import server/scenarios { power_loss, start }
-import ./office { add_reader, clerk, manager, signed_in, with_server }
+import ./office { add_reader, clerk, is_out_of_order, manager, signed_in, with_server }
 
 type Who = Int where 0 <= it <= 3  // It counts round the readers that there are so far.
 type Number = Int where 0 <= it <= 3
 type Few = Int where 1 <= it <= 3
 type Kind = regular | double
 type Boss = meg | max
+type Month = Int where 3 <= it <= 5
 
 type Action =
   | join(Few)
@@ -20,10 +21,12 @@ type Action =
   | resume(Who)
   | move_house(Who, Few)
   | rename(Who, Few)
-  | schedule(Number, Kind)
+  | schedule(Number, Kind, Month)
   | mark(Number, Kind)
+  | move_issue(Number, Month)
   | cancel(Number)
   | freeze(Number, Boss)
+  | freeze_next(Boss)
   | lose_power
 
 type Actions = List<Action> where it.size <= 30
@@ -31,7 +34,7 @@ type Actions = List<Action> where it.size <= 30
 // The model keeps its data in the shapes that the routes show it in.
 data Reader is Json { id: Text, name: Text, address: Text, balance: Int, suspended: Bool }
 data Entry is Json { kind: Text, issues: Int, note: Text, by: Text }
-data Issue is Json { number: Int, kind: Kind, frozen_at: Text? = none }
+data Issue is Json { number: Int, kind: Kind, date: Text, frozen_at: Text? = none }
 data Sent is Json { issue: Int, reader: Text, name: Text, address: Text, charged: Int }
 data Line is Json { id: Text, bought: Int, dispatched: Int, corrections: Int, balance: Int }
 data IssueLine is Json { number: Int, copies: Int, charged: Int }
@@ -79,11 +82,14 @@ fn Model.amend(edit self, who: Who, field: Str, value: Str) {
   if field == "name" { reader.name = value } else { reader.address = value }
 }
 
-fn Model.schedule(edit self, number: Number, kind: Kind) {
-  plan = json.object().put("number", number).put("title", "Spring").put("date", "2027-04-01")
+fn first_of(month: Month) -> Text { "2027-0{month}-01" }
+
+fn Model.schedule(edit self, number: Number, kind: Kind, month: Month) {
+  date = first_of(month)
+  plan = json.object().put("number", number).put("title", "Spring").put("date", date)
   reply = manager().post("/issues", plan.put("kind", kind.name).finish())
   expect reply.status() == if @issues.has(number) { 409 } else { 201 }
-  if not @issues.has(number) { @issues[number] = Issue { number, kind } }
+  if not @issues.has(number) { @issues[number] = Issue { number, kind, date } }
 }
 
 // What a change to an issue's plan should get.
@@ -97,16 +103,38 @@ fn Model.mark(edit self, number: Number, kind: Kind) {
   if status == 200 { @issues[number].kind = kind }
 }
 
+fn Model.move_issue(edit self, number: Number, month: Month) {
+  status = @status_of_change(number, if_open: 200)
+  expect manager().patch("/issues/{number}", "\{\"date\":\"{first_of(month)}\"}").status() == status
+  if status == 200 { @issues[number].date = first_of(month) }
+}
+
 fn Model.cancel(edit self, number: Number) {
   status = @status_of_change(number, if_open: 204)
   expect manager().delete("/issues/{number}").status() == status
   if status == 204 { _ = @issues.swap_remove(number) }
 }
 
+fn Model.next_to_freeze(self) -> Number? {
+  for month in 3..=5 {
+    for number in 0..=3 {
+      issue = @issues.get(number) else continue
+      if issue.date == first_of(month) and not @frozen_by.has(number) { return number }
+    }
+  }
+
+  none
+}
+
 fn Model.freeze(edit self, number: Number, boss: Boss) {
   reply = signed_in(boss.name).post("/issues/{number}/freeze", "")
   if not @issues.has(number) {
     expect reply.status() == 404
+    return
+  }
+
+  if not @frozen_by.has(number) and @next_to_freeze() is some(next) and next != number {
+    expect is_out_of_order(reply, next)
     return
   }
 
@@ -147,10 +175,12 @@ fn Model.act(edit self, action: Action) {
     :resume(who) => @enter(who, "resumption", 0)
     :move_house(who, house) => @amend(who, "address", "{house} Oak St")
     :rename(who, suffix) => @amend(who, "name", "Di {suffix}")
-    :schedule(number, kind) => @schedule(number, kind)
+    :schedule(number, kind, month) => @schedule(number, kind, month)
     :mark(number, kind) => @mark(number, kind)
+    :move_issue(number, month) => @move_issue(number, month)
     :cancel(number) => @cancel(number)
     :freeze(number, boss) => @freeze(number, boss)
+    :freeze_next(boss) => if @next_to_freeze() is some(number) { @freeze(number, boss) }
     :lose_power => {
       power_loss()
       start([])
@@ -208,7 +238,7 @@ fn compare(actions: [Action]) {
   with_server(() => {
     var model = Model {}
     for name in ["Ann", "Bo"] { model.join(name) }
-    for number in 0..4 { model.schedule(number, Kind.all[number % 2]) }
+    for number in 0..4 { model.schedule(number, Kind.all[number % 2], 4) }
     for action in actions {
       model.act(action)
       model.expect_same_readers()
@@ -222,7 +252,7 @@ test "the server agrees with a plain model" (actions: Actions) with scenarios {
   set_time_limit(120s)
 
   // The last freezes show the effect of whatever came before them.
-  compare(actions + [:freeze(3, :meg), :freeze(2, :meg)])
+  compare(actions + [:freeze(3, :meg), :freeze_next(:meg), :freeze_next(:meg)])
 }
 
 // Generated actions seldom line up like this.
@@ -233,6 +263,8 @@ test "it also agrees through a year of changes of mind" with scenarios {
     :buy(1, 3),
     :mark(1, :regular),
     :freeze(1, :max),
+    :move_issue(1, 3),
+    :freeze(1, :max),
     :join(3),
     :rename(0, 1),
     :suspend(1),
@@ -242,7 +274,7 @@ test "it also agrees through a year of changes of mind" with scenarios {
     :cancel(0),
     :freeze(0, :meg),
     :mark(0, :double),
-    :schedule(0, :double),
+    :schedule(0, :double, 3),
     :lose_power,
     :freeze(0, :meg),
     :resume(1),
@@ -251,8 +283,10 @@ test "it also agrees through a year of changes of mind" with scenarios {
     :credit(0, 1),
     :join(1),
     :cancel(3),
-    :schedule(3, :regular),
-    :schedule(3, :double),
+    :schedule(3, :regular, 5),
+    :schedule(3, :double, 3),
+    :freeze(3, :max),
+    :cancel(2),
     :freeze(3, :max),
   ])
 }

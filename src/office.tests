@@ -38,13 +38,20 @@ pub fn details(name: Str, address: Str) -> Text {
 
 pub fn balance(reader_id: Str) -> Int { clerk().get("/readers/{reader_id}").int_at("balance") }
 
-pub fn schedule(number: Int, kind: Str) {
+pub fn schedule(number: Int, kind: Str, date: Str = "2027-04-01") {
   issue = json.object().put("number", number).put("title", "Issue {number}")
-  body = issue.put("date", "2027-04-01").put("kind", kind).finish()
+  body = issue.put("date", date).put("kind", kind).finish()
   expect manager().post("/issues", body).status() == 201
 }
 
 pub fn freeze_issue(number: Int) -> Reply { manager().post("/issues/{number}/freeze", "") }
+
+// Whether a freeze was refused, with a message that names this issue and no other.
+pub fn is_out_of_order(reply: Reply, earliest: Int) -> Bool {
+  reply.status() == 409
+    and reply.text_at("error") == "out_of_order"
+    and reply.text_at("message").words().filter_map(word => word.to_int()) == [earliest]
+}
 
 // Returns the id of a new reader who has bought that many issues.
 pub fn subscriber(name: Str, issues: Int) -> Text {

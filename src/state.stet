@@ -161,6 +161,16 @@ pub State is saved_state.Stored {
     kept_nobody_missed = tx.keeps_rule("a list has everyone who is owed it", nobody_is_missed)
     proved require kept_nobody_missed
 
+    // This only binds a freeze. Afterwards, an open issue may be given an earlier date.
+    are_in_order = issues.all_changes(before.issues, (number, _, now) => {
+      not (now is some(issue)
+        and issue.frozen is not none
+        and jumps_the_queue(after, number, issue))
+    })
+
+    kept_in_order = tx.keeps_rule("issues are frozen in order", are_in_order)
+    proved require kept_in_order
+
     // Since the total is 0 or 1, a reader's suspensions and resumptions have to take turns.
     suspensions_add_up = entries.totals_match(
       before.entries,
@@ -205,6 +215,15 @@ fn lists_everyone_owed(before: State, after: State, number: Int) -> Bool {
   before.readers.all().keys().all(id => {
     not (before.readers.get(id) is some(reader) and is_owed(reader))
       or after.labels.has((number, id))
+  })
+}
+
+// Whether an issue that's earlier than this one is still waiting for its list.
+fn jumps_the_queue(state: State, number: Int, issue: Issue) -> Bool {
+  state.issues.all().keys().any(other_number => {
+    state.issues.get(other_number) is some(other)
+      and other.frozen is none
+      and (other.date < issue.date or (other.date == issue.date and other_number < number))
   })
 }
 

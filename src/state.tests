@@ -101,6 +101,18 @@ test "a list has everyone who is owed it" {
     == "a list has everyone who is owed it"
 }
 
+test "issues are frozen in order, by date and then by number" {
+  (number, day, is_earlier) = each((0, 1, true), (2, 1, false), (2, 0, true), (0, 2, false))
+  is_open = each(true, false)
+  var before = sample()
+  date = before.issue(1).date.plus_days(day - 1) else panic("that's a date")
+  other = Issue { title: "Other", date, kind: :regular, frozen: if is_open { none } else { stamp } }
+  before.issues.insert(number, other)
+
+  expect broken_from(before, manager_role, state => state.send(label(2)))
+    == if is_earlier and is_open { "issues are frozen in order" } else { "" }
+}
+
 test "an entry never changes" {
   rule = "an entry never changes"
   expect broken_by(clerk_role, state => state.entries.remove("first")) == rule
