@@ -37,7 +37,7 @@ In another shell:
 |-|-|-|
 | `POST /readers` | clerk | `name`, `address` |
 | `PATCH /readers/:id` | clerk | Either of those |
-| `POST /readers/:id/purchases`, `/renewals` | clerk | `issues`, and optionally `note` |
+| `POST /readers/:id/purchases`, `/renewals` | clerk | `issues`, and optionally `note` and the payment's `reference` |
 | `POST /readers/:id/suspensions`, `/resumptions` | clerk | `{}`, or a `note` |
 | `POST /readers/:id/corrections` | manager | `issues` to add, or to remove if negative, and `note` |
 | `POST /issues` | manager | `number`, `title`, `date`, and `kind`: `regular` (the default) or `double` |
@@ -45,7 +45,7 @@ In another shell:
 | `DELETE /issues/:number` | manager | Cancels an issue that isn't frozen |
 | `POST /issues/:number/freeze` | manager | 201 the first time, and then 200 with the same summary. 409 while an earlier issue is open |
 | `GET /readers`, `/readers/:id` | both | Details, `balance` and `suspended`. `?name=` searches the list |
-| `GET /readers/:id/entries` | both | What was recorded for the reader, by whom and when |
+| `GET /readers/:id/entries` | both | What was recorded for the reader, by whom and when, with its `reference` or null |
 | `GET /readers/:id/dispatches` | both | The reader's line in each frozen list |
 | `GET /issues`, `/issues/:number` | both | The schedule, with each issue's `frozen_at` |
 | `GET /issues/:number/list` | both | Each `reader`, `name`, `address` and the issues `charged` |

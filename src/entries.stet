@@ -8,7 +8,7 @@ import ./account { Adjustment, Event, Quantity }
 import ./paging { PageView, Wanted }
 import ./state { database, Entry, Note, Stamp }
 import ./unasked { refuse_query }
-import ./wording { Reason }
+import ./wording { NewReference, Reason }
 
 pub fn add_routes(edit router: http.Router<Text>) {
   router.write("POST /readers/:id/purchases", purchase)
@@ -20,7 +20,18 @@ pub fn add_routes(edit router: http.Router<Text>) {
 }
 
 // `issues` is how much the entry changed the balance.
-data EntryView is Json { id: Text, kind: Text, issues: Int, note: Text, by: Text, at: Moment }
+data EntryView {
+  id: Text,
+  kind: Text,
+  issues: Int,
+  note: Text,
+  reference: Text?,
+  by: Text,
+  at: Moment,
+}
+
+EntryView is Json { writes_null = true }
+
 data Recorded is Json { entry: EntryView, balance: Int }
 
 fn kind_of(event: Event) -> Str {
@@ -39,19 +50,20 @@ fn view(id: Str, entry: Entry) -> EntryView {
     kind: kind_of(entry.event),
     issues: entry.event.bought() + entry.event.corrected(),
     note: entry.note,
+    reference: entry.reference,
     by: entry.made.by,
     at: entry.made.at,
   }
 }
 
-data Sale is Json { issues: Quantity, note: Note = "" }
+data Sale is Json { issues: Quantity, note: Note = "", reference: NewReference? }
 
 fn purchase(clerk: Clerk, request: Request, id: Str, sale: Sale) -> Response {
-  record(clerk.caller, request, id, :purchase(sale.issues), sale.note)
+  record(clerk.caller, request, id, :purchase(sale.issues), sale.note, sale.reference)
 }
 
 fn renew(clerk: Clerk, request: Request, id: Str, sale: Sale) -> Response {
-  record(clerk.caller, request, id, :renewal(sale.issues), sale.note)
+  record(clerk.caller, request, id, :renewal(sale.issues), sale.note, sale.reference)
 }
 
 data Remark is Json { note: Note = "" }
@@ -76,6 +88,7 @@ fn record(
   reader_id: Str,
   event: Event,
   note: Note,
+  reference: NewReference? = none,
 ) -> Response {
   refuse_query(request)
   database.write(request, caller, (state, tx) => {
@@ -92,7 +105,7 @@ fn record(
     state.readers.put(reader_id, reader)
 
     id = tx.new_id()
-    entry = Entry { reader_id, event, note, made: Stamp.of(tx) }
+    entry = Entry { reader_id, event, note, made: Stamp.of(tx), reference }
     state.entries.insert(id, entry)
     Created(Recorded { entry: view(id, entry), balance: reader.account.balance() }).respond()
   })

@@ -3,7 +3,7 @@ import tasks
 import time
 import server/scenarios { checkpoint, kill, start }
 import ./office {
-  add_reader, balance, clerk, freeze_issue, invisible_texts, manager, schedule, subscriber,
+  add_reader, balance, clerk, freeze_issue, invisible_texts, manager, payment, schedule, subscriber,
   with_server,
 }
 
@@ -164,5 +164,49 @@ test "when a refund races a freeze for a reader's last issue, just one gets it" 
 
     expect (refund.status(), frozen.int_at("copies")) is (201, 0) | (409, 1)
     expect balance(ann) == 0
+  })
+}
+
+test "an entry shows its reference as it was sent, or null" {
+  with_server(() => {
+    ann = add_reader("Ann")
+    bought = clerk().post("/readers/{ann}/purchases", payment(6, " Chèque 41 "))
+    expect bought.status() == 201 and bought.text_at("entry.reference") == " Chèque 41 "
+    _ = clerk().post("/readers/{ann}/renewals", payment(1, "é".repeat(50)))
+    _ = clerk().post("/readers/{ann}/renewals", `{"issues":1}`)
+    _ = clerk().post("/readers/{ann}/renewals", `{"issues":1,"reference":null}`)
+    _ = clerk().post("/readers/{ann}/suspensions", "\{}")
+
+    kill()
+    start([])
+    history = clerk().get("/readers/{ann}/entries")
+    expect history.json_at("items.0") == bought.json_at("entry")
+    expect history.text_at("items.1.reference") == "é".repeat(50)
+    for at in 2..5 { expect history.json_at("items.{at}.reference") == "null" }
+  })
+}
+
+test "a reference follows the rules for a name, and has at most 100 bytes" {
+  with_server(() => {
+    path = "/readers/{add_reader("Ann")}/{each("purchases", "renewals")}"
+    for reference in ["", " ", "CHQ\n41", "CHQ\r\n41", "CHQ\t41", "a".repeat(101), "é".repeat(51)] {
+      expect clerk().post(path, payment(1, reference)).status() == 400
+    }
+
+    for blank in invisible_texts { expect clerk().post(path, payment(1, blank)).status() == 400 }
+    expect clerk().post(path, payment(1, "a".repeat(100))).int_at("balance") == 1
+  })
+}
+
+test "only a purchase or a renewal takes a reference" {
+  with_server(() => {
+    ann = add_reader("Ann")
+    for route in ["suspensions", "resumptions"] {
+      expect clerk().post("/readers/{ann}/{route}", `{"reference":"CHQ 41"}`).status() == 400
+    }
+
+    correction = `{"issues":1,"note":"lost","reference":"CHQ 41"}`
+    expect manager().post("/readers/{ann}/corrections", correction).status() == 400
+    expect clerk().get("/readers/{ann}/entries").int_at("items.size") == 0
   })
 }

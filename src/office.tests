@@ -61,6 +61,10 @@ pub fn subscriber(name: Str, issues: Int) -> Text {
   id
 }
 
+pub fn payment(issues: Int, reference: Str) -> Text {
+  json.object().put("issues", issues).put("reference", reference).finish()
+}
+
 // Reads a whole list, `limit` items at a time, and returns each item's JSON. Every page but the
 // last has to be full, and the last can't be empty unless it's the first.
 pub fn read_pages(path: Str, limit: Int) -> List<Text> {

@@ -24,6 +24,11 @@ fn is_label(text: Str) -> Bool {
 
 pub type Note = Text where it.size <= 1000, "must be text of up to 1,000 bytes"
 
+// What the clerk knows a payment by, such as a cheque's number.
+pub type Reference = Text
+  where it.size <= 100 and is_label(it) and not it.has('\n'),
+    "must be one line of up to 100 bytes that isn't blank, with no control characters"
+
 pub data Reader { name: Name, address: Address, account: Account = Account {} }
 
 // Who did something, and when.
@@ -31,7 +36,14 @@ pub data Stamp { by: Text, at: Moment }
 
 pub fn Stamp.of(tx: Tx) -> Stamp { Stamp { by: tx.user_id, at: tx.now } }
 
-pub data Entry { reader_id: Text, event: Event, note: Note, made: Stamp }
+pub data Entry {
+  reader_id: Text,
+  event: Event,
+  note: Note,
+  made: Stamp,
+  reference: Reference? = none,
+}
+
 pub data EntryIndexes { reader: store.Index<Text> }
 
 pub EntryIndexes is store.Indexes<Text, Entry> {
@@ -277,4 +289,13 @@ inline fn guard_wording(before: State, after: State, edit tx: Tx) {
 
   kept_reasons = tx.keeps_rule("a correction gives a reason", have_reasons)
   proved require kept_reasons
+
+  references_fit = after.entries.all_changes(before.entries, (_, _, now) => {
+    entry = now else return true
+    reference = entry.reference else return true
+    is_visible(reference) and entry.event is :purchase(_) | :renewal(_)
+  })
+
+  kept_references = tx.keeps_rule("a reference is a payment's, and isn't blank", references_fit)
+  proved require kept_references
 }

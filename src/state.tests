@@ -232,6 +232,21 @@ test "a correction gives a reason, though a sale needn't" {
   expect broken == rule
 }
 
+test "a reference is a payment's, and isn't blank" {
+  (event, is_blank) = (events[each(0..events.size)], each(false, true))
+  var before = sample()
+  if event is :resumption { before.enter(:suspension) }
+
+  broken = broken_from(before, access.role_that_records(event), state => {
+    reference: Reference = if is_blank { blank } else { "CHQ 41" }
+    state.entries.insert("third", Entry { ..entry(event), reference })
+    state.edit_ann(ann => ann.account.apply(event))
+  })
+
+  is_allowed = event.bought() > 0 and not is_blank
+  expect broken == if is_allowed { "" } else { "a reference is a payment's, and isn't blank" }
+}
+
 test "the manager can't do a clerk's work" {
   expect broken_by(manager_role, state => state.edit_ann(ann => ann.address = "2 Oak St"))
     == "only a clerk keeps a reader's details"

@@ -1,10 +1,11 @@
-// What the staff may write as a name, an address, a title or a reason.
+// What the staff may write as a name, an address, a title, a reason or a reference.
 import unicode
-import ./state { Address, Name, Note }
+import ./state { Address, Name, Note, Reference }
 
 // These are stricter than the stored types, which still have to read rows that were saved blank.
 pub type NewName = Name where is_visible(it), "can't be blank"
 pub type NewAddress = Address where is_visible(it), "can't be blank"
+pub type NewReference = Reference where is_visible(it), "can't be blank"
 pub type Reason = Note where is_visible(it)
 
 const empty_braille_cell = '\u{2800}'  // Unicode counts it as a symbol.
