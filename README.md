@@ -24,7 +24,7 @@ In another shell:
     manager() { curl -s -H 'Authorization: Bearer [REDACTED]' "127.0.0.1:8080$@"; }
 
     ann=$(clerk /readers --json '{"name":"Ann Ash","address":"1 Elm St\nLeeds"}' | cut -d'"' -f4)
-    clerk /readers/$ann/purchases --json '{"issues":6}' -H 'Idempotency-Key: cheque-41'
+    clerk /readers/$ann/purchases --json '{"issues":6,"reference":"CHQ 41"}' -H 'Idempotency-Key: sale-1'
     manager /issues --json '{"number":1,"title":"Summer","date":"2027-07-01","kind":"double"}'
     manager /issues/1/freeze -X POST
     manager /issues/1/list
@@ -60,6 +60,8 @@ In another shell:
 - An error is `{"error":"code","message":"…"}`, with a status such as 400, 403, 404 or 409.
 - Send an `Idempotency-Key` header with a write, and the same person's retry within a day won't be
   recorded twice. Someone else who sends that key makes a second entry. A freeze needs none.
+- Give a payment a `reference`, such as its cheque's number, and nobody can credit it to that reader
+  again. They get 409 `duplicate_payment`, with the first entry's id.
 
 ## What's proved, and what's tested
 
@@ -73,6 +75,8 @@ nothing.
 - A frozen issue and its list never change, so nobody is charged for it again.
 - No list is frozen while an earlier issue, by date and then by number, is scheduled and not frozen.
 - An entry is never edited or removed, and is about a reader who exists. A reader is never deleted.
+- No two of a reader's entries have references that match, and only a purchase or a renewal has one.
+  Which spellings match is only tested.
 - A stored balance equals the reader's purchases and renewals, less their charges in the frozen
   lists, plus their corrections.
 - A suspended reader has one more suspension than resumptions. Any other has as many of each.
@@ -80,7 +84,7 @@ nothing.
   suspension or a resumption. Only one with the manager's changes the schedule, freezes a list or
   enters a correction. So no route can leave out its test of the role.
 - An entry or a freeze is stored with the user and the time of the change that made it.
-- No name, address or title is given a blank value, and a new correction has a reason. Which
+- No name, address, title or reference is given a blank value, and a new correction has a reason. Which
   characters count as blank is only tested.
 
 These say what may be saved. That a valid request is accepted, and that what's saved is what was
@@ -99,6 +103,9 @@ and sends its answer as JSON, is only tested.
 **Also proved:**
 - An account takes any sale, and any correction that it can cover, and refuses any other correction.
   No charge or entry overdraws it, or panics while its totals are within 2^50.
+- The issue that a freeze waits for is the earliest open one. The search for an earlier payment finds
+  one of that reader's with a matching reference, just when there is one. That the 409's message
+  names what was found is only tested.
 - Every route but `/healthz` needs a caller who has signed in.
 - No route makes a write for a request that has a query. Refusing an unwanted body is only tested.
 

@@ -90,6 +90,8 @@ fn record(
   note: Note,
   reference: NewReference? = none,
 ) -> Response {
+  require reference is none or event is :purchase(_) | :renewal(_)
+
   refuse_query(request)
   database.write(request, caller, (state, tx) => {
     require_role(tx.role, role_that_records(event))
@@ -98,6 +100,9 @@ fn record(
     }
 
     var reader = state.reader(reader_id)
+    entry = Entry { reader_id, event, note, made: Stamp.of(tx), reference }
+    if state.earlier_payment(entry) is some(earlier) { return refuse_duplicate(earlier) }
+
     reader.account.apply(event) catch refusal {
       fail error.conflict("{refusal.message}", code: "{refusal}")
     }
@@ -105,10 +110,17 @@ fn record(
     state.readers.put(reader_id, reader)
 
     id = tx.new_id()
-    entry = Entry { reader_id, event, note, made: Stamp.of(tx), reference }
     state.entries.insert(id, entry)
     Created(Recorded { entry: view(id, entry), balance: reader.account.balance() }).respond()
   })
+}
+
+data ErrorView is Json { error: Text, message: Text }
+
+// This has the shape of any other error, but an `error.Error`'s message can't hold an id.
+fn refuse_duplicate(earlier_id: Str) -> Response {
+  message = "Entry {earlier_id} already records this reader's payment with that reference."
+  http.json(409, json.encode(ErrorView { error: "duplicate_payment", message }))
 }
 
 fn list(_: SignedIn<Text>, request: Request, id: Str, wanted: Wanted) -> PageView<EntryView> {

@@ -1,10 +1,10 @@
 import json
 import tasks
 import time
-import server/scenarios { checkpoint, kill, start }
+import server/scenarios { checkpoint, kill, start, stored_rows, wait }
 import ./office {
-  add_reader, balance, clerk, freeze_issue, invisible_texts, manager, payment, schedule, subscriber,
-  with_server,
+  add_reader, balance, clerk, freeze_issue, invisible_texts, is_duplicate_of, manager, payment,
+  schedule, signed_in, subscriber, with_server,
 }
 
 with scenarios
@@ -208,5 +208,87 @@ test "only a purchase or a renewal takes a reference" {
     correction = `{"issues":1,"note":"lost","reference":"CHQ 41"}`
     expect manager().post("/readers/{ann}/corrections", correction).status() == 400
     expect clerk().get("/readers/{ann}/entries").int_at("items.size") == 0
+  })
+}
+
+test "a payment that's entered again is refused, but a retry or another reader's isn't" {
+  with_server(() => {
+    (ann, bo) = (add_reader("Ann"), subscriber("Bo", 1))
+    retrying = clerk().with_header("idempotency-key", "cheque-41")
+    first = retrying.post("/readers/{ann}/purchases", payment(6, "CHQ 41"))
+    expect first.status() == 201 and first.int_at("balance") == 6
+    retry = retrying.post("/readers/{ann}/purchases", payment(6, "CHQ 41"))
+    expect retry.status() == 201 and retry.body == first.body
+
+    before = stored_rows()
+    for other in [
+      signed_in("carl"),
+      signed_in("carl").with_header("idempotency-key", "cheque-41"),
+    ] {
+      again = other.post("/readers/{ann}/renewals", payment(3, " chq 41 "))
+      expect is_duplicate_of(again, first.text_at("entry.id"))
+    }
+
+    expect balance(ann) == 6 and stored_rows() == before
+    gift = clerk().post("/readers/{bo}/purchases", payment(6, "CHQ 41"))
+    expect gift.status() == 201 and gift.int_at("balance") == 7
+  })
+}
+
+test "neither a correction nor time frees a reference" {
+  with_server(() => {
+    ann = add_reader("Ann")
+    retrying = clerk().with_header("idempotency-key", "cheque-41")
+    id = retrying.post("/readers/{ann}/purchases", payment(6, "CHQ 41")).text_at("entry.id")
+    bounced = manager().post("/readers/{ann}/corrections", `{"issues":-6,"note":"It bounced"}`)
+    expect bounced.status() == 201
+
+    wait(48h)  // The idempotency key has lapsed by then.
+    expect is_duplicate_of(retrying.post("/readers/{ann}/purchases", payment(6, "CHQ 41")), id)
+    expect balance(ann) == 0
+  })
+}
+
+test "references match if they differ only in what the name search ignores" {
+  (first, second, do_match) = each(
+    ("Chèque 41", "CHEQUE 41", true),
+    ("Che\u{300}que 41", "Ch\u{e8}que 41", true),
+    ("CHQ 41", "\u{a0}CHQ 41\u{3000}", true),
+    ("Strauß 1", "STRAUSS 1", true),
+    ("CHQ 41", "CHQ 4", false),
+    ("CHQ 41", "CHQ 411", false),
+    ("CHQ 41", "CHQ41", false),
+    ("CHQ 41", "CHQ  41", false),
+  )
+
+  with_server(() => {
+    path = "/readers/{add_reader("Ann")}/purchases"
+    id = clerk().post(path, payment(1, first)).text_at("entry.id")
+    reply = clerk().post(path, payment(1, second))
+    expect if do_match { is_duplicate_of(reply, id) } else { reply.status() == 201 }
+  })
+}
+
+test "of sixteen renewals that two clerks send at once with one reference, one is recorded" {
+  with_server(() => {
+    ann = subscriber("Ann", 6)
+    (path, transfer) = ("/readers/{ann}/renewals", payment(1, "BACS 7"))
+    replies = simulate(
+      only: [],
+      () => tasks.map_index(16, at => signed_in(["cleo", "carl"][at % 2]).post(path, transfer)),
+    )
+
+    id = clerk().get("/readers/{ann}/entries").text_at("items.1.id")
+    expect replies.count(reply => reply.status() == 201) == 1
+    expect replies.count(reply => is_duplicate_of(reply, id)) == 15 and balance(ann) == 7
+
+    kill()
+    start([])
+    expect is_duplicate_of(clerk().post(path, transfer), id)
+    for _ in 0..2 {
+      expect clerk().post(path, `{"issues":1}`).json_at("entry.reference") == "null"
+    }
+
+    expect balance(ann) == 9 and clerk().get("/reconciliation").json_at("reconciled") == "true"
   })
 }

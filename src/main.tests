@@ -5,7 +5,7 @@ import server/access_test { Customer }
 import server/request_search
 import server/scenarios { Reply, TestClient, stored_rows }
 import ./office {
-  balance, clerk, freeze_issue, manager, schedule, signed_in, subscriber, with_server,
+  balance, clerk, freeze_issue, manager, payment, schedule, signed_in, subscriber, with_server,
 }
 
 with scenarios
@@ -47,11 +47,30 @@ test "whatever fails, an acknowledged renewal is kept, and a retry doesn't add i
   })
 }
 
+test "whatever fails, a payment that two clerks enter is credited once" {
+  with_server(() => {
+    ann = subscriber("Ann", 1)
+    (path, cheque) = ("/readers/{ann}/renewals", payment(4, "CHQ 41"))
+    replies = simulate(() => {
+      tasks.map_index(2, at => signed_in(["cleo", "carl"][at]).post(path, cheque))
+    })
+
+    was_saved = balance(ann) == 5
+    acknowledged = replies.count(reply => reply.end is :status(201))
+    expect acknowledged <= if was_saved { 1 } else { 0 }
+    if replies.any(reply => reply.end is :status(409)) { expect was_saved }
+
+    expect clerk().post(path, cheque).status() == if was_saved { 409 } else { 201 }
+    expect balance(ann) == 5
+  })
+}
+
 // All of the staff share one magazine, so a "customer" is just some of its data. This takes each
 // route through a request that works, for the next two tests to vary.
 fn set_up(name: Str) -> Customer {
   id = subscriber(name, 2)
   _ = clerk().patch("/readers/{id}", `{"address":"2 Oak St"}`)
+  _ = clerk().post("/readers/{id}/renewals", payment(1, "CHQ 41"))
   _ = clerk().post("/readers/{id}/suspensions", "\{}")
   _ = clerk().post("/readers/{id}/resumptions", "\{}")
   _ = manager().post("/readers/{id}/corrections", `{"issues":1,"note":"lost"}`)

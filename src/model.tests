@@ -2,7 +2,9 @@
 // model is written from the spec and NOTES.md, and calls nothing of the server's.
 import json { Json }
 import server/scenarios { power_loss, start }
-import ./office { add_reader, clerk, is_out_of_order, manager, signed_in, with_server }
+import ./office {
+  add_reader, clerk, is_duplicate_of, is_out_of_order, manager, signed_in, with_server,
+}
 
 type Who = Int where 0 <= it <= 3  // It counts round the readers that there are so far.
 type Number = Int where 0 <= it <= 3
@@ -11,10 +13,18 @@ type Kind = regular | double
 type Boss = meg | max
 type Month = Int where 3 <= it <= 5
 
+// Two ways to write each of two cheques' numbers.
+table Reference | cheque: Int | text: Str {
+  plain_41      | 41          | "CHQ 41"
+  spaced_41     | 41          | " chq 41 "
+  plain_4       | 4           | "CHQ 4"
+  accented_4    | 4           | "Čhq 4"
+}
+
 type Action =
   | join(Few)
-  | buy(Who, Few)
-  | renew(Who, Few)
+  | buy(Who, Few, Reference?)
+  | renew(Who, Few, Reference?)
   | credit(Who, Few)
   | debit(Who, Few)
   | suspend(Who)
@@ -33,7 +43,7 @@ type Actions = List<Action> where it.size <= 30
 
 // The model keeps its data in the shapes that the routes show it in.
 data Reader is Json { id: Text, name: Text, address: Text, balance: Int, suspended: Bool }
-data Entry is Json { kind: Text, issues: Int, note: Text, by: Text }
+data Entry is Json { kind: Text, issues: Int, note: Text, reference: Text?, by: Text }
 data Issue is Json { number: Int, kind: Kind, date: Text, frozen_at: Text? = none }
 data Sent is Json { issue: Int, reader: Text, name: Text, address: Text, charged: Int }
 data Line is Json { id: Text, bought: Int, dispatched: Int, corrections: Int, balance: Int }
@@ -41,7 +51,8 @@ data IssueLine is Json { number: Int, copies: Int, charged: Int }
 
 data Model {
   readers: List<Reader> = [],
-  entries: List<(Text, Entry)> = [],  // each with its reader's id
+  entries: List<(Text, Entry)> = [],        // each with its reader's id
+  cheques: Map<(Text, Int), Text> = Map(),  // each entry's id, by its reader's id and its cheque
   issues: Map<Int, Issue> = Map(),
   frozen_by: Map<Int, Boss> = Map(),
   sent: List<Sent> = [],
@@ -52,13 +63,18 @@ fn Model.join(edit self, name: Str) {
   @readers.push(Reader { id, name, address: "1 Elm St", balance: 0, suspended: false })
 }
 
-fn Model.enter(edit self, who: Who, kind: Str, issues: Int) {
+fn Model.enter(edit self, who: Who, kind: Str, issues: Int, reference: Reference? = none) {
   edit reader = @readers[who % @readers.size]
   by = if kind == "correction" { "meg" } else if who % 2 == 0 { "cleo" } else { "carl" }
   note = "note {@entries.size}"
   var body = json.object().put("note", note)
   if issues != 0 { body = body.put("issues", issues) }
+  if reference is some(sent) { body = body.put("reference", sent.text) }
   reply = signed_in(by).post("/readers/{reader.id}/{kind}s", body.finish())
+  if reference is some(sent) and @cheques.get((reader.id, sent.cheque)) is some(earlier) {
+    expect is_duplicate_of(reply, earlier)
+    return
+  }
 
   is_allowed = match kind {
     "suspension" => not reader.suspended
@@ -72,7 +88,10 @@ fn Model.enter(edit self, who: Who, kind: Str, issues: Int) {
   reader.balance += issues
   if kind is "suspension" | "resumption" { reader.suspended = not reader.suspended }
   expect reply.int_at("balance") == reader.balance
-  @entries.push((reader.id, Entry { kind, issues, note, by }))
+  @entries.push((reader.id, Entry { kind, issues, note, reference: reference?.text, by }))
+  if reference is some(sent) {
+    @cheques[(reader.id, sent.cheque)] = reply.text_at("entry.id")
+  }
 }
 
 fn Model.amend(edit self, who: Who, field: Str, value: Str) {
@@ -167,8 +186,8 @@ fn Model.act(edit self, action: Action) {
       @join("Cy")
       @enter(@readers.size - 1, "purchase", issues)
     }
-    :buy(who, issues) => @enter(who, "purchase", issues)
-    :renew(who, issues) => @enter(who, "renewal", issues)
+    :buy(who, issues, reference) => @enter(who, "purchase", issues, reference)
+    :renew(who, issues, reference) => @enter(who, "renewal", issues, reference)
     :credit(who, issues) => @enter(who, "correction", issues)
     :debit(who, issues) => @enter(who, "correction", -issues)
     :suspend(who) => @enter(who, "suspension", 0)
@@ -258,9 +277,9 @@ test "the server agrees with a plain model" (actions: Actions) with scenarios {
 // Generated actions seldom line up like this.
 test "it also agrees through a year of changes of mind" with scenarios {
   compare([
-    :buy(0, 3),
-    :renew(0, 3),
-    :buy(1, 3),
+    :buy(0, 3, :plain_41),
+    :renew(0, 3, none),
+    :buy(1, 3, :spaced_41),
     :mark(1, :regular),
     :freeze(1, :max),
     :move_issue(1, 3),
@@ -277,6 +296,7 @@ test "it also agrees through a year of changes of mind" with scenarios {
     :schedule(0, :double, 3),
     :lose_power,
     :freeze(0, :meg),
+    :renew(0, 1, :spaced_41),
     :resume(1),
     :move_house(1, 2),
     :debit(2, 2),

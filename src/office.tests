@@ -65,6 +65,13 @@ pub fn payment(issues: Int, reference: Str) -> Text {
   json.object().put("issues", issues).put("reference", reference).finish()
 }
 
+// Whether a payment was refused, with a message that names this entry.
+pub fn is_duplicate_of(reply: Reply, entry_id: Str) -> Bool {
+  reply.status() == 409
+    and reply.text_at("error") == "duplicate_payment"
+    and reply.text_at("message").words().has(entry_id)
+}
+
 // Reads a whole list, `limit` items at a time, and returns each item's JSON. Every page but the
 // last has to be full, and the last can't be empty unless it's the first.
 pub fn read_pages(path: Str, limit: Int) -> List<Text> {

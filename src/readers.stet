@@ -1,14 +1,12 @@
 // The routes for readers and their addresses.
 import json { Json }
-import text_search
-import unicode
 import server/http { Created, Reply, Request, Response, SignedIn }
 import server/verbs { Verbs }
 import ./access { Clerk, clerk_role, require_role }
 import ./paging { PageSize, PageView }
 import ./state { database, Reader }
 import ./unasked { refuse_query }
-import ./wording { NewAddress, NewName }
+import ./wording { NewAddress, NewName, search_key }
 
 pub fn add_routes(edit router: http.Router<Text>) {
   router.write("POST /readers", add)
@@ -42,9 +40,6 @@ fn add(clerk: Clerk, request: Request, details: Details) -> Response {
 }
 
 data Search is http.Query { name: Text = "", from: Text = "", limit: PageSize = paging.usual_size }
-
-// `fold` drops case and accents, but needs Korean and Japanese to be composed, as `name_key` does.
-fn search_key(name: Str) -> Text { text_search.fold(unicode.name_key(name)) }
 
 fn list(_: SignedIn<Text>, request: Request, search: Search) -> PageView<ReaderView> {
   part = search_key(search.name)

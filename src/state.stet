@@ -6,7 +6,7 @@ import server/store
 import ./access { clerk_role, manager_role }
 import ./account { Account, Charge, Event, IssueKind }
 import ./figures { all_balances_right }
-import ./wording { is_visible }
+import ./wording { is_visible, search_key }
 
 pub type Name = Text
   where it.size <= 200 and is_label(it) and not it.has('\n'),
@@ -44,10 +44,18 @@ pub data Entry {
   reference: Reference? = none,
 }
 
-pub data EntryIndexes { reader: store.Index<Text> }
+// Two entries are for the same payment if they have the same key.
+fn Entry.payment_key(self) -> (Text, Text)? { (copy @reader_id, search_key(try @reference)) }
+
+// A rule keeps payments apart. If their index were unique, a later Stet whose `fold` ignored more
+// could refuse to open the data.
+pub data EntryIndexes { reader: store.Index<Text>, payment: store.Index<(Text, Text)> }
 
 pub EntryIndexes is store.Indexes<Text, Entry> {
-  fn add_keys(edit self, _id: Text, entry: Entry) { @reader.add(entry.reader_id) }
+  fn add_keys(edit self, _id: Text, entry: Entry) {
+    @reader.add(entry.reader_id)
+    if entry.payment_key() is some(key) { @payment.add(key) }
+  }
 }
 
 pub type IssueNumber = Int where 0 <= it <= 999_999_999
@@ -89,6 +97,31 @@ pub fn State.issue(self, number: Int) -> Issue {
   @issues.get(number) else fail error.new(404, "There's no such issue.", code: "not_found")
 }
 
+// The id of the stored entry that's for the same payment as this new one.
+pub fn State.earlier_payment(self, entry: Entry) -> Text? {
+  // These go by the rows, so they'd notice a slip in the index, which the rule also relies on.
+  claim if result is some(id) {
+    @entries.row(id) is some(other)
+      and other.reader_id == entry.reader_id
+      and other.reference is some(theirs)
+      and entry.reference is some(ours)
+      and search_key(theirs) == search_key(ours)
+  }
+
+  claim every id: Text {
+    if @entries.row(id) is some(other)
+        and other.reader_id == entry.reader_id
+        and other.reference is some(theirs)
+        and entry.reference is some(ours)
+        and search_key(theirs) == search_key(ours) {
+      result is not none
+    }
+  }
+
+  ids = @entries.all_with_key(it => it.payment, try entry.payment_key()).keys()
+  ids.first()
+}
+
 fn State.is_frozen(self, number: Int) -> Bool {
   @issues.get(number) is some(issue) and issue.frozen is not none
 }
@@ -123,6 +156,13 @@ pub State is saved_state.Stored {
     )
     kept_bought = tx.keeps_rule("issues bought add up", bought_adds_up)
     proved require kept_bought
+
+    are_paid_once = entries.all_changes(before.entries, (_, _, now) => {
+      not (now?.payment_key() is some(key) and entries.count_by(it => it.payment, key) > 1)
+    })
+
+    kept_paid_once = tx.keeps_rule("a payment is entered once", are_paid_once)
+    proved require kept_paid_once
 
     corrected_adds_up = entries.totals_match(
       before.entries,

@@ -247,6 +247,22 @@ test "a reference is a payment's, and isn't blank" {
   expect broken == if is_allowed { "" } else { "a reference is a payment's, and isn't blank" }
 }
 
+fn State.pay(edit self, id: Str, reader_id: Str, reference: Reference) {
+  @entries.insert(id, Entry { ..entry(:renewal(1)), reader_id, reference })
+  expect @readers.update(reader_id, reader => reader.account.bought += 1)
+}
+
+test "a payment is entered once" {
+  rule = "a payment is entered once"
+  var before = sample()
+  before.readers.insert("bo", newcomer())
+  before.pay("second", "ann", "CHQ 41")
+  expect broken_from(before, clerk_role, state => state.pay("third", "ann", " chq 41")) == rule
+  expect broken_from(before, clerk_role, state => state.pay("third", "ann", "CHQ 42")) == ""
+  expect broken_from(before, clerk_role, state => state.pay("third", "bo", "CHQ 41")) == ""
+  expect broken_by(clerk_role, state => for id in ["a", "b"] { state.pay(id, "ann", "X") }) == rule
+}
+
 test "the manager can't do a clerk's work" {
   expect broken_by(manager_role, state => state.edit_ann(ann => ann.address = "2 Oak St"))
     == "only a clerk keeps a reader's details"

@@ -1,4 +1,6 @@
-// What the staff may write as a name, an address, a title, a reason or a reference.
+// What the staff may write as a name, an address, a title, a reason or a reference, and when two
+// spellings count as the same.
+import text_search
 import unicode
 import ./state { Address, Name, Note, Reference }
 
@@ -19,3 +21,7 @@ pub fn is_visible(text: Str) -> Bool {
       and c != empty_braille_cell
   })
 }
+
+// Names are searched by this, and references are matched by it. `fold` drops case and accents, but
+// needs Korean and Japanese to be composed, as `name_key` does.
+pub fn search_key(text: Str) -> Text { text_search.fold(unicode.name_key(text)) }
