@@ -35,7 +35,7 @@ In another shell:
 
 | Route | Who | What it takes, or gives |
 |-|-|-|
-| `POST /readers` | clerk | `name`, `address` |
+| `POST /readers` | clerk | `name`, and an `address` whose lines end in LF or CR LF |
 | `PATCH /readers/:id` | clerk | Either of those |
 | `POST /readers/:id/purchases`, `/renewals` | clerk | `issues`, and optionally `note` and the payment's `reference` |
 | `POST /readers/:id/suspensions`, `/resumptions` | clerk | `{}`, or a `note` |

@@ -6,7 +6,7 @@ import ./access { Clerk, clerk_role, require_role }
 import ./paging { PageSize, PageView }
 import ./state { database, Reader }
 import ./unasked { refuse_query }
-import ./wording { NewAddress, NewName, search_key }
+import ./wording { address_to_save, NewName, search_key, SentAddress }
 
 pub fn add_routes(edit router: http.Router<Text>) {
   router.write("POST /readers", add)
@@ -15,7 +15,7 @@ pub fn add_routes(edit router: http.Router<Text>) {
   router.write("PATCH /readers/:id", amend)
 }
 
-data Details is Json { name: NewName, address: NewAddress }
+data Details is Json { name: NewName, address: SentAddress }
 data ReaderView is Json { id: Text, name: Text, address: Text, balance: Int, suspended: Bool }
 
 fn view(id: Str, reader: Reader) -> ReaderView {
@@ -33,7 +33,7 @@ fn add(clerk: Clerk, request: Request, details: Details) -> Response {
   database.write(request, clerk.caller, (state, tx) => {
     require_role(tx.role, clerk_role)
     id = tx.new_id()
-    reader = Reader { name: details.name, address: details.address }
+    reader = Reader { name: details.name, address: address_to_save(details.address) }
     state.readers.insert(id, reader)
     Created(view(id, reader)).respond()
   })
@@ -54,7 +54,7 @@ fn show(_: SignedIn<Text>, request: Request, id: Str) -> ReaderView {
   database.read(request, state => view(id, state.reader(id)))
 }
 
-data Changes { name: NewName?, address: NewAddress? }
+data Changes { name: NewName?, address: SentAddress? }
 Changes is Json { null_is_none = false }
 
 fn amend(clerk: Clerk, request: Request, id: Str, changes: Changes) -> Response {
@@ -63,7 +63,7 @@ fn amend(clerk: Clerk, request: Request, id: Str, changes: Changes) -> Response 
     require_role(tx.role, clerk_role)
     var reader = state.reader(id)
     if changes.name is some(name) { reader.name = name }
-    if changes.address is some(address) { reader.address = address }
+    if changes.address is some(address) { reader.address = address_to_save(address) }
     state.readers.put(id, reader)
     http.json_of(200, view(id, reader))
   })

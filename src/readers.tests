@@ -29,12 +29,44 @@ test "details that can't go on a label are refused" {
 
 test "a refusal for a control character says so" {
   with_server(() => {
-    for body in [details("Ann", "1 Elm St\r\nLeeds"), details("Ann\tAsh", "1 Elm St")] {
+    for body in [details("Ann", "1 Elm St\rLeeds"), details("Ann\tAsh", "1 Elm St")] {
       refusal = clerk().post("/readers", body)
       expect refusal.status() == 400 and refusal.text_at("message").contains("control characters")
     }
 
     expect clerk().post("/readers", details("Ann", "")).text_at("message").contains("blank")
+  })
+}
+
+test "each CR LF in an address is saved as a line feed, before its bytes are counted" {
+  with_server(() => {
+    added = clerk().post("/readers", details("Cy", "2 Oak St\r\nYork"))
+    path = "/readers/{added.text_at("id")}"
+    expect added.status() == 201 and clerk().get(path).text_at("address") == "2 Oak St\nYork"
+
+    for (sent, saved) in [
+      ("{"a".repeat(250)}\r\n{"b".repeat(249)}", "{"a".repeat(250)}\n{"b".repeat(249)}"),
+      ("a{"\r\n".repeat(499)}", "a{"\n".repeat(499)}"),
+      ("a\nb\r\nc", "a\nb\nc"),
+    ] {
+      expect clerk().post("/readers", details("Di", sent)).text_at("address") == saved
+      expect clerk().patch(path, json.object().put("address", sent).finish()).status() == 200
+      expect clerk().get(path).text_at("address") == saved
+    }
+  })
+}
+
+test "any other carriage return is refused, and so is an address that's still blank or too long" {
+  too_long = "{"a".repeat(250)}\r\n{"b".repeat(250)}"
+  with_server(() => {
+    path = "/readers/{add_reader("Ann")}"
+    for address in ["a\rb", "a\r", "a\r\r\nb", "a\n\rb", "\r\n", "\u{200b}\r\n", too_long] {
+      expect clerk().post("/readers", details("Cy", address)).status() == 400
+      expect clerk().patch(path, json.object().put("address", address).finish()).status() == 400
+    }
+
+    expect clerk().post("/readers", details("Cy\r\nYoung", "2 Oak St")).status() == 400
+    expect clerk().patch(path, `{"name":"Ann\r\nAsh"}`).status() == 400
   })
 }
 

@@ -10,6 +10,16 @@ pub type NewAddress = Address where is_visible(it), "can't be blank"
 pub type NewReference = Reference where is_visible(it), "can't be blank"
 pub type Reason = Note where is_visible(it)
 
+// An address as it's sent, which may have Windows line endings.
+pub type SentAddress = Text
+  where Address.of(with_line_feeds(it)) is not none,
+    "must be text of up to 500 bytes that isn't blank, with no control characters but line endings",
+    is_visible(with_line_feeds(it)), "can't be blank"
+
+pub fn address_to_save(sent: SentAddress) -> NewAddress { with_line_feeds(sent) }
+
+fn with_line_feeds(text: Str) -> Text { text.replace("\r\n", "\n") }
+
 const empty_braille_cell = '\u{2800}'  // Unicode counts it as a symbol.
 
 // Whether printing this would leave any mark on the page.
