@@ -1,6 +1,6 @@
 import server/scenarios
 import ./account { Account }
-import ./office { clerk, freeze_issue, manager, schedule, subscriber, with_server }
+import ./office { clerk, freeze_issue, manager, payment, schedule, subscriber, with_server }
 import ./state { Entry, Label, Reader, Stamp }
 
 test "the report sets each balance beside its records" with scenarios {
@@ -20,6 +20,35 @@ test "the report sets each balance beside its records" with scenarios {
       == `{"id":"ann","bought":6,"dispatched":3,"corrections":-1,"balance":2,"difference":0}`
     expect report.json_at("readers.1").replace(bo, "bo")
       == `{"id":"bo","bought":6,"dispatched":2,"corrections":0,"balance":4,"difference":0}`
+  })
+}
+
+test "refused freezes and payments leave no trace in the report" with scenarios {
+  with_server(() => {
+    (ann, bo) = (subscriber("Ann", 2), subscriber("Bo", 6))
+    schedule(1, "regular", "2027-01-15")
+    schedule(900, "regular", "2027-02-01")
+    schedule(3, "regular", "2027-02-15")
+    schedule(12, "double", "2027-12-01")
+    expect manager().post("/issues/1/freeze", `{"dry_run":true}`).status() == 400
+    expect [12, 1, 3, 900, 3, 12].map(number => freeze_issue(number).status())
+      == [409, 201, 409, 201, 201, 201]
+
+    for (path, body, status) in [
+      ("/readers/{ann}/purchases", payment(6, "CHQ 41"), 201),
+      ("/readers/{ann}/renewals", payment(3, " chq 41 "), 409),
+      ("/readers/{bo}/purchases", payment(6, "CHQ 41"), 201),
+      ("/readers/{ann}/renewals", payment(1, "BACS 7"), 201),
+      ("/readers/{ann}/renewals", payment(1, "BACS 7"), 409),
+      ("/readers/{ann}/purchases", payment(1, " "), 400),
+    ] {
+      expect clerk().post(path, body).status() == status
+    }
+
+    for _ in 0..2 { _ = clerk().post("/readers/{ann}/renewals", `{"issues":1}`) }
+    report = manager().get("/reconciliation")
+    expect report.json_at("reconciled") == "true"
+    expect report.json_at("totals") == `{"bought":23,"dispatched":7,"corrections":0,"balance":16}`
   })
 }
 

@@ -1,5 +1,6 @@
 // Takes the built server through two print runs, with readers who have the longest names and
-// addresses. It also kills the server, to see that the lists are on the disk.
+// addresses, and who all paid under the longest reference. It also kills the server, to see that
+// the lists and the references are on the disk.
 import exec
 import json { Json }
 import settings
@@ -46,12 +47,17 @@ fn timed<E>(name: Str, step: fn() fails E) {
   Console.print("{name}: {Clock.monotonic() - began}")
 }
 
+fn payment() -> Text {
+  json.object().put("issues", 3).put("reference", "É".repeat(50)).finish()
+}
+
 fn fill(clerk: web.Client, count: Int) {
-  details = json.object().put("name", "n".repeat(200)).put("address", "a".repeat(500)).finish()
+  address = "a\r\n".repeat(250)
+  details = json.object().put("name", "n".repeat(200)).put("address", address).finish()
   _ = tasks.map_index(clerks_at_once, _ => {
     for _ in 0..count / clerks_at_once {
       id = clerk.post_json<Reader>("/readers", details).id
-      _ = clerk.post_json<json.RawJson>("/readers/{id}/purchases", `{"issues":3}`)
+      _ = clerk.post_json<json.RawJson>("/readers/{id}/purchases", payment())
     }
   })
 
@@ -80,6 +86,14 @@ fn check_list(manager: web.Client, number: Int, count: Int, charged: Int) {
   if readers.size != count { panic("the list has {readers.size} readers") }
 }
 
+fn pay_again(clerk: web.Client) {
+  again = web.Request { method: "POST", body: :bytes("application/json", payment()) }
+  for reader in clerk.get_json<Page<Reader>>("/readers").items {
+    status = clerk.send("/readers/{reader.id}/renewals", again).status()
+    if status != 409 { panic("a payment was entered again, and got no 409") }
+  }
+}
+
 fn check_report(manager: web.Client, count: Int) {
   report = manager.get_json<Report>("/reconciliation")
   spent = Totals { bought: 3 * count, dispatched: 3 * count, balance: 0 }
@@ -102,6 +116,7 @@ pub fn run(count: Int) {
   _ = exec.stop(server, :kill, 0s)
   timed("restarting", () => server = start())
   timed("freezing again", () => freeze(manager, 1, count))
+  timed("paying again", () => pay_again(clerk))
   timed("reading a list", () => check_list(manager, 2, count, charged: 1))
   timed("reconciling", () => check_report(manager, count))
   timed("searching", () => {
