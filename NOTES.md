@@ -1,7 +1,9 @@
 # Notes
 
 ## Open questions about the spec
-None.
+- **Should references also match across inner spaces and invisible characters?** The name search
+  doesn't ignore those, so `CHQ 41`, `CHQ41` and `CHQ 41` pasted with a zero-width space are three
+  payments. The alternative is to drop them before comparing.
 
 ## Rules that must always hold
 1. I'm on an issue's list if I have issues left and I'm not suspended when it's frozen, and
@@ -17,8 +19,8 @@ None.
 8. I'm suspended just when I have a suspension entry that no resumption has ended.
 9. I'm never deleted, so every entry and every line of a list is about a reader who can be looked up.
 10. An entry or a freeze says who made it, and when.
-11. No name, address or title is saved blank, and a correction gives a reason. Text is blank if it
-    would print as nothing, as a zero-width space does.
+11. No name, address, title or reference is saved blank, and a correction gives a reason. Text is
+    blank if it would print as nothing, as a zero-width space does.
 12. A write never goes ahead while ignoring part of what I sent. A query parameter or an unknown
     field gets 400 and changes nothing, even on a freeze that's a repeat.
 13. No list is frozen while an earlier issue is still waiting for its own. One issue is earlier than

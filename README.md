@@ -16,7 +16,8 @@ still gets a double, and is charged that one.** NOTES.md has the other rules and
 Each of those settings is a comma-separated list of `name:token`. Use random tokens of at least 16
 bytes. To revoke one, remove it and restart. The server listens on `HOST` (127.0.0.1) and `PORT`
 (8080), and keeps its data in the folder `DATA` (data). After the first start, set `DATA_THERE=1`.
-Otherwise a wrong folder starts an empty magazine, with only a warning in the log.
+Otherwise a wrong folder starts an empty magazine, with only a warning in the log. Once a payment has
+a `reference`, a build from before references won't open the data.
 
 In another shell:
 
@@ -59,7 +60,7 @@ In another shell:
   gets 400, as an unknown field does.
 - An error is `{"error":"code","message":"…"}`, with a status such as 400, 403, 404 or 409.
 - Send an `Idempotency-Key` header with a write, and the same person's retry within a day won't be
-  recorded twice. Someone else who sends that key makes a second entry. A freeze needs none.
+  recorded twice. The key doesn't stop someone else from entering the same thing. A freeze needs none.
 - Give a payment a `reference`, such as its cheque's number, and nobody can credit it to that reader
   again. They get 409 `duplicate_payment`, with the first entry's id.
 
@@ -107,7 +108,8 @@ and sends its answer as JSON, is only tested.
   one of that reader's with a matching reference, just when there is one. That the 409's message
   names what was found is only tested.
 - Every route but `/healthz` needs a caller who has signed in.
-- No route makes a write for a request that has a query. Refusing an unwanted body is only tested.
+- No route calls `database.write`, which is how they all save, for a request that has a query.
+  Refusing an unwanted body is only tested.
 
 **Checked at run time:** the limit of 100,000 readers, the limits on each text and number, and, for
 any code that edits an account directly, that no balance is negative.
