@@ -25,7 +25,8 @@ In another shell:
     manager() { curl -s -H 'Authorization: Bearer [REDACTED]' "127.0.0.1:8080$@"; }
 
     ann=$(clerk /readers --json '{"name":"Ann Ash","address":"1 Elm St\nLeeds"}' | cut -d'"' -f4)
-    clerk /readers/$ann/purchases --json '{"issues":6,"reference":"CHQ 41"}' -H 'Idempotency-Key: sale-1'
+    clerk /readers/$ann/purchases --json '{"issues":6,"reference":"CHQ 41"}' \
+      -H 'Idempotency-Key: sale-1'
     manager /issues --json '{"number":1,"title":"Summer","date":"2027-07-01","kind":"double"}'
     manager /issues/1/freeze -X POST
     manager /issues/1/list
@@ -60,7 +61,8 @@ In another shell:
   gets 400, as an unknown field does.
 - An error is `{"error":"code","message":"…"}`, with a status such as 400, 403, 404 or 409.
 - Send an `Idempotency-Key` header with a write, and the same person's retry within a day won't be
-  recorded twice. The key doesn't stop someone else from entering the same thing. A freeze needs none.
+  recorded twice. The key doesn't stop someone else from entering the same thing. A freeze needs
+  none.
 - Give a payment a `reference`, such as its cheque's number, and nobody can credit it to that reader
   again. They get 409 `duplicate_payment`, with the first entry's id.
 
@@ -85,8 +87,8 @@ nothing.
   suspension or a resumption. Only one with the manager's changes the schedule, freezes a list or
   enters a correction. So no route can leave out its test of the role.
 - An entry or a freeze is stored with the user and the time of the change that made it.
-- No name, address, title or reference is given a blank value, and a new correction has a reason. Which
-  characters count as blank is only tested.
+- No name, address, title or reference is given a blank value, and a new correction has a reason.
+  Which characters count as blank is only tested.
 
 These say what may be saved. That a valid request is accepted, and that what's saved is what was
 sent, is only tested.
