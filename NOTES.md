@@ -1,24 +1,25 @@
 # Notes
 
 ## Open questions about the spec
-- **Should references also match across inner spaces and invisible characters?** The name search
-  doesn't ignore those, so `CHQ 41`, `CHQ41` and `CHQ 41` pasted with a zero-width space are three
-  payments. The alternative is to drop them before comparing.
+- **Should a correction for a lost copy stop a replacement?** A correction doesn't name an issue, so
+  a reader who was given an issue back by one can still be sent a free replacement of it.
 
 ## Rules that must always hold
 1. I'm on an issue's list if I have issues left and I'm not suspended when it's frozen, and
    otherwise I'm not, and keep my balance.
 2. A regular issue costs me one and a double costs me two. If I have only one left, I still get the
    double, and it costs me that one.
-3. I'm never charged twice for an issue, however often its freeze is repeated.
+3. I'm charged at most once for an issue, across its list and every supplement, however often a
+   freeze is repeated. I'm never charged for a replacement.
 4. My balance is never negative.
 5. My balance is what I bought, less what was dispatched to me, plus corrections.
-6. A frozen list never changes, and nor does any entry. A mistake is put right by a new entry.
-7. Only a clerk records readers, purchases, renewals and suspensions. Only the manager schedules
-   issues, freezes lists and enters corrections.
+6. A frozen list or supplement never changes, and nor does any entry. A mistake is put right by a new
+   entry.
+7. Only a clerk records readers, purchases, renewals and suspensions, and makes or cancels orders.
+   Only the manager schedules issues, freezes lists and supplements, and enters corrections.
 8. I'm suspended just when I have a suspension entry that no resumption has ended.
-9. I'm never deleted, so every entry and every line of a list is about a reader who can be looked up.
-10. An entry or a freeze says who made it, and when.
+9. I'm never deleted, so every entry, order and line of a list is about a reader who can be looked up.
+10. An entry, a freeze, an order or its cancellation says who made it, and when.
 11. No name, address, title or reference is saved blank, and a correction gives a reason. Text is
     blank if it would print as nothing, as a zero-width space does.
 12. A write never goes ahead while ignoring part of what I sent. A query parameter or an unknown
@@ -26,8 +27,19 @@
 13. No list is frozen while an earlier issue is still waiting for its own. One issue is earlier than
     another if its date is, or if their dates are equal and its number is lower.
 14. I'm never credited twice under one payment reference, even if two clerks enter it at the same
-    moment. References match if they differ only in what the name search ignores.
-15. A refused freeze or payment changes no balance, entry or list.
+    moment. References match if they differ only in case, accents, spaces and invisible characters,
+    wherever those are. Entries that were recorded before they counted as a match stay as they are.
+15. A refused freeze, payment or order changes no balance, entry, order or list.
+16. An order is for a frozen issue. It's for a late copy only if I wasn't sent that issue, on its list
+    or in a supplement, and for a replacement only if I was. Ordering charges and reserves nothing.
+17. I have at most one order waiting for an issue, and at most 10,000 orders wait in all.
+18. Every line of a supplement answers one order. No order is sent twice, or after it's cancelled,
+    and every order stays on record.
+19. A supplement takes every waiting order that can go at its freeze, with my name and address at that
+    time. Nothing goes to me while I'm suspended. A replacement needs no balance.
+20. A late copy needs issues left, and costs what it would on the issue's list. Mine are taken
+    earliest issue first, while my balance lasts, and the rest keep waiting.
+21. Supplements are numbered from 1 with no gaps, and none is empty.
 
 ## Other rules
 - The owner has decided that only the manager corrects, and that the manager does no clerk's work.
@@ -47,10 +59,24 @@
 - An issue may be scheduled at, or moved to, any date, even one before a frozen issue's. Today's date
   plays no part, and lists that were once frozen out of order stay as they are.
 - A payment whose reference matches an earlier one of that reader's gets 409 `duplicate_payment`,
-  with that entry's id. Its clerk, age and size don't matter, and a correction doesn't free it.
-  Different readers may share a reference, and a payment without one is never a duplicate.
+  with the oldest such entry's id. Its clerk, age and size don't matter, and a correction doesn't
+  free it. Different readers may share a reference, and a payment without one is never a duplicate.
+- A character is invisible in a reference if it would count as blank by itself. Punctuation counts,
+  so `CHQ-41` isn't `CHQ 41`.
 - Only a purchase or a renewal takes a reference. It follows the rules for a name, with at most 100
   bytes, and is shown as it was sent. A null is the same as leaving it out.
+- A reader may order while suspended, or with nothing left. An order waits until it's sent or
+  cancelled, and any clerk may cancel it. A replacement may be ordered again once it's sent.
+- An order for an unknown reader or issue gets 404, or 400 if no issue could have that number.
+  Otherwise it gets 409 for the first of `not_frozen`, `already_sent`, `never_sent`,
+  `already_ordered` and `too_many_orders` that applies.
+- Cancelling an order that isn't waiting gets 409 `not_waiting`.
+- A supplement's freeze that skips a number gets 409 `out_of_order`, with the next number, even if
+  nothing could go. Otherwise, if nothing can go, it gets 409 `nothing_to_send`, and the number stays
+  free. A number below 1 gets 404.
+- Open issues don't hold up a supplement, and waiting orders don't hold up an issue. So a reader's
+  last issue goes to whichever is frozen first.
+- An issue's list, its summary and its line in the report cover only its own freeze.
 - A reader who already has a blank name or address stays on the lists until a clerk mends it.
 - Two readers may share a name and an address.
 - A search finds any part of a name. It ignores case, accents and any spaces around what was typed.
