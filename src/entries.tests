@@ -6,6 +6,7 @@ import ./office {
   add_reader, balance, clerk, freeze_issue, invisible_texts, is_duplicate_of, manager, payment,
   schedule, signed_in, subscriber, with_server,
 }
+import ./wording { reference_key }
 
 with scenarios
 
@@ -249,7 +250,7 @@ test "neither a correction nor time frees a reference" {
   })
 }
 
-test "references match if they differ only in what the name search ignores" {
+test "references match if they differ only in case, accents, spaces and invisible characters" {
   (first, second, do_match) = each(
     ("Chèque 41", "CHEQUE 41", true),
     ("Che\u{300}que 41", "Ch\u{e8}que 41", true),
@@ -257,8 +258,12 @@ test "references match if they differ only in what the name search ignores" {
     ("Strauß 1", "STRAUSS 1", true),
     ("CHQ 41", "CHQ 4", false),
     ("CHQ 41", "CHQ 411", false),
-    ("CHQ 41", "CHQ41", false),
-    ("CHQ 41", "CHQ  41", false),
+    ("CHQ 41", "chq41", true),
+    ("CHQ 41", "CHQ  41", true),
+    ("CHQ 41", "CHQ 41\u{200b}", true),
+    ("CHQ 41", "\u{feff}C\u{ad}H\u{3164}Q\u{a0}4\u{2800}1", true),
+    ("\u{d55c} 1", "\u{1112}\u{200b}\u{1161} \u{11ab}1", true),
+    ("CHQ 41", "CHQ-41", false),
   )
 
   with_server(() => {
@@ -291,4 +296,10 @@ test "of sixteen renewals that two clerks send at once with one reference, one i
 
     expect balance(ann) == 9 and clerk().get("/reconciliation").json_at("reconciled") == "true"
   })
+}
+
+test "a space or an invisible character never makes a new reference" (start: Text, end: Text) {
+  for blank in [" ", "\u{a0}", "\u{2003}"] + invisible_texts {
+    expect reference_key("{start}{blank}{end}") == reference_key("{start}{end}")
+  }
 }

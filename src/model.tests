@@ -16,7 +16,7 @@ type Month = Int where 3 <= it <= 5
 // Two ways to write each of two cheques' numbers.
 table Reference | cheque: Int | text: Str {
   plain_41      | 41          | "CHQ 41"
-  spaced_41     | 41          | " chq 41 "
+  spaced_41     | 41          | " chq4 1\u{200b}"
   plain_4       | 4           | "CHQ 4"
   accented_4    | 4           | "Čhq 4"
 }

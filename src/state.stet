@@ -6,7 +6,7 @@ import server/store
 import ./access { clerk_role, manager_role }
 import ./account { Account, Charge, Event, IssueKind }
 import ./figures { all_balances_right }
-import ./wording { is_visible, search_key }
+import ./wording { is_visible, reference_key }
 
 pub type Name = Text
   where it.size <= 200 and is_label(it) and not it.has('\n'),
@@ -45,10 +45,10 @@ pub data Entry {
 }
 
 // Two entries are for the same payment if they have the same key.
-fn Entry.payment_key(self) -> (Text, Text)? { (copy @reader_id, search_key(try @reference)) }
+fn Entry.payment_key(self) -> (Text, Text)? { (copy @reader_id, reference_key(try @reference)) }
 
 // A rule keeps payments apart. If their index were unique, a later Stet whose `fold` ignored more
-// could refuse to open the data.
+// could refuse to open the data, and so would this one for entries from when spaces counted.
 pub data EntryIndexes { reader: store.Index<Text>, payment: store.Index<(Text, Text)> }
 
 pub EntryIndexes is store.Indexes<Text, Entry> {
@@ -97,7 +97,7 @@ pub fn State.issue(self, number: Int) -> Issue {
   @issues.get(number) else fail error.new(404, "There's no such issue.", code: "not_found")
 }
 
-// The id of the stored entry that's for the same payment as this new one.
+// The id of the oldest stored entry that's for the same payment as this new one.
 pub fn State.earlier_payment(self, entry: Entry) -> Text? {
   // These go by the rows, so they'd notice a slip in the index, which the rule also relies on.
   claim if result is some(id) {
@@ -105,7 +105,7 @@ pub fn State.earlier_payment(self, entry: Entry) -> Text? {
       and other.reader_id == entry.reader_id
       and other.reference is some(theirs)
       and entry.reference is some(ours)
-      and search_key(theirs) == search_key(ours)
+      and reference_key(theirs) == reference_key(ours)
   }
 
   claim every id: Text {
@@ -113,7 +113,7 @@ pub fn State.earlier_payment(self, entry: Entry) -> Text? {
         and other.reader_id == entry.reader_id
         and other.reference is some(theirs)
         and entry.reference is some(ours)
-        and search_key(theirs) == search_key(ours) {
+        and reference_key(theirs) == reference_key(ours) {
       result is not none
     }
   }

@@ -263,6 +263,17 @@ test "a payment is entered once" {
   expect broken_by(clerk_role, state => for id in ["a", "b"] { state.pay(id, "ann", "X") }) == rule
 }
 
+test "old entries that now match each other stay, and hold up nothing but a third" {
+  var before = sample()
+  before.pay("old 1", "ann", "CHQ 41")
+  before.pay("old 2", "ann", "CHQ41")
+  expect broken_from(before, clerk_role, state => state.pay("third", "ann", "CHQ 42")) == ""
+  expect broken_from(before, manager_role, state => state.send(label(2))) == ""
+  expect broken_from(before, clerk_role, state => state.pay("third", "ann", "C HQ41"))
+    == "a payment is entered once"
+  expect before.earlier_payment(Entry { ..entry(:renewal(1)), reference: "CHQ41" }) == "old 1"
+}
+
 test "the manager can't do a clerk's work" {
   expect broken_by(manager_role, state => state.edit_ann(ann => ann.address = "2 Oak St"))
     == "only a clerk keeps a reader's details"

@@ -23,15 +23,26 @@ fn with_line_feeds(text: Str) -> Text { text.replace("\r\n", "\n") }
 const empty_braille_cell = '\u{2800}'  // Unicode counts it as a symbol.
 
 // Whether printing this would leave any mark on the page.
-pub fn is_visible(text: Str) -> Bool {
-  text.chars.any(c => {
-    unicode.is_printable(c)
-      and not c.is_space()
-      and not unicode.is_default_ignorable(c)
-      and c != empty_braille_cell
-  })
+pub fn is_visible(text: Str) -> Bool { text.chars.any(c => leaves_a_mark(c)) }
+
+fn leaves_a_mark(c: Char) -> Bool {
+  unicode.is_printable(c)
+    and not c.is_space()
+    and not unicode.is_default_ignorable(c)
+    and c != empty_braille_cell
 }
 
-// Names are searched by this, and references are matched by it. `fold` drops case and accents, but
-// needs Korean and Japanese to be composed, as `name_key` does.
+// Names are searched by this. `fold` drops case and accents, but needs Korean and Japanese to be
+// composed, as `name_key` does.
 pub fn search_key(text: Str) -> Text { text_search.fold(unicode.name_key(text)) }
+
+// References are matched by this. The blanks go first, since one could keep a letter from
+// composing.
+pub fn reference_key(text: Str) -> Text {
+  var marks = ""
+  for c in text.chars {
+    if leaves_a_mark(c) { marks.push_char(c) }
+  }
+
+  search_key(marks)
+}
