@@ -1,6 +1,6 @@
 // Adds up each reader's entries and lines in the frozen lists, for the reconciliation report. It
 // starts afresh from those records, so that it would show an account that had drifted from them.
-import ./state { Entry, Label, State }
+import ./state { Entry, Label, LabelKey, State }
 
 pub data Figures { bought: Int = 0, dispatched: Int = 0, corrections: Int = 0, balance: Int = 0 }
 
@@ -58,7 +58,7 @@ spec fn corrected_in(entries: SpecMap<Text, Entry>, id: Text) -> Int {
   })
 }
 
-spec fn charged_in(labels: SpecMap<(Int, Text), Label>, id: Text) -> Int {
+spec fn charged_in(labels: SpecMap<LabelKey, Label>, id: Text) -> Int {
   labels.entry_list().sum(it => if it.value.reader_id == id { it.value.charged } else { 0 })
 }
 

@@ -6,7 +6,7 @@ import server/verbs { Verbs }
 import ./access { Manager, manager_role, require_role }
 import ./account { IssueKind }
 import ./paging { PageView, Wanted }
-import ./state { database, is_owed, IssueNumber, Label, Stamp, State }
+import ./state { database, is_owed, IssueNumber, Label, LabelKey, main_list, Stamp, State }
 import ./unasked { refuse_body, refuse_query }
 
 pub fn add_routes(edit router: http.Router<Text>) {
@@ -71,40 +71,40 @@ spec fn is_earlier(state: State, number: Int, than: Int) -> Bool {
 fn add_labels(edit state: State, number: Int, kind: IssueKind) {
   claim every id: Text {
     if (old state).readers.row(id) is some(was) and is_owed(was) {
-      state.labels.row((number, id)) is not none
+      state.labels.row((number, main_list, id)) is not none
     }
   }
 
   ids = state.readers.all().keys()
   for done, reader_id in ids {
     invariant every id: Text {
-      state.labels.row((number, id)) is not none
+      state.labels.row((number, main_list, id)) is not none
         or state.readers.row(id) == (old state).readers.row(id)
     }
 
     invariant every i in 0..done {
       if (old state).readers.row(ids[i]) is some(was) and is_owed(was) {
-        state.labels.row((number, ids[i])) is not none
+        state.labels.row((number, main_list, ids[i])) is not none
       }
     }
 
     var reader = state.reader(reader_id)
     charged = reader.account.dispatch(kind) else continue
     label = Label { reader_id, name: reader.name, address: reader.address, charged }
-    state.labels.insert((number, reader_id), label)
+    state.labels.insert((number, main_list, reader_id), label)
     state.readers.put(reader_id, reader)
   }
 }
 
 fn summary(state: State, number: Int, frozen: Stamp) -> Summary {
-  copies = state.labels.count_under(number)
+  copies = state.labels.count_under((number, main_list))
   Summary { issue: number, copies, frozen_by: frozen.by, frozen_at: frozen.at }
 }
 
 data LabelView is Json { issue: Int, reader: Text, name: Text, address: Text, charged: Int }
 
-fn view(key: (Int, Text), label: Label) -> LabelView? {
-  (issue, reader) = key
+fn view(key: LabelKey, label: Label) -> LabelView? {
+  (issue, _, reader) = key
   LabelView { issue, reader, name: label.name, address: label.address, charged: label.charged }
 }
 
@@ -120,7 +120,8 @@ fn list_for_issue(
       fail error.conflict("The issue's list hasn't been frozen yet.", code: "not_frozen")
     }
 
-    paging.view(state.labels.all().under(number).page(wanted.from, wanted.limit, view))
+    labels = state.labels.all().under((number, main_list))
+    paging.view(labels.page(wanted.from, wanted.limit, view))
   })
 }
 

@@ -4,7 +4,7 @@ import json { Json }
 import server/http { Request, SignedIn }
 import server/verbs { Verbs }
 import ./figures { all_balances_right, Figures, figures_by_reader, is_balance_right }
-import ./state { database, Label, State }
+import ./state { database, Label, LabelKey, main_list, State }
 
 pub fn add_routes(edit router: http.Router<Text>) {
   // The report reads every list that was ever frozen, so it takes longer each year.
@@ -113,11 +113,11 @@ spec fn IssueLine.is_true(self, state: State) -> Bool {
   @copies == list_of(state, @number).size() and @charged == charges(list_of(state, @number))
 }
 
-spec fn list_of(state: State, number: Int) -> SpecMap<(Int, Text), Label> {
-  state.labels.contents().filter((key, _) => key.0 == number)
+spec fn list_of(state: State, number: Int) -> SpecMap<LabelKey, Label> {
+  state.labels.contents().filter((key, _) => key.0 == number and key.1 == main_list)
 }
 
-spec fn charges(list: SpecMap<(Int, Text), Label>) -> Int {
+spec fn charges(list: SpecMap<LabelKey, Label>) -> Int {
   list.entry_list().sum(it => it.value.charged)
 }
 
@@ -143,7 +143,7 @@ fn issue_line(state: State, number: Int) -> IssueLine {
   spec list = list_of(state, number)
   spec var left = list
   var line = IssueLine { number }
-  for label in state.labels.all().under(number) {
+  for label in state.labels.all().under((number, main_list)) {
     invariant left == _rest.rows_left()
     invariant line.copies + left.size() == list.size()
     invariant line.charged + charges(left) == charges(list)

@@ -74,6 +74,6 @@ test "balances that have drifted are reported, even if they cancel out in the to
 test "a label whose reader is missing is reported" {
   var state = State {}
   label = Label { reader_id: "gone", name: "Ann", address: "1 Elm St", charged: 1 }
-  state.labels.insert((1, "gone"), label)
+  state.labels.insert((1, main_list, "gone"), label)
   expect reconcile(state).mismatched == ["gone"]
 }

@@ -62,24 +62,33 @@ pub type IssueNumber = Int where 0 <= it <= 999_999_999
 
 pub data Issue { title: Name, date: time.Date, kind: IssueKind, frozen: Stamp? = none }
 
+// A label's key is the issue's number, the supplement's number or `main_list`, and the reader's id.
+// So nobody can be on a list twice for one issue, and a reader's copies of it sort oldest first.
+pub type LabelKey = (Int, Int, Text)
+
+// This stands for an issue's own list. Supplements are numbered from 1.
+pub const main_list = 0
+
 // One line of a dispatch list, with the name and address as they were at the freeze. It repeats the
 // reader's id from its key, since `totals_match` only sees rows.
 pub data Label { reader_id: Text, name: Name, address: Address, charged: Charge }
 pub data LabelIndexes { reader: store.Index<Text> }
 
-pub LabelIndexes is store.Indexes<(Int, Text), Label> {
-  fn add_keys(edit self, key: (Int, Text), _label: Label) { @reader.add(key.1) }
+pub LabelIndexes is store.Indexes<LabelKey, Label> {
+  fn add_keys(edit self, key: LabelKey, _label: Label) { @reader.add(key.2) }
 }
 
 pub type State {
   pub readers: store.Table<Text, Reader> = store.Table(),                               // by id
   pub entries: store.Table<Text, Entry, store.InMemory, EntryIndexes> = store.Table(),  // by id
   pub issues: store.Table<Int, Issue> = store.Table(),                                  // by number
-  // The key is the issue's number and the reader's id, so nobody can be on a list twice.
-  pub labels: store.Table<(Int, Text), Label, store.InMemory, LabelIndexes> = store.Table(),
+  pub labels: store.Table<LabelKey, Label, store.InMemory, LabelIndexes> = store.Table(),
 }
 
-pub State is store.Tables
+pub State is store.Tables { labels as store.key_version(2, by: on_main_list) }
+
+// Before there were supplements, a label's key was just its issue and its reader.
+fn on_main_list(old: (Int, Text)) -> LabelKey? { (old.0, main_list, copy old.1) }
 
 // A freeze is one change that may touch every reader, so there has to be a limit to their number.
 // The limits on that change, here and in lists.stet, leave room for this many of the largest.
@@ -188,14 +197,14 @@ pub State is saved_state.Stored {
 
     // Labels are only ever added, and only by the change that freezes their issue.
     lists_are_fixed = issues.all_old_rows(before.issues, issue => issue.frozen is none)
-      and labels.all_changes(before.labels, ((number, _), was, _) => {
+      and labels.all_changes(before.labels, ((number, _, _), was, _) => {
         was is none and not before.is_frozen(number) and after.is_frozen(number)
       })
 
     kept_lists_fixed = tx.keeps_rule("a frozen list never changes", lists_are_fixed)
     proved require kept_lists_fixed
 
-    labels_are_right = labels.all_changes(before.labels, ((number, reader_id), _, now) => {
+    labels_are_right = labels.all_changes(before.labels, ((number, _, reader_id), _, now) => {
       now is some(label)
         and issues.get(number) is some(issue)
         and before.readers.get(reader_id) is some(reader)
@@ -266,7 +275,7 @@ fn expected_label(reader_id: Str, reader: Reader, kind: IssueKind) -> Label {
 fn lists_everyone_owed(before: State, after: State, number: Int) -> Bool {
   before.readers.all().keys().all(id => {
     not (before.readers.get(id) is some(reader) and is_owed(reader))
-      or after.labels.has((number, id))
+      or after.labels.has((number, main_list, id))
   })
 }
 

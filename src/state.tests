@@ -48,7 +48,7 @@ fn State.mark_frozen(edit self) { expect @issues.update(1, issue => issue.frozen
 // Freezes issue 1 with this as Ann's label.
 fn State.send(edit self, sent: Label) {
   @mark_frozen()
-  @labels.insert((1, "ann"), sent)
+  @labels.insert((1, main_list, "ann"), sent)
   @edit_ann(ann => ann.account.dispatched += sent.charged)
 }
 
@@ -76,7 +76,8 @@ test "a frozen list never changes" {
   var frozen = sample()
   frozen.send(label(2))
   moved = Label { ..label(2), address: "2 Oak St" }
-  expect broken_from(frozen, manager_role, state => state.labels.put((1, "ann"), moved)) == rule
+  expect broken_from(frozen, manager_role, state => state.labels.put((1, main_list, "ann"), moved))
+    == rule
   expect broken_from(frozen, manager_role, state => state.issues.remove(1)) == rule
 
   var frozen_empty = sample()
