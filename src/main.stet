@@ -10,6 +10,7 @@ import ./access { StaffTokens }
 import ./entries
 import ./issues
 import ./lists
+import ./orders
 import ./readers
 import ./reconciliation
 import ./state { database, store_options }
@@ -29,6 +30,7 @@ fn add_routes(edit router: http.Router<Text>) {
   entries.add_routes(edit router)
   issues.add_routes(edit router)
   lists.add_routes(edit router)
+  orders.add_routes(edit router)
   reconciliation.add_routes(edit router)
   router.health("/healthz", () => true)
 }

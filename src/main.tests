@@ -5,7 +5,8 @@ import server/access_test { Customer }
 import server/request_search
 import server/scenarios { Reply, TestClient, stored_rows }
 import ./office {
-  balance, clerk, freeze_issue, manager, payment, schedule, signed_in, subscriber, with_server,
+  balance, clerk, freeze_issue, manager, order_copy, payment, schedule, signed_in, subscriber,
+  with_server,
 }
 
 with scenarios
@@ -80,6 +81,7 @@ fn set_up(name: Str) -> Customer {
   _ = manager().delete("/issues/{first + 3}")
   _ = manager().patch("/issues/{first}", `{"kind":"double","date":"2027-03-01"}`)
   expect freeze_issue(first).status() == 201
+  expect order_copy(id, first, "replacement").status() == 201
   Customer {
     people: [manager(), clerk(), signed_in("carl")],
     refused: [
@@ -116,6 +118,7 @@ fn every_write(reader_id: Str) -> List<(TestClient, Str, Text, Str)> {
     (manager(), "PATCH", "/issues/2", `{"kind":"double"}`),
     (manager(), "DELETE", "/issues/2", ""),
     (manager(), "POST", "/issues/1/freeze", ""),
+    (clerk(), "POST", "/readers/{reader_id}/orders", `{"issue":1,"kind":"replacement"}`),
   ]
 }
 

@@ -72,6 +72,20 @@ pub fn is_duplicate_of(reply: Reply, entry_id: Str) -> Bool {
     and reply.text_at("message").words().has(entry_id)
 }
 
+pub fn order_copy(reader_id: Str, issue: Int, kind: Str) -> Reply {
+  body = json.object().put("issue", issue).put("kind", kind).finish()
+  clerk().post("/readers/{reader_id}/orders", body)
+}
+
+pub fn is_refused(reply: Reply, code: Str) -> Bool {
+  reply.status() == 409 and reply.text_at("error") == code
+}
+
+// The ids in a list of orders, which is read two at a time.
+pub fn orders_in(path: Str) -> List<Text> {
+  read_pages(path, 2).map(item => json.parse(item).at("id").text())
+}
+
 // Reads a whole list, `limit` items at a time, and returns each item's JSON. Every page but the
 // last has to be full, and the last can't be empty unless it's the first.
 pub fn read_pages(path: Str, limit: Int) -> List<Text> {

@@ -78,11 +78,39 @@ pub LabelIndexes is store.Indexes<LabelKey, Label> {
   fn add_keys(edit self, key: LabelKey, _label: Label) { @reader.add(key.2) }
 }
 
+pub type OrderKind = late | replacement
+pub type Status = waiting | sent | cancelled
+
+// A clerk's request for one copy of a frozen issue, which waits for a supplement to take it.
+pub data Order { reader_id: Text, issue: IssueNumber, kind: OrderKind, note: Note, made: Stamp }
+
+pub fn Order.status(self) -> Status { :waiting }
+
+// Two orders are for the same copy if they have the same key.
+pub fn Order.copy_key(self) -> (Int, Text) { (@issue, copy @reader_id) }
+
+pub data OrderIndexes {
+  reader: store.Index<Text>,
+  status: store.Index<Text>,
+  waiting: store.Index<(Int, Text)>,
+}
+
+pub OrderIndexes is store.Indexes<Text, Order> {
+  fn add_keys(edit self, _id: Text, order: Order) {
+    @reader.add(order.reader_id)
+    @status.add(order.status().name)
+    if order.status() is :waiting { @waiting.add(order.copy_key()) }
+  }
+}
+
+pub const max_waiting = 10_000
+
 pub type State {
   pub readers: store.Table<Text, Reader> = store.Table(),                               // by id
   pub entries: store.Table<Text, Entry, store.InMemory, EntryIndexes> = store.Table(),  // by id
   pub issues: store.Table<Int, Issue> = store.Table(),                                  // by number
   pub labels: store.Table<LabelKey, Label, store.InMemory, LabelIndexes> = store.Table(),
+  pub orders: store.Table<Text, Order, store.InMemory, OrderIndexes> = store.Table(),  // by id
 }
 
 pub State is store.Tables { labels as store.key_version(2, by: on_main_list) }
@@ -131,8 +159,12 @@ pub fn State.earlier_payment(self, entry: Entry) -> Text? {
   ids.first()
 }
 
-fn State.is_frozen(self, number: Int) -> Bool {
+pub fn State.is_frozen(self, number: Int) -> Bool {
   @issues.get(number) is some(issue) and issue.frozen is not none
+}
+
+pub fn State.was_sent(self, number: Int, reader_id: Str) -> Bool {
+  @labels.has((number, main_list, reader_id))
 }
 
 pub State is saved_state.Stored {
@@ -140,7 +172,7 @@ pub State is saved_state.Stored {
   // has the prover show that no route can break its rule.
   fn rules(before: State, after: State, edit tx: Tx) {
     // A new table won't compile until it's listed here.
-    State { readers, entries, issues, labels } = after
+    State { readers, entries, issues, labels, orders: _ } = after
 
     entries_are_fixed = entries.all_old_rows(before.entries, _ => false)
     kept_entries_fixed = tx.keeps_rule("an entry never changes", entries_are_fixed)
@@ -250,6 +282,7 @@ pub State is saved_state.Stored {
       message: "The service holds at most 100,000 readers.",
     )
 
+    guard_orders(before, after, edit tx)
     guard_roles(before, after, edit tx)
     guard_stamps(before, after, edit tx)
     guard_wording(before, after, edit tx)
@@ -288,6 +321,42 @@ fn jumps_the_queue(state: State, number: Int, issue: Issue) -> Bool {
   })
 }
 
+inline fn guard_orders(before: State, after: State, edit tx: Tx) {
+  orders = after.orders
+  are_kept = orders.all_old_rows(before.orders, _ => false)
+  kept_orders = tx.keeps_rule("an order stays on record", are_kept)
+  proved require kept_orders
+
+  are_fitting = orders.all_changes(before.orders, (_, was, now) => {
+    not (was is none and now is some(order) and not may_be_ordered(after, order))
+  })
+
+  kept_fitting = tx.keeps_rule("an order is for a copy that its reader may have", are_fitting)
+  proved require kept_fitting
+
+  wait_once = orders.all_changes(before.orders, (_, was, now) => {
+    not (was is none
+      and now is some(order)
+      and orders.count_by(it => it.waiting, order.copy_key()) > 1)
+  })
+
+  kept_wait_once = tx.keeps_rule("one order waits for each copy", wait_once)
+  proved require kept_wait_once
+
+  have_room = orders.all_changes(before.orders, (_, was, _) => {
+    was is not none or orders.count_by(it => it.status, Status.waiting.name) <= 10_000
+  })
+
+  kept_room = tx.keeps_rule("at most 10,000 orders wait", have_room)
+  proved require kept_room
+}
+
+fn may_be_ordered(state: State, order: Order) -> Bool {
+  state.readers.has(order.reader_id)
+    and state.is_frozen(order.issue)
+    and state.was_sent(order.issue, order.reader_id) == (order.kind is :replacement)
+}
+
 // Each route has already refused the wrong role. One that forgets to can't prove these rules.
 inline fn guard_roles(before: State, after: State, edit tx: Tx) {
   role = tx.role
@@ -311,6 +380,10 @@ inline fn guard_roles(before: State, after: State, edit tx: Tx) {
   issues_by_manager = role == manager_role or same_issues
   kept_schedule = tx.keeps_rule("only the manager keeps the schedule", issues_by_manager)
   proved require kept_schedule
+
+  orders_by_own_role = after.orders.all_changes(before.orders, (_, _, _) => role == clerk_role)
+  kept_ordering = tx.keeps_rule("only a clerk orders a copy", orders_by_own_role)
+  proved require kept_ordering
 }
 
 // This doesn't call `Stamp.of`, as the routes do, so that one slip can't change both.
@@ -318,6 +391,7 @@ inline fn guard_stamps(before: State, after: State, edit tx: Tx) {
   truth = Stamp { by: tx.user_id, at: tx.now }
   are_true = after.entries.all_new_values(before.entries, it => it.made, made => made == truth)
     and after.issues.all_changes(before.issues, (_, _, now) => (now?.frozen else truth) == truth)
+    and after.orders.all_new_values(before.orders, it => it.made, made => made == truth)
 
   kept_stamps = tx.keeps_rule("a record says who made it, and when", are_true)
   proved require kept_stamps

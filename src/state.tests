@@ -298,3 +298,70 @@ test "a clerk can't do the manager's work" {
   expect broken_by(clerk_role, state => state.enter(:correction(1)))
     == "each entry is made by its own role"
 }
+
+fn order(kind: OrderKind) -> Order {
+  Order { reader_id: "ann", issue: 1, kind, note: "", made: stamp }
+}
+
+// The sample once issue 1 is frozen, with Ann on its list or not.
+fn after_issue(was_sent: Bool) -> State {
+  var state = sample()
+  if was_sent { state.send(label(2)) } else { state.mark_frozen() }
+  state
+}
+
+fn broken_by_order(before: State, placed: Order) -> Text {
+  broken_from(before, clerk_role, state => state.orders.insert("new", placed))
+}
+
+test "an order is for a copy that its reader may have" {
+  rule = "an order is for a copy that its reader may have"
+  expect broken_by_order(after_issue(was_sent: false), order(:late)) == ""
+  expect broken_by_order(after_issue(was_sent: true), order(:replacement)) == ""
+  expect broken_by_order(after_issue(was_sent: true), order(:late)) == rule
+  expect broken_by_order(after_issue(was_sent: false), order(:replacement)) == rule
+  expect broken_by_order(sample(), order(:late)) == rule
+  expect broken_by_order(after_issue(was_sent: false), Order { ..order(:late), reader_id: "bo" })
+    == rule
+}
+
+// Ann missed issue 1, and her order for it is waiting.
+fn with_late_order() -> State {
+  var state = after_issue(was_sent: false)
+  state.orders.insert("order", order(:late))
+  state
+}
+
+test "one order waits for each copy" {
+  expect broken_by_order(with_late_order(), order(:late)) == "one order waits for each copy"
+}
+
+test "at most 10,000 orders wait" {
+  var before = after_issue(was_sent: false)
+  for n in 0..9_999 {
+    before.orders.insert("{n}", Order { ..order(:late), reader_id: "{n}" })
+  }
+
+  expect broken_by_order(before, order(:late)) == ""
+
+  before.orders.insert("last", Order { ..order(:late), reader_id: "last" })
+  expect broken_by_order(before, order(:late)) == "at most 10,000 orders wait"
+}
+
+test "an order stays on record" {
+  (before, rule) = (with_late_order(), "an order stays on record")
+  expect broken_from(before, clerk_role, state => state.orders.remove("order")) == rule
+  expect broken_from(before, clerk_role, state => state.orders.put("order", order(:replacement)))
+    == rule
+}
+
+test "only a clerk orders a copy, and in their own name" {
+  before = after_issue(was_sent: false)
+  expect broken_from(
+    before,
+    each(0, manager_role),
+    state => state.orders.insert("new", order(:late)),
+  ) == "only a clerk orders a copy"
+  expect broken_by_order(before, Order { ..order(:late), made: Stamp { ..stamp, by: "carl" } })
+    == "a record says who made it, and when"
+}

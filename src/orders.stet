@@ -1,0 +1,120 @@
+// The routes for orders of late copies and replacements.
+import error
+import json { Json }
+import server/http { Created, Reply, Request, Response, SignedIn }
+import server/verbs { Verbs }
+import ./access { Clerk, clerk_role, require_role }
+import ./paging { PageSize, PageView }
+import ./state { database, IssueNumber, max_waiting, Note, Order, OrderKind, Stamp, State, Status }
+import ./unasked { refuse_query }
+
+pub fn add_routes(edit router: http.Router<Text>) {
+  router.write("POST /readers/:id/orders", place)
+  router.read("GET /orders", list)
+  router.read("GET /readers/:id/orders", list_for_reader)
+}
+
+data OrderView {
+  id: Text,
+  reader: Text,
+  issue: Int,
+  kind: OrderKind,
+  note: Text,
+  status: Status,
+  made_by: Text,
+  made_at: Moment,
+}
+
+OrderView is Json { writes_null = true }
+
+fn view(id: Str, order: Order) -> OrderView {
+  OrderView {
+    id,
+    reader: order.reader_id,
+    issue: order.issue,
+    kind: order.kind,
+    note: order.note,
+    status: order.status(),
+    made_by: order.made.by,
+    made_at: order.made.at,
+  }
+}
+
+table Refusal     | message: Literal {
+  not_frozen      | "The issue's list hasn't been frozen yet."
+  already_sent    | "The reader was already sent that issue. Order a replacement."
+  never_sent      | "The reader was never sent that issue. Order a late copy."
+  already_ordered | "The reader already has an order waiting for that issue."
+  too_many_orders | "10,000 orders are already waiting."
+}
+
+// The first reason that this new order can't be taken.
+fn refusal(state: State, order: Order) -> Refusal? {
+  if not state.is_frozen(order.issue) { return :not_frozen }
+
+  was_sent = state.was_sent(order.issue, order.reader_id)
+  if order.kind is :late and was_sent { return :already_sent }
+  if order.kind is :replacement and not was_sent { return :never_sent }
+
+  if state.orders.count_by(it => it.waiting, order.copy_key()) > 0 { return :already_ordered }
+  if state.orders.count_by(it => it.status, Status.waiting.name) >= max_waiting {
+    return :too_many_orders
+  }
+
+  none
+}
+
+data NewOrder is Json { issue: IssueNumber, kind: OrderKind, note: Note = "" }
+
+fn place(clerk: Clerk, request: Request, id: Str, new: NewOrder) -> Response {
+  refuse_query(request)
+  database.write(request, clerk.caller, (state, tx) => {
+    require_role(tx.role, clerk_role)
+    _ = state.reader(id)
+    _ = state.issue(new.issue)
+    made = Stamp.of(tx)
+    order = Order { reader_id: id, issue: new.issue, kind: new.kind, note: new.note, made }
+    if refusal(state, order) is some(reason) {
+      fail error.conflict("{reason.message}", code: "{reason}")
+    }
+
+    order_id = tx.new_id()
+    state.orders.insert(order_id, order)
+    Created(view(order_id, order)).respond()
+  })
+}
+
+data Search is http.Query { status: Status?, from: Text = "", limit: PageSize = paging.usual_size }
+
+fn list(_: SignedIn<Text>, request: Request, search: Search) -> PageView<OrderView> {
+  (from, limit) = (search.from, search.limit)
+  database.read(request, state => {
+    paging.view(
+      if search.status is some(status) {
+        orders = state.orders.all_with_key(it => it.status, status.name)
+        orders.page<OrderView>(from, limit, (id, order) => view(id, order))
+      } else {
+        state.orders.all().page<OrderView>(from, limit, (id, order) => view(id, order))
+      }
+    )
+  })
+}
+
+fn list_for_reader(
+  _: SignedIn<Text>,
+  request: Request,
+  id: Str,
+  search: Search,
+) -> PageView<OrderView> {
+  database.read(request, state => {
+    _ = state.reader(id)
+    orders = state.orders.all_with_key(it => it.reader, id)
+    paging.view(orders.page<OrderView>(search.from, search.limit, (order_id, order) => {
+      if search.status is none or search.status == order.status() {
+        view(order_id, order)
+      } else {
+        none
+      }
+    }))
+  })
+}
