@@ -1,7 +1,10 @@
 import server/scenarios { anonymous, checkpoint, count_writes_containing, run_command }
 import server/two_worlds
 import ./main
-import ./office { clerk, details, manager, signed_in, staff_settings, with_server }
+import ./office {
+  clerk, details, freeze_issue, manager, order_copy, schedule, signed_in, staff_settings,
+  subscriber, with_server,
+}
 
 with scenarios
 
@@ -41,6 +44,13 @@ test "a stranger can't tell that someone subscribes" {
     outsiders = [anonymous(), signed_in("stranger")]
     ann = details("Ann", "1 Elm St")
     _ = worlds.secretly(owner: clerk(), outsiders, () => clerk().post("/readers", ann))
+
+    // The search can't make up an order's id, so this gives it one.
+    bo = subscriber("Bo", 1)
+    schedule(1, "regular")
+    _ = freeze_issue(1)
+    order_id = order_copy(bo, 1, "replacement").text_at("id")
+    for outsider in outsiders { expect outsider.delete("/orders/{order_id}").status() == 401 }
   })
 }
 

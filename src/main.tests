@@ -81,12 +81,14 @@ fn set_up(name: Str) -> Customer {
   _ = manager().delete("/issues/{first + 3}")
   _ = manager().patch("/issues/{first}", `{"kind":"double","date":"2027-03-01"}`)
   expect freeze_issue(first).status() == 201
+  _ = clerk().delete("/orders/{order_copy(id, first, "replacement").text_at("id")}")
   expect order_copy(id, first, "replacement").status() == 201
   Customer {
     people: [manager(), clerk(), signed_in("carl")],
     refused: [
       (clerk(), "POST PATCH DELETE /issues/*"),
       (clerk(), "POST /readers/:id/corrections"),
+      (manager(), "DELETE /orders/:id"),
       (manager(), "POST PATCH /readers/* except /readers/:id/corrections"),
     ],
   }
@@ -105,7 +107,7 @@ test "no sequence of requests breaks a rule" (seed: request_search.Seed) {
 type Extra = parameter(Text, Text) | field(Text, Bool) | trailing_text(Text)
 
 // A request that works, for each route that writes. An empty body stands for none.
-fn every_write(reader_id: Str) -> List<(TestClient, Str, Text, Str)> {
+fn every_write(reader_id: Str, order_id: Str) -> List<(TestClient, Str, Text, Str)> {
   [
     (clerk(), "POST", "/readers", `{"name":"Bo","address":"2 Oak St"}`),
     (clerk(), "PATCH", "/readers/{reader_id}", `{"name":"Ann Oak"}`),
@@ -119,6 +121,7 @@ fn every_write(reader_id: Str) -> List<(TestClient, Str, Text, Str)> {
     (manager(), "DELETE", "/issues/2", ""),
     (manager(), "POST", "/issues/1/freeze", ""),
     (clerk(), "POST", "/readers/{reader_id}/orders", `{"issue":1,"kind":"replacement"}`),
+    (clerk(), "DELETE", "/orders/{order_id}", ""),
   ]
 }
 
@@ -137,8 +140,10 @@ fn Extra.added_to(self, path: Str, body: Str) -> (Text, Text) {
 test "no write goes ahead while ignoring part of what it was sent" (extra: Extra) {
   with_server(() => {
     ann = subscriber("Ann", 2)
-    schedule(1, "regular")
-    for (staff, method, path, body) in every_write(ann) {
+    for number in 0..2 { schedule(number, "regular") }
+    _ = freeze_issue(0)
+    order_id = order_copy(ann, 0, "replacement").text_at("id")
+    for (staff, method, path, body) in every_write(ann, order_id) {
       before = stored_rows()
       (full_path, full_body) = extra.added_to(path, body)
       expect staff.call(method, full_path, full_body).status() == 400

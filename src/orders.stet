@@ -6,10 +6,11 @@ import server/verbs { Verbs }
 import ./access { Clerk, clerk_role, require_role }
 import ./paging { PageSize, PageView }
 import ./state { database, IssueNumber, max_waiting, Note, Order, OrderKind, Stamp, State, Status }
-import ./unasked { refuse_query }
+import ./unasked { refuse_body, refuse_query }
 
 pub fn add_routes(edit router: http.Router<Text>) {
   router.write("POST /readers/:id/orders", place)
+  router.write("DELETE /orders/:id", cancel)
   router.read("GET /orders", list)
   router.read("GET /readers/:id/orders", list_for_reader)
 }
@@ -23,6 +24,8 @@ data OrderView {
   status: Status,
   made_by: Text,
   made_at: Moment,
+  cancelled_by: Text?,
+  cancelled_at: Moment?,
 }
 
 OrderView is Json { writes_null = true }
@@ -37,6 +40,8 @@ fn view(id: Str, order: Order) -> OrderView {
     status: order.status(),
     made_by: order.made.by,
     made_at: order.made.at,
+    cancelled_by: order.cancelled?.by,
+    cancelled_at: order.cancelled?.at,
   }
 }
 
@@ -81,6 +86,22 @@ fn place(clerk: Clerk, request: Request, id: Str, new: NewOrder) -> Response {
     order_id = tx.new_id()
     state.orders.insert(order_id, order)
     Created(view(order_id, order)).respond()
+  })
+}
+
+fn cancel(clerk: Clerk, request: Request, id: Str, body: http.Body) -> Response {
+  refuse_body(body)
+  refuse_query(request)
+  database.write(request, clerk.caller, (state, tx) => {
+    require_role(tx.role, clerk_role)
+    order =
+      state.orders.get(id) else fail error.new(404, "There's no such order.", code: "not_found")
+    if order.status() is not :waiting {
+      fail error.conflict("The order has already been sent or cancelled.", code: "not_waiting")
+    }
+
+    state.orders.put(id, Order { ..order, cancelled: Stamp.of(tx) })
+    http.empty(204)
   })
 }
 

@@ -1,7 +1,7 @@
 import json
 import tasks
 import time
-import server/scenarios { checkpoint, kill, start, stored_rows }
+import server/scenarios { checkpoint, kill, start, stored_rows, wait }
 import ./office {
   add_reader, balance, clerk, freeze_issue, is_refused, manager, order_copy, orders_in, schedule,
   signed_in, subscriber, with_server,
@@ -87,6 +87,9 @@ test "10,000 orders may wait, and any other reason for refusing one comes first"
   state.orders.insert("last", late)
   expect refusal(state, Order { ..late, reader_id: "bo" }) == :too_many_orders
   expect refusal(state, late) == :already_ordered
+
+  state.orders.put("last", Order { ..late, cancelled: made })
+  expect refusal(state, late) is none
 }
 
 test "of two clerks who order the same copy at once, one is refused" with scenarios {
@@ -128,6 +131,35 @@ test "orders are paged oldest first, for everyone or for one reader" with scenar
     for path in ["/orders", "/readers/{bo}/orders"] {
       expect orders_in("{path}?status=sent").is_empty()
       expect clerk().get("{path}?status=lost").status() == 400
+    }
+  })
+}
+
+test "a cancelled order stays on record, and its copy may be ordered again" with scenarios {
+  with_server(() => {
+    (_, bo) = ann_and_bo()
+    made = order_copy(bo, 1, "late")
+    id = made.text_at("id")
+    expect made.json_at("cancelled_by") == "null" and made.json_at("cancelled_at") == "null"
+    expect manager().delete("/orders/{id}").status() == 403
+    expect clerk().delete("/orders/nothing").status() == 404
+
+    wait(1m)
+    began = Moment.from_ms(checkpoint().at)
+    expect signed_in("carl").delete("/orders/{id}").status() == 204
+    expect is_refused(clerk().delete("/orders/{id}"), "not_waiting")
+    shown = clerk().get("/orders")
+    expect shown.text_at("items.0.status") == "cancelled"
+    expect shown.text_at("items.0.made_by") == "cleo"
+      and shown.text_at("items.0.cancelled_by") == "carl"
+    expect shown.text_at("items.0.made_at") == made.text_at("made_at")
+    expect time.parse(shown.text_at("items.0.cancelled_at")) is some(at)
+      and began <= at <= Moment.from_ms(checkpoint().at)
+
+    again = order_copy(bo, 1, "late").text_at("id")
+    for path in ["/orders", "/readers/{bo}/orders"] {
+      expect orders_in(path) == [id, again] and orders_in("{path}?status=cancelled") == [id]
+      expect orders_in("{path}?status=waiting") == [again]
     }
   })
 }

@@ -82,9 +82,18 @@ pub type OrderKind = late | replacement
 pub type Status = waiting | sent | cancelled
 
 // A clerk's request for one copy of a frozen issue, which waits for a supplement to take it.
-pub data Order { reader_id: Text, issue: IssueNumber, kind: OrderKind, note: Note, made: Stamp }
+pub data Order {
+  reader_id: Text,
+  issue: IssueNumber,
+  kind: OrderKind,
+  note: Note,
+  made: Stamp,
+  cancelled: Stamp? = none,
+}
 
-pub fn Order.status(self) -> Status { :waiting }
+pub fn Order.status(self) -> Status {
+  if @cancelled is none { :waiting } else { :cancelled }
+}
 
 // Two orders are for the same copy if they have the same key.
 pub fn Order.copy_key(self) -> (Int, Text) { (@issue, copy @reader_id) }
@@ -323,7 +332,14 @@ fn jumps_the_queue(state: State, number: Int, issue: Issue) -> Bool {
 
 inline fn guard_orders(before: State, after: State, edit tx: Tx) {
   orders = after.orders
-  are_kept = orders.all_old_rows(before.orders, _ => false)
+
+  // An order changes just once, when it stops waiting.
+  are_kept = orders.all_changes(before.orders, (_, was, now) => {
+    order = now else return false
+    placed = Order { ..order, cancelled: none }
+    if was is none { order == placed } else { was == placed }
+  })
+
   kept_orders = tx.keeps_rule("an order stays on record", are_kept)
   proved require kept_orders
 
@@ -382,7 +398,7 @@ inline fn guard_roles(before: State, after: State, edit tx: Tx) {
   proved require kept_schedule
 
   orders_by_own_role = after.orders.all_changes(before.orders, (_, _, _) => role == clerk_role)
-  kept_ordering = tx.keeps_rule("only a clerk orders a copy", orders_by_own_role)
+  kept_ordering = tx.keeps_rule("only a clerk makes or cancels an order", orders_by_own_role)
   proved require kept_ordering
 }
 
@@ -392,6 +408,11 @@ inline fn guard_stamps(before: State, after: State, edit tx: Tx) {
   are_true = after.entries.all_new_values(before.entries, it => it.made, made => made == truth)
     and after.issues.all_changes(before.issues, (_, _, now) => (now?.frozen else truth) == truth)
     and after.orders.all_new_values(before.orders, it => it.made, made => made == truth)
+    and after.orders.all_new_values(
+      before.orders,
+      it => it.cancelled,
+      it => (it else truth) == truth,
+    )
 
   kept_stamps = tx.keeps_rule("a record says who made it, and when", are_true)
   proved require kept_stamps

@@ -355,13 +355,30 @@ test "an order stays on record" {
     == rule
 }
 
-test "only a clerk orders a copy, and in their own name" {
+fn State.cancel_order(edit self, by: Stamp = stamp) {
+  expect @orders.update("order", it => it.cancelled = by)
+}
+
+test "an order starts out waiting, and a cancellation is final" {
+  rule = "an order stays on record"
+  expect broken_by_order(after_issue(was_sent: false), Order { ..order(:late), cancelled: stamp })
+    == rule
+  var before = with_late_order()
+  expect broken_from(before, clerk_role, state => state.cancel_order()) == ""
+
+  before.cancel_order()
+  expect broken_from(before, clerk_role, state => state.orders.put("order", order(:late))) == rule
+}
+
+test "only a clerk makes or cancels an order, and in their own name" {
+  (role, rule) = (each(0, manager_role), "only a clerk makes or cancels an order")
   before = after_issue(was_sent: false)
-  expect broken_from(
-    before,
-    each(0, manager_role),
-    state => state.orders.insert("new", order(:late)),
-  ) == "only a clerk orders a copy"
-  expect broken_by_order(before, Order { ..order(:late), made: Stamp { ..stamp, by: "carl" } })
+  expect broken_from(before, role, state => state.orders.insert("new", order(:late))) == rule
+  expect broken_from(with_late_order(), role, state => state.cancel_order()) == rule
+
+  forged = Stamp { ..stamp, by: "carl" }
+  expect broken_by_order(before, Order { ..order(:late), made: forged })
+    == "a record says who made it, and when"
+  expect broken_from(with_late_order(), clerk_role, state => state.cancel_order(forged))
     == "a record says who made it, and when"
 }
