@@ -13,8 +13,10 @@ pub table IssueKind | cost: Charge {
   double            | 2
 }
 
-// How many issues one copy takes from a balance.
-pub type Charge = Int where 1 <= it <= 2
+// How many issues one copy takes from a balance. Only a replacement takes none.
+pub type Charge = Int where 0 <= it <= 2
+
+pub type OrderKind = late | replacement
 
 pub data Account {
   bought: Size = 0,
@@ -49,6 +51,14 @@ pub fn Account.dispatch(edit self, kind: IssueKind) -> Charge? {
   charge = min(kind.cost, @balance())
   @dispatched += charge
   charge
+}
+
+// Charges for a copy that was ordered, or returns none if it can't go yet.
+pub fn Account.dispatch_order(edit self, order: OrderKind, issue: IssueKind) -> Charge? {
+  match order {
+    :late => try @dispatch(issue)
+    :replacement => if @is_suspended { none } else { 0 }
+  }
 }
 
 // What the staff record about a reader.

@@ -14,6 +14,7 @@ import ./orders
 import ./readers
 import ./reconciliation
 import ./state { database, store_options }
+import ./supplements
 
 // No write takes a query, so one that went ahead with `?dry_run=true` would have ignored it.
 claim before saved_state.Database.write(_, request, _, _) {
@@ -31,6 +32,7 @@ fn add_routes(edit router: http.Router<Text>) {
   issues.add_routes(edit router)
   lists.add_routes(edit router)
   orders.add_routes(edit router)
+  supplements.add_routes(edit router)
   reconciliation.add_routes(edit router)
   router.health("/healthz", () => true)
 }

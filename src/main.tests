@@ -5,8 +5,8 @@ import server/access_test { Customer }
 import server/request_search
 import server/scenarios { Reply, TestClient, stored_rows }
 import ./office {
-  balance, clerk, freeze_issue, manager, order_copy, payment, schedule, signed_in, subscriber,
-  with_server,
+  balance, clerk, freeze_issue, freeze_supplement, manager, order_copy, payment, schedule,
+  signed_in, subscriber, with_server,
 }
 
 with scenarios
@@ -83,11 +83,14 @@ fn set_up(name: Str) -> Customer {
   expect freeze_issue(first).status() == 201
   _ = clerk().delete("/orders/{order_copy(id, first, "replacement").text_at("id")}")
   expect order_copy(id, first, "replacement").status() == 201
+  expect freeze_supplement(clerk().get("/supplements").int_at("items.size") + 1).status() == 201
+  expect order_copy(id, first, "replacement").status() == 201
   Customer {
     people: [manager(), clerk(), signed_in("carl")],
     refused: [
       (clerk(), "POST PATCH DELETE /issues/*"),
       (clerk(), "POST /readers/:id/corrections"),
+      (clerk(), "POST /supplements/:number/freeze"),
       (manager(), "DELETE /orders/:id"),
       (manager(), "POST PATCH /readers/* except /readers/:id/corrections"),
     ],
@@ -122,6 +125,7 @@ fn every_write(reader_id: Str, order_id: Str) -> List<(TestClient, Str, Text, St
     (manager(), "POST", "/issues/1/freeze", ""),
     (clerk(), "POST", "/readers/{reader_id}/orders", `{"issue":1,"kind":"replacement"}`),
     (clerk(), "DELETE", "/orders/{order_id}", ""),
+    (manager(), "POST", "/supplements/1/freeze", ""),
   ]
 }
 

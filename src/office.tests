@@ -46,7 +46,11 @@ pub fn schedule(number: Int, kind: Str, date: Str = "2027-04-01") {
 
 pub fn freeze_issue(number: Int) -> Reply { manager().post("/issues/{number}/freeze", "") }
 
-// Whether a freeze was refused, with a message that names this issue and no other.
+pub fn freeze_supplement(number: Int) -> Reply {
+  manager().post("/supplements/{number}/freeze", "")
+}
+
+// Whether a freeze was refused, with a message that names this number and no other.
 pub fn is_out_of_order(reply: Reply, earliest: Int) -> Bool {
   reply.status() == 409
     and reply.text_at("error") == "out_of_order"
@@ -59,6 +63,11 @@ pub fn subscriber(name: Str, issues: Int) -> Text {
   sale = json.object().put("issues", issues).finish()
   expect clerk().post("/readers/{id}/purchases", sale).status() == 201
   id
+}
+
+pub fn renew(reader_id: Str, issues: Int) {
+  sale = json.object().put("issues", issues).finish()
+  expect clerk().post("/readers/{reader_id}/renewals", sale).status() == 201
 }
 
 pub fn payment(issues: Int, reference: Str) -> Text {

@@ -4,8 +4,9 @@ import json { Json }
 import server/http { Created, Reply, Request, Response, SignedIn }
 import server/verbs { Verbs }
 import ./access { Clerk, clerk_role, require_role }
+import ./account { OrderKind }
 import ./paging { PageSize, PageView }
-import ./state { database, IssueNumber, max_waiting, Note, Order, OrderKind, Stamp, State, Status }
+import ./state { database, IssueNumber, max_waiting, Note, Order, Stamp, State, Status }
 import ./unasked { refuse_body, refuse_query }
 
 pub fn add_routes(edit router: http.Router<Text>) {
@@ -22,6 +23,7 @@ data OrderView {
   kind: OrderKind,
   note: Text,
   status: Status,
+  supplement: Int?,
   made_by: Text,
   made_at: Moment,
   cancelled_by: Text?,
@@ -38,6 +40,7 @@ fn view(id: Str, order: Order) -> OrderView {
     kind: order.kind,
     note: order.note,
     status: order.status(),
+    supplement: order.supplement,
     made_by: order.made.by,
     made_at: order.made.at,
     cancelled_by: order.cancelled?.by,
@@ -94,8 +97,7 @@ fn cancel(clerk: Clerk, request: Request, id: Str, body: http.Body) -> Response 
   refuse_query(request)
   database.write(request, clerk.caller, (state, tx) => {
     require_role(tx.role, clerk_role)
-    order =
-      state.orders.get(id) else fail error.new(404, "There's no such order.", code: "not_found")
+    order = state.order(id)
     if order.status() is not :waiting {
       fail error.conflict("The order has already been sent or cancelled.", code: "not_waiting")
     }

@@ -4,7 +4,7 @@ import time
 import server/saved_state { Tx }
 import server/store
 import ./access { clerk_role, manager_role }
-import ./account { Account, Charge, Event, IssueKind }
+import ./account { Account, Charge, Event, IssueKind, OrderKind }
 import ./figures { all_balances_right }
 import ./wording { is_visible, reference_key }
 
@@ -69,16 +69,41 @@ pub type LabelKey = (Int, Int, Text)
 // This stands for an issue's own list. Supplements are numbered from 1.
 pub const main_list = 0
 
+pub type SupplementNumber = Int where it >= 1
+
+pub data Supplement { frozen: Stamp }
+
 // One line of a dispatch list, with the name and address as they were at the freeze. It repeats the
 // reader's id from its key, since `totals_match` only sees rows.
-pub data Label { reader_id: Text, name: Name, address: Address, charged: Charge }
-pub data LabelIndexes { reader: store.Index<Text> }
-
-pub LabelIndexes is store.Indexes<LabelKey, Label> {
-  fn add_keys(edit self, key: LabelKey, _label: Label) { @reader.add(key.2) }
+pub data Label {
+  reader_id: Text,
+  name: Name,
+  address: Address,
+  charged: Charge,
+  answers: Answer? = none,
 }
 
-pub type OrderKind = late | replacement
+// The order that a supplement's line was sent for.
+pub data Answer { order_id: Text, kind: OrderKind }
+
+// The last two have only the supplements' lines, so an issue's own list takes no room in them.
+pub data LabelIndexes {
+  reader: store.Index<Text>,
+  supplement: store.Index<Int>,
+  extra: store.Index<(Int, Text)>,  // by issue and reader
+}
+
+pub LabelIndexes is store.Indexes<LabelKey, Label> {
+  fn add_keys(edit self, key: LabelKey, _label: Label) {
+    (issue, supplement, reader_id) = key
+    @reader.add(reader_id)
+    if supplement != main_list {
+      @supplement.add(supplement)
+      @extra.add((issue, copy reader_id))
+    }
+  }
+}
+
 pub type Status = waiting | sent | cancelled
 
 // A clerk's request for one copy of a frozen issue, which waits for a supplement to take it.
@@ -89,10 +114,17 @@ pub data Order {
   note: Note,
   made: Stamp,
   cancelled: Stamp? = none,
-}
+  supplement: SupplementNumber? = none,  // the one that it was sent in
+} where cancelled is none or supplement is none
 
 pub fn Order.status(self) -> Status {
-  if @cancelled is none { :waiting } else { :cancelled }
+  if @cancelled is not none {
+    :cancelled
+  } else if @supplement is not none {
+    :sent
+  } else {
+    :waiting
+  }
 }
 
 // Two orders are for the same copy if they have the same key.
@@ -120,6 +152,7 @@ pub type State {
   pub issues: store.Table<Int, Issue> = store.Table(),                                  // by number
   pub labels: store.Table<LabelKey, Label, store.InMemory, LabelIndexes> = store.Table(),
   pub orders: store.Table<Text, Order, store.InMemory, OrderIndexes> = store.Table(),  // by id
+  pub supplements: store.Table<Int, Supplement> = store.Table(),                       // by number
 }
 
 pub State is store.Tables { labels as store.key_version(2, by: on_main_list) }
@@ -141,6 +174,18 @@ pub fn State.reader(self, id: Str) -> Reader {
 
 pub fn State.issue(self, number: Int) -> Issue {
   @issues.get(number) else fail error.new(404, "There's no such issue.", code: "not_found")
+}
+
+pub fn State.order(self, id: Str) -> Order {
+  @orders.get(id) else fail error.new(404, "There's no such order.", code: "not_found")
+}
+
+pub fn State.waiting_orders(self) -> List<Text> {
+  @orders.all_with_key(it => it.status, Status.waiting.name).keys()
+}
+
+pub fn State.copies_in(self, supplement: Int) -> Int {
+  @labels.count_by(it => it.supplement, supplement)
 }
 
 // The id of the oldest stored entry that's for the same payment as this new one.
@@ -172,8 +217,10 @@ pub fn State.is_frozen(self, number: Int) -> Bool {
   @issues.get(number) is some(issue) and issue.frozen is not none
 }
 
+// Whether the reader was sent the issue, on its list or in a supplement.
 pub fn State.was_sent(self, number: Int, reader_id: Str) -> Bool {
   @labels.has((number, main_list, reader_id))
+    or @labels.count_by(it => it.extra, (number, reader_id)) > 0
 }
 
 pub State is saved_state.Stored {
@@ -181,7 +228,7 @@ pub State is saved_state.Stored {
   // has the prover show that no route can break its rule.
   fn rules(before: State, after: State, edit tx: Tx) {
     // A new table won't compile until it's listed here.
-    State { readers, entries, issues, labels, orders: _ } = after
+    State { readers, entries, issues, labels, orders: _, supplements } = after
 
     entries_are_fixed = entries.all_old_rows(before.entries, _ => false)
     kept_entries_fixed = tx.keeps_rule("an entry never changes", entries_are_fixed)
@@ -236,22 +283,32 @@ pub State is saved_state.Stored {
     kept_dispatched = tx.keeps_rule("issues dispatched add up", dispatched_adds_up)
     proved require kept_dispatched
 
-    // Labels are only ever added, and only by the change that freezes their issue.
+    // Labels are only ever added, and only by the change that freezes their issue or supplement.
     lists_are_fixed = issues.all_old_rows(before.issues, issue => issue.frozen is none)
-      and labels.all_changes(before.labels, ((number, _, _), was, _) => {
-        was is none and not before.is_frozen(number) and after.is_frozen(number)
+      and supplements.all_old_rows(before.supplements, _ => false)
+      and labels.all_changes(before.labels, ((number, supplement, _), was, _) => {
+        was is none
+          and if supplement == main_list {
+            not before.is_frozen(number) and after.is_frozen(number)
+          } else {
+            not before.supplements.has(supplement) and supplements.has(supplement)
+          }
       })
 
     kept_lists_fixed = tx.keeps_rule("a frozen list never changes", lists_are_fixed)
     proved require kept_lists_fixed
 
-    labels_are_right = labels.all_changes(before.labels, ((number, _, reader_id), _, now) => {
-      now is some(label)
-        and issues.get(number) is some(issue)
-        and before.readers.get(reader_id) is some(reader)
-        and is_owed(reader)
-        and label == expected_label(reader_id, reader, issue.kind)
-    })
+    labels_are_right = labels.all_changes(
+      before.labels,
+      ((number, supplement, reader_id), _, now) => {
+        if supplement != main_list { return true }
+        now is some(label)
+          and issues.get(number) is some(issue)
+          and before.readers.get(reader_id) is some(reader)
+          and is_owed(reader)
+          and label == expected_label(reader_id, reader, issue.kind)
+      },
+    )
 
     kept_labels_right = tx.keeps_rule("a label is for a reader who is owed it", labels_are_right)
     proved require kept_labels_right
@@ -292,6 +349,7 @@ pub State is saved_state.Stored {
     )
 
     guard_orders(before, after, edit tx)
+    guard_supplements(before, after, edit tx)
     guard_roles(before, after, edit tx)
     guard_stamps(before, after, edit tx)
     guard_wording(before, after, edit tx)
@@ -336,7 +394,7 @@ inline fn guard_orders(before: State, after: State, edit tx: Tx) {
   // An order changes just once, when it stops waiting.
   are_kept = orders.all_changes(before.orders, (_, was, now) => {
     order = now else return false
-    placed = Order { ..order, cancelled: none }
+    placed = Order { ..order, cancelled: none, supplement: none }
     if was is none { order == placed } else { was == placed }
   })
 
@@ -373,6 +431,92 @@ fn may_be_ordered(state: State, order: Order) -> Bool {
     and state.was_sent(order.issue, order.reader_id) == (order.kind is :replacement)
 }
 
+inline fn guard_supplements(before: State, after: State, edit tx: Tx) {
+  State { labels, orders, supplements, .. } = after
+
+  are_in_turn = supplements.all_changes(before.supplements, (number, _, _) => {
+    (number == 1 or (number > 1 and before.supplements.has(number - 1)))
+      and after.copies_in(number) > 0
+  })
+
+  kept_in_turn = tx.keeps_rule("supplements are in turn, and aren't empty", are_in_turn)
+  proved require kept_in_turn
+
+  // An order stops waiting just once, so no two lines can answer the same one.
+  are_paired = labels.all_changes(before.labels, (key, _, now) => {
+    key.1 == main_list or (now?.answers is some(answer) and sends_order(before, after, key, answer))
+  })
+    and orders.all_changes(before.orders, (id, _, now) => {
+      order = now else return true
+      supplement = order.supplement else return true
+      key = (order.issue, Int(supplement), copy order.reader_id)
+      not before.labels.has(key) and labels.get(key)?.answers?.order_id == id
+    })
+
+  kept_paired = tx.keeps_rule("each line of a supplement answers one order", are_paired)
+  proved require kept_paired
+
+  are_right = labels.all_changes(before.labels, (key, _, now) => {
+    key.1 == main_list or (now is some(label) and is_right_extra(before, after, key, label))
+  })
+
+  kept_right = tx.keeps_rule("a supplement's line has the right address and charge", are_right)
+  proved require kept_right
+
+  are_charged_once = labels.all_changes(
+    before.labels,
+    ((number, supplement, reader_id), _, now) => {
+      supplement == main_list
+        or now?.charged == 0
+        or (not labels.has((number, main_list, reader_id))
+          and labels.count_by(it => it.extra, (number, reader_id)) == 1)
+    },
+  )
+
+  tx.guard_rule("an issue is charged for once", are_charged_once)
+
+  none_is_missed = supplements.all_changes(before.supplements, (_, _, _) => {
+    after.waiting_orders().all(id => not (orders.get(id) is some(order) and could_go(after, order)))
+  })
+
+  kept_none_missed = tx.keeps_rule("a supplement takes every order that can go", none_is_missed)
+  proved require kept_none_missed
+}
+
+// Whether this change takes the order from waiting to sent, in the line that has this key.
+fn sends_order(before: State, after: State, key: LabelKey, answer: Answer) -> Bool {
+  before.orders.get(answer.order_id)?.status() == :waiting
+    and after.orders.get(answer.order_id) is some(order)
+    and order.issue == key.0
+    and order.supplement == key.1
+    and order.reader_id == key.2
+    and order.kind == answer.kind
+}
+
+// Like `expected_label`, this is apart from `Account.dispatch_order`.
+fn is_right_extra(before: State, after: State, key: LabelKey, label: Label) -> Bool {
+  reader = before.readers.get(key.2) else return false
+  issue = before.issues.get(key.0) else return false
+  is_spent = after.readers.get(key.2)?.account.balance() == 0
+  is_right_charge = match (label.answers?.kind, issue.kind) {
+    (some(:replacement), _) => label.charged == 0
+    (some(:late), :regular) => label.charged == 1
+    (some(:late), :double) => label.charged == 2 or (label.charged == 1 and is_spent)
+    (none, _) => false
+  }
+
+  is_right_charge
+    and not reader.account.is_suspended
+    and label.reader_id == key.2
+    and label.name == reader.name
+    and label.address == reader.address
+}
+
+fn could_go(state: State, order: Order) -> Bool {
+  reader = state.readers.get(order.reader_id) else return false
+  if order.kind is :late { is_owed(reader) } else { not reader.account.is_suspended }
+}
+
 // Each route has already refused the wrong role. One that forgets to can't prove these rules.
 inline fn guard_roles(before: State, after: State, edit tx: Tx) {
   role = tx.role
@@ -397,9 +541,17 @@ inline fn guard_roles(before: State, after: State, edit tx: Tx) {
   kept_schedule = tx.keeps_rule("only the manager keeps the schedule", issues_by_manager)
   proved require kept_schedule
 
-  orders_by_own_role = after.orders.all_changes(before.orders, (_, _, _) => role == clerk_role)
+  orders_by_own_role = after.orders.all_changes(before.orders, (_, _, now) => {
+    now?.supplement is not none or role == clerk_role
+  })
+
   kept_ordering = tx.keeps_rule("only a clerk makes or cancels an order", orders_by_own_role)
   proved require kept_ordering
+
+  same_supplements = after.supplements.all_changes(before.supplements, (_, _, _) => false)
+  supplements_by_manager = role == manager_role or same_supplements
+  kept_supplements = tx.keeps_rule("only the manager freezes a supplement", supplements_by_manager)
+  proved require kept_supplements
 }
 
 // This doesn't call `Stamp.of`, as the routes do, so that one slip can't change both.
@@ -408,6 +560,7 @@ inline fn guard_stamps(before: State, after: State, edit tx: Tx) {
   are_true = after.entries.all_new_values(before.entries, it => it.made, made => made == truth)
     and after.issues.all_changes(before.issues, (_, _, now) => (now?.frozen else truth) == truth)
     and after.orders.all_new_values(before.orders, it => it.made, made => made == truth)
+    and after.supplements.all_new_values(before.supplements, it => it.frozen, it => it == truth)
     and after.orders.all_new_values(
       before.orders,
       it => it.cancelled,

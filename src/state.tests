@@ -382,3 +382,121 @@ test "only a clerk makes or cancels an order, and in their own name" {
   expect broken_from(with_late_order(), clerk_role, state => state.cancel_order(forged))
     == "a record says who made it, and when"
 }
+
+fn extra(kind: OrderKind, charged: Charge) -> Label {
+  Label { ..label(1), charged, answers: Answer { order_id: "order", kind } }
+}
+
+fn State.add_supplement(edit self, number: Int = 1) {
+  @supplements.insert(number, Supplement { frozen: stamp })
+}
+
+// Freezes a supplement with this as the line for Ann's order.
+fn State.send_order(edit self, sent: Label, number: SupplementNumber = 1) {
+  @add_supplement(number)
+  @labels.insert((1, number, "ann"), sent)
+  @edit_ann(ann => ann.account.dispatched += sent.charged)
+  expect @orders.update("order", it => it.supplement = number)
+}
+
+fn broken_by_line(before: State, sent: Label) -> Text {
+  broken_from(before, manager_role, state => state.send_order(sent))
+}
+
+// Ann was sent issue 1, has one issue left, and has this kind of order waiting.
+fn with_second_order(kind: OrderKind) -> State {
+  var state = after_issue(was_sent: true)
+  state.orders.insert("order", order(kind))
+  state
+}
+
+test "supplements are in turn, and aren't empty" {
+  (before, rule) = (with_late_order(), "supplements are in turn, and aren't empty")
+  expect broken_by_line(before, extra(:late, 2)) == ""
+  expect broken_from(before, manager_role, state => state.send_order(extra(:late, 2), 2)) == rule
+  expect broken_from(sample(), manager_role, state => state.add_supplement()) == rule
+}
+
+test "a frozen supplement never changes" {
+  rule = "a frozen list never changes"
+  var before = with_late_order()
+  before.send_order(extra(:late, 2))
+  moved = Label { ..extra(:late, 2), address: "2 Oak St" }
+  free = extra(:replacement, 0)
+  expect broken_from(before, manager_role, state => state.supplements.remove(1)) == rule
+  expect broken_from(before, manager_role, state => state.labels.put((1, 1, "ann"), moved)) == rule
+  expect broken_from(before, manager_role, state => state.labels.put((2, 1, "ann"), free)) == rule
+}
+
+test "each line of a supplement answers one order" {
+  (before, rule) = (with_late_order(), "each line of a supplement answers one order")
+  expect broken_by_line(before, label(2)) == rule
+  expect broken_by_line(before, extra(:replacement, 0)) == rule
+  expect broken_from(
+    before,
+    manager_role,
+    state => _ = state.orders.update("order", it => it.supplement = 1),
+  ) == rule
+  expect broken_from(before, manager_role, state => {
+    state.send_order(extra(:late, 2))
+    state.orders.put("order", order(:late))
+  }) == rule
+}
+
+test "no order is sent twice, or after it's cancelled" {
+  var before = with_second_order(:replacement)
+  was_sent = each(true, false)
+  if was_sent { before.send_order(extra(:replacement, 0)) } else { before.cancel_order() }
+  broken = broken_from(before, manager_role, state => {
+    state.orders.put("order", order(:replacement))
+    state.send_order(extra(:replacement, 0), if was_sent { 2 } else { 1 })
+  })
+
+  expect broken == "an order stays on record"
+}
+
+test "a supplement's line has the right address and charge" {
+  rule = "a supplement's line has the right address and charge"
+  expect broken_by_line(with_late_order(), extra(:late, each(0, 1))) == rule
+  expect broken_by_line(with_late_order(), Label { ..extra(:late, 2), address: "2 Oak St" }) == rule
+  expect broken_by_line(with_late_order(), Label { ..extra(:late, 2), name: "Bo" }) == rule
+
+  var before = with_second_order(:replacement)
+  expect broken_by_line(before, extra(:replacement, 0)) == ""
+  expect broken_by_line(before, extra(:replacement, 1)) == rule
+  before.enter(:suspension)
+  expect broken_by_line(before, extra(:replacement, 0)) == rule
+}
+
+test "an issue is charged for once" {
+  rule = "an issue is charged for once"
+  expect broken_by_line(with_second_order(:late), extra(:late, 1)) == rule
+
+  var before = with_late_order()
+  before.send_order(extra(:late, 2))
+  before.orders.put("order", order(:late))
+  expect broken_from(before, manager_role, state => state.send_order(extra(:late, 1), 2)) == rule
+}
+
+test "a supplement takes every order that can go" {
+  (kind, bought, is_suspended) = (each(OrderKind.all), each(0, 1), each(false, true))
+  var before = with_late_order()
+  before.readers.insert("bo", Reader { ..newcomer(), account: Account { bought, is_suspended } })
+  before.orders.insert("bo's", Order { ..order(kind), reader_id: "bo" })
+
+  can_go = not is_suspended and (kind is :replacement or bought > 0)
+  expect broken_by_line(before, extra(:late, 2))
+    == if can_go { "a supplement takes every order that can go" } else { "" }
+}
+
+test "only the manager freezes a supplement, and in their own name" {
+  expect broken_from(
+    with_late_order(),
+    each(0, clerk_role),
+    state => state.send_order(extra(:late, 2)),
+  ) == "only the manager freezes a supplement"
+  expect broken_from(with_late_order(), manager_role, state => {
+    state.send_order(extra(:late, 2))
+    state.supplements.put(1, Supplement { frozen: Stamp { ..stamp, by: "max" } })
+  }) == "a record says who made it, and when"
+}

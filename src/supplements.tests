@@ -1,0 +1,142 @@
+import tasks
+import server/scenarios { kill, start, stored_rows, wait }
+import ./office {
+  add_reader, balance, clerk, freeze_issue, freeze_supplement, is_out_of_order, is_refused, manager,
+  order_copy, orders_in, read_pages, renew, schedule, signed_in, subscriber, with_server,
+}
+
+with scenarios
+
+// Returns the id of a new order.
+fn ordered(reader_id: Str, issue: Int, kind: Str) -> Text {
+  order_copy(reader_id, issue, kind).text_at("id")
+}
+
+fn back_issue(number: Int, kind: Str, date: Str = "2027-01-15") {
+  schedule(number, kind, date)
+  expect freeze_issue(number).status() == 201
+}
+
+fn expect_supplement(number: Int, copies: Int) {
+  reply = freeze_supplement(number)
+  expect reply.status() == 201 and reply.int_at("supplement") == number
+  expect reply.int_at("copies") == copies
+}
+
+test "a late copy costs what it would have on the list, and needs issues left" {
+  with_server(() => {
+    back_issue(1, "double")
+    ids = [add_reader("Ann"), subscriber("Bo", 1), subscriber("Cy", 2), subscriber("Di", 3)]
+    orders = ids.map(id => ordered(id, 1, "late"))
+    expect clerk().get("/orders").json_at("items.1.supplement") == "null"
+
+    expect_supplement(1, copies: 3)
+    expect ids.map(id => balance(id)) == [0, 0, 0, 1]
+    expect orders_in("/orders?status=waiting") == [orders[0]]
+    expect orders_in("/orders?status=sent") == orders[1..]
+    expect clerk().get("/orders").int_at("items.1.supplement") == 1
+    expect is_refused(order_copy(ids[3], 1, "late"), "already_sent")
+    expect is_refused(clerk().delete("/orders/{orders[3]}"), "not_waiting")
+    expect order_copy(ids[3], 1, "replacement").status() == 201
+  })
+}
+
+test "a replacement is free, needs no balance, and may be ordered again once it's sent" {
+  with_server(() => {
+    ids = [subscriber("Ann", 1), subscriber("Bo", 5)]
+    back_issue(1, "double")
+    for number in 1..=2 {
+      for id in ids { _ = ordered(id, 1, "replacement") }
+      expect_supplement(number, copies: 2)
+      expect ids.map(id => balance(id)) == [0, 3]
+    }
+  })
+}
+
+test "nothing goes to a suspended reader or for a cancelled order, and the number stays free" {
+  with_server(() => {
+    (ann, bo) = (subscriber("Ann", 5), add_reader("Bo"))
+    back_issue(1, "regular")
+    renew(bo, 5)
+    expect clerk().delete("/orders/{ordered(bo, 1, "late")}").status() == 204
+    expect is_refused(freeze_supplement(1), "nothing_to_send")
+
+    _ = (ordered(ann, 1, "replacement"), ordered(bo, 1, "late"))
+    for id in [ann, bo] { _ = clerk().post("/readers/{id}/suspensions", "\{}") }
+    before = stored_rows()
+    expect is_refused(freeze_supplement(1), "nothing_to_send") and stored_rows() == before
+
+    for id in [ann, bo] { _ = clerk().post("/readers/{id}/resumptions", "\{}") }
+    expect_supplement(1, copies: 2)
+    expect balance(ann) == 4 and balance(bo) == 4
+  })
+}
+
+test "late copies go by date and then by number, whatever order they were frozen or asked for in" {
+  with_server(() => {
+    back_issue(1, "regular", "9999-12-31")
+    back_issue(10, "regular", "2027-02-15")
+    back_issue(9, "regular", "2027-02-15")
+    back_issue(999_999_999, "regular", "0001-01-01")
+    ann = add_reader("Ann")
+    orders = [1, 10, 9, 999_999_999].map(issue => ordered(ann, issue, "late"))
+    for number in 1..=4 {
+      renew(ann, 1)
+      expect_supplement(number, copies: 1)
+      expect orders_in("/orders?status=waiting") == orders[..4 - number]
+    }
+  })
+}
+
+test "supplements are numbered in turn, and a repeat changes nothing" {
+  with_server(() => {
+    ann = subscriber("Ann", 1)
+    back_issue(1, "regular")
+    expect is_out_of_order(freeze_supplement(2), 1)
+    _ = ordered(ann, 1, "replacement")
+    expect freeze_supplement(0).status() == 404
+    expect is_out_of_order(freeze_supplement(Int.max_value()), 1)
+    first = freeze_supplement(1)
+    expect first.status() == 201 and first.text_at("frozen_by") == "meg"
+
+    _ = ordered(ann, 1, "replacement")
+    wait(1m)
+    kill()
+    start([])
+    before = stored_rows()
+    again = signed_in("max").post("/supplements/1/freeze", "\{}")
+    expect again.status() == 200 and again.body == first.body
+    expect manager().post("/supplements/1/freeze", `{"dry_run":true}`).status() == 400
+    expect is_out_of_order(freeze_supplement(3), 2) and stored_rows() == before
+
+    second = signed_in("max").post("/supplements/2/freeze", "")
+    expect second.text_at("frozen_by") == "max"
+    expect read_pages("/supplements", 1) == [first.body, second.body]
+  })
+}
+
+test "when a cancellation races a freeze, the order is sent or cancelled, but not both" {
+  with_server(() => {
+    back_issue(1, "regular")
+    ann = subscriber("Ann", 1)
+    path = "/orders/{ordered(ann, 1, "late")}"
+    (cancelled, frozen) =
+      simulate(only: [], () => tasks.all(() => clerk().delete(path), () => freeze_supplement(1)))
+
+    expect (cancelled.status(), frozen.status(), balance(ann)) is (204, 409, 1) | (409, 201, 0)
+  })
+}
+
+test "when a supplement races an issue for a reader's last one, just one gets it" {
+  with_server(() => {
+    back_issue(1, "regular")
+    schedule(2, "regular")
+    ann = subscriber("Ann", 1)
+    _ = ordered(ann, 1, "late")
+    (issue, supplement) =
+      simulate(only: [], () => tasks.all(() => freeze_issue(2), () => freeze_supplement(1)))
+
+    expect (issue.int_at("copies"), supplement.status()) is (1, 409) | (0, 201)
+    expect balance(ann) == 0
+  })
+}
