@@ -1,4 +1,4 @@
-// Freezing an issue's dispatch list, and reading it back.
+// Freezing an issue's dispatch list, and reading back the lines of issues and supplements.
 import error
 import json { Json }
 import server/http { Request, Response, SignedIn }
@@ -15,6 +15,7 @@ pub fn add_routes(edit router: http.Router<Text>) {
   })
 
   router.read("GET /issues/:number/list", list_for_issue)
+  router.read("GET /supplements/:number/list", list_for_supplement)
   router.read("GET /readers/:id/dispatches", list_for_reader)
 }
 
@@ -101,11 +102,29 @@ fn summary(state: State, number: Int, frozen: Stamp) -> Summary {
   Summary { issue: number, copies, frozen_by: frozen.by, frozen_at: frozen.at }
 }
 
-data LabelView is Json { issue: Int, reader: Text, name: Text, address: Text, charged: Int }
+data LabelView {
+  issue: Int,
+  reader: Text,
+  name: Text,
+  address: Text,
+  charged: Int,
+  kind: Text,
+  supplement: Int?,
+}
+
+LabelView is Json { writes_null = true }
 
 fn view(key: LabelKey, label: Label) -> LabelView? {
-  (issue, _, reader) = key
-  LabelView { issue, reader, name: label.name, address: label.address, charged: label.charged }
+  (issue, supplement, reader) = key
+  LabelView {
+    issue,
+    reader,
+    name: label.name,
+    address: label.address,
+    charged: label.charged,
+    kind: if label.answers is some(answer) { answer.kind.name } else { "main" },
+    supplement: if supplement == main_list { none } else { supplement },
+  }
 }
 
 fn list_for_issue(
@@ -121,6 +140,22 @@ fn list_for_issue(
     }
 
     labels = state.labels.all().under((number, main_list))
+    paging.view(labels.page(wanted.from, wanted.limit, view))
+  })
+}
+
+fn list_for_supplement(
+  _: SignedIn<Text>,
+  request: Request,
+  number: Int,
+  wanted: Wanted,
+) -> PageView<LabelView> {
+  database.read(request, state => {
+    if not state.supplements.has(number) {
+      fail error.new(404, "There's no such supplement.", code: "not_found")
+    }
+
+    labels = state.labels.all_with_key(it => it.supplement, number)
     paging.view(labels.page(wanted.from, wanted.limit, view))
   })
 }

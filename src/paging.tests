@@ -1,12 +1,13 @@
 import json
 import server/scenarios { kill, start }
 import ./office {
-  add_reader, clerk, freeze_issue, manager, read_pages, schedule, subscriber, with_server,
+  add_reader, clerk, freeze_issue, freeze_supplement, manager, order_copy, read_pages, renew,
+  schedule, subscriber, with_server,
 }
 
 with scenarios
 
-// One number from each item of a list of up to five, which has to be the same at every page size.
+// One number from each item of a list, which has to be the same at each page size up to five.
 fn numbers(path: Str, field: Str) -> List<Int> {
   whole = read_pages(path, 1000)
   for limit in 1..=5 { expect read_pages(path, limit) == whole }
@@ -90,5 +91,35 @@ test "a page has 100 items, unless it's asked for from 1 to 1,000" {
     expect clerk().get("/issues").int_at("items.size") == 100
     expect clerk().get("/issues?limit=1000").int_at("items.size") == 101
     for limit in [0, 1001] { expect clerk().get("/issues?limit={limit}").status() == 400 }
+  })
+}
+
+test "a supplement's lines are paged by issue and reader, and a reader's by issue and age" {
+  with_server(() => {
+    (ann, bo) = (add_reader("Ann"), subscriber("Bo", 9))
+    for number in [10, 9] {
+      schedule(number, "double")
+      _ = freeze_issue(number)
+    }
+
+    renew(ann, 3)
+    for (id, kind) in [(bo, "replacement"), (ann, "late")] {
+      for issue in [10, 9] { _ = order_copy(id, issue, kind) }
+    }
+
+    _ = freeze_supplement(1)
+    for number in 2..=10 {
+      _ = order_copy(ann, 9, "replacement")
+      _ = freeze_supplement(number)
+    }
+
+    expect numbers("/supplements/1/list", "issue") == [9, 9, 10, 10]
+    expect numbers("/supplements/1/list", "charged") == [2, 0, 1, 0]
+    expect numbers("/issues/9/list", "charged") == [2]
+    expect numbers("/readers/{bo}/dispatches", "charged") == [2, 0, 2, 0]
+    expect numbers("/readers/{ann}/dispatches", "supplement") == [1, 2, 3, 4, 5, 6, 7, 8, 9, 10, 1]
+    for number in [-1, 0, 11] {
+      expect clerk().get("/supplements/{number}/list").status() == 404
+    }
   })
 }

@@ -6,7 +6,9 @@ import server/scenarios { kill, run_command, start }
 import server/store
 import ./account { Account }
 import ./main
-import ./office { balance, clerk, freeze_issue, is_duplicate_of, payment, staff_settings }
+import ./office {
+  balance, clerk, freeze_issue, is_duplicate_of, is_refused, order_copy, payment, staff_settings,
+}
 import ./state { Entry, Issue, Reader, Stamp }
 
 data OldLabel { reader_id: Text, name: Text, address: Text, charged: Int }
@@ -64,6 +66,8 @@ test "lists and payments from before supplements are kept as they were" with sce
       start([])
       list = clerk().get("/issues/7/list")
       expect list.int_at("items.size") == 1 and list.text_at("items.0.address") == "1 Elm St"
+      expect list.text_at("items.0.kind") == "main" and list.json_at("items.0.supplement") == "null"
+      expect is_refused(order_copy("ann", 7, "late"), "already_sent")
       expect clerk().get("/readers/ann/dispatches").body == list.body
       again = freeze_issue(7)
       expect again.status() == 200 and again.int_at("copies") == 1 and balance("ann") == 2
