@@ -16,13 +16,16 @@ fn show(_: SignedIn<Text>, request: Request) -> Report {
 }
 
 data ReaderLine { id: Text, figures: format.Flat<Figures>, difference: Int }
-data IssueLine { number: Int, copies: Int = 0, charged: Int = 0 }
+
+// The size and the charges of an issue's own list, or of a supplement.
+data ListLine { number: Int, copies: Int = 0, charged: Int = 0 }
 
 data Report is Json {
   reconciled: Bool,
   mismatched: List<Text>,  // the ids of the readers whose difference isn't 0
   totals: Figures,
-  issues: List<IssueLine>,
+  issues: List<ListLine>,
+  supplements: List<ListLine>,
   readers: List<ReaderLine>,
 }
 
@@ -34,6 +37,7 @@ fn reconcile(state: State) -> Report {
   claim are_true_lines(result.readers, state)
   claim are_totals_of(result.totals, result.readers)
   claim are_true_issues(result.issues, state)
+  claim are_true_supplements(result.supplements, state)
 
   readers = reader_lines(state)
   mismatched = readers.filter(line => line.difference != 0).map(line => copy line.id)
@@ -42,6 +46,7 @@ fn reconcile(state: State) -> Report {
     mismatched,
     totals: totals_of(readers),
     issues: frozen_issues(state),
+    supplements: supplement_lines(state),
     readers,
   }
 }
@@ -95,8 +100,8 @@ fn totals_of(lines: [ReaderLine]) -> Figures {
 }
 
 // Each frozen issue has one line, which is right, and no other issue has any.
-spec fn are_true_issues(lines: [IssueLine], state: State) -> Bool {
-  (every line in lines { line.is_true(state) })
+spec fn are_true_issues(lines: [ListLine], state: State) -> Bool {
+  (every line in lines { line.is_true_issue(state) })
     and (every i in 0..lines.size {
       every j in 0..i { lines[i].number != lines[j].number }
     })
@@ -109,7 +114,7 @@ spec fn is_frozen(state: State, number: Int) -> Bool {
   state.issues.row(number)?.frozen is not none
 }
 
-spec fn IssueLine.is_true(self, state: State) -> Bool {
+spec fn ListLine.is_true_issue(self, state: State) -> Bool {
   @copies == list_of(state, @number).size() and @charged == charges(list_of(state, @number))
 }
 
@@ -121,10 +126,10 @@ spec fn charges(list: SpecMap<LabelKey, Label>) -> Int {
   list.entry_list().sum(it => it.value.charged)
 }
 
-fn frozen_issues(state: State) -> List<IssueLine> {
+fn frozen_issues(state: State) -> List<ListLine> {
   claim are_true_issues(result, state)
 
-  var lines = List<IssueLine>()
+  var lines = List<ListLine>()
   for issue in state.issues.all() {
     invariant every number: Int {
       (any line in lines { line.number == number })
@@ -137,13 +142,58 @@ fn frozen_issues(state: State) -> List<IssueLine> {
   lines
 }
 
-fn issue_line(state: State, number: Int) -> IssueLine {
-  claim result.number == number and result.is_true(state)
+fn issue_line(state: State, number: Int) -> ListLine {
+  claim result.number == number and result.is_true_issue(state)
 
   spec list = list_of(state, number)
   spec var left = list
-  var line = IssueLine { number }
+  var line = ListLine { number }
   for label in state.labels.all().under((number, main_list)) {
+    invariant left == _rest.rows_left()
+    invariant line.copies + left.size() == list.size()
+    invariant line.charged + charges(left) == charges(list)
+
+    spec left = left.without(label.key())
+    line.copies += 1
+    line.charged += label.value().charged
+  }
+
+  line
+}
+
+// Each supplement has one line, which is right, and there are no others.
+spec fn are_true_supplements(lines: [ListLine], state: State) -> Bool {
+  (every line in lines { line.is_true_supplement(state) })
+    and (every i in 0..lines.size {
+      every j in 0..i { lines[i].number != lines[j].number }
+    })
+    and every number: Int {
+      (any line in lines { line.number == number }) == (state.supplements.row(number) is not none)
+    }
+}
+
+spec fn ListLine.is_true_supplement(self, state: State) -> Bool {
+  list = supplement_of(state, @number)
+  @copies == list.size() and @charged == charges(list)
+}
+
+spec fn supplement_of(state: State, number: Int) -> SpecMap<LabelKey, Label> {
+  state.labels.contents().filter((key, _) => key.1 == number and key.1 != main_list)
+}
+
+fn supplement_lines(state: State) -> List<ListLine> {
+  claim are_true_supplements(result, state)
+
+  state.supplements.all().keys().map(number => supplement_line(state, number))
+}
+
+fn supplement_line(state: State, number: Int) -> ListLine {
+  claim result.number == number and result.is_true_supplement(state)
+
+  spec list = supplement_of(state, number)
+  spec var left = list
+  var line = ListLine { number }
+  for label in state.labels.all_with_key(it => it.supplement, number) {
     invariant left == _rest.rows_left()
     invariant line.copies + left.size() == list.size()
     invariant line.charged + charges(left) == charges(list)

@@ -1,6 +1,9 @@
 import server/scenarios
 import ./account { Account }
-import ./office { clerk, freeze_issue, manager, payment, schedule, subscriber, with_server }
+import ./office {
+  clerk, freeze_issue, freeze_supplement, manager, order_copy, payment, schedule, subscriber,
+  with_server,
+}
 import ./state { Entry, Label, Reader, Stamp }
 
 test "the report sets each balance beside its records" with scenarios {
@@ -49,6 +52,29 @@ test "refused freezes and payments leave no trace in the report" with scenarios 
     report = manager().get("/reconciliation")
     expect report.json_at("reconciled") == "true"
     expect report.json_at("totals") == `{"bought":23,"dispatched":7,"corrections":0,"balance":16}`
+  })
+}
+
+test "late copies count as dispatched, and under their supplement and not their issue"
+    with scenarios {
+  with_server(() => {
+    ann = subscriber("Ann", 2)
+    schedule(1, "double")
+    _ = freeze_issue(1)
+    expect manager().get("/reconciliation").json_at("supplements") == "[]"
+
+    bo = subscriber("Bo", 3)
+    for (number, kind) in [(1, "late"), (2, "replacement")] {
+      _ = (order_copy(ann, 1, "replacement"), order_copy(bo, 1, kind))
+      _ = freeze_supplement(number)
+    }
+
+    report = manager().get("/reconciliation")
+    expect report.json_at("reconciled") == "true" and report.int_at("readers.1.dispatched") == 2
+    expect report.json_at("totals") == `{"bought":5,"dispatched":4,"corrections":0,"balance":1}`
+    expect report.json_at("issues") == `[{"number":1,"copies":1,"charged":2}]`
+    expect report.json_at("supplements")
+      == `[{"number":1,"copies":2,"charged":2},{"number":2,"copies":2,"charged":0}]`
   })
 }
 
