@@ -3,13 +3,15 @@
 import json { Json }
 import server/scenarios { power_loss, start }
 import ./office {
-  add_reader, clerk, is_duplicate_of, is_out_of_order, manager, signed_in, with_server,
+  add_reader, clerk, is_duplicate_of, is_out_of_order, is_refused, manager, order_copy, signed_in,
+  with_server,
 }
 
 type Who = Int where 0 <= it <= 3  // It counts round the readers that there are so far.
 type Number = Int where 0 <= it <= 3
 type Few = Int where 1 <= it <= 3
 type Kind = regular | double
+type Wanted = late | replacement
 type Boss = meg | max
 type Month = Int where 3 <= it <= 5
 
@@ -37,6 +39,11 @@ type Action =
   | cancel(Number)
   | freeze(Number, Boss)
   | freeze_next(Boss)
+  | order(Who, Number, Wanted)
+  | order_all(Who)
+  | cancel_order(Few)
+  | supplement(Few)
+  | next_supplement
   | lose_power
 
 type Actions = List<Action> where it.size <= 30
@@ -45,9 +52,28 @@ type Actions = List<Action> where it.size <= 30
 data Reader is Json { id: Text, name: Text, address: Text, balance: Int, suspended: Bool }
 data Entry is Json { kind: Text, issues: Int, note: Text, reference: Text?, by: Text }
 data Issue is Json { number: Int, kind: Kind, date: Text, frozen_at: Text? = none }
-data Sent is Json { issue: Int, reader: Text, name: Text, address: Text, charged: Int }
+
+data Sent is Json {
+  issue: Int,
+  reader: Text,
+  name: Text,
+  address: Text,
+  charged: Int,
+  kind: Text = "main",
+  supplement: Int? = none,
+}
+
+data Order is Json {
+  id: Text,
+  reader: Text,
+  issue: Int,
+  kind: Wanted,
+  status: Text = "waiting",
+  supplement: Int? = none,
+}
+
 data Line is Json { id: Text, bought: Int, dispatched: Int, corrections: Int, balance: Int }
-data IssueLine is Json { number: Int, copies: Int, charged: Int }
+data ListLine is Json { number: Int, copies: Int, charged: Int }
 
 data Model {
   readers: List<Reader> = [],
@@ -56,6 +82,8 @@ data Model {
   issues: Map<Int, Issue> = Map(),
   frozen_by: Map<Int, Boss> = Map(),
   sent: List<Sent> = [],
+  orders: List<Order> = [],
+  supplements: Int = 0,
 }
 
 fn Model.join(edit self, name: Str) {
@@ -178,7 +206,93 @@ fn Model.send(edit self, issue: Number) {
   }
 }
 
-fn Model.list(self, number: Int) -> List<Sent> { @sent.filter(sent => sent.issue == number) }
+fn Model.list(self, number: Int) -> List<Sent> {
+  @sent.filter(sent => sent.issue == number and sent.kind == "main")
+}
+
+fn Model.find_waiting(self, reader: Str, issue: Int) -> Int? {
+  @orders.find_where(it => it.reader == reader and it.issue == issue and it.status == "waiting")
+}
+
+fn Model.order(edit self, who: Who, issue: Number, kind: Wanted) {
+  reader = copy @readers[who % @readers.size].id
+  reply = order_copy(reader, issue, kind.name)
+  was_sent = @sent.any(sent => sent.reader == reader and sent.issue == issue)
+  if not @issues.has(issue) {
+    expect reply.status() == 404
+  } else if not @frozen_by.has(issue) {
+    expect is_refused(reply, "not_frozen")
+  } else if kind is :late and was_sent {
+    expect is_refused(reply, "already_sent")
+  } else if kind is :replacement and not was_sent {
+    expect is_refused(reply, "never_sent")
+  } else if @find_waiting(reader, issue) is not none {
+    expect is_refused(reply, "already_ordered")
+  } else {
+    expect reply.status() == 201
+    @orders.push(Order { id: reply.text_at("id"), reader, issue, kind })
+  }
+}
+
+// `age` counts back from the newest order.
+fn Model.cancel_order(edit self, age: Few) {
+  if age > @orders.size { return }
+  edit order = @orders[@orders.size - age]
+  reply = clerk().delete("/orders/{order.id}")
+  if order.status == "waiting" {
+    expect reply.status() == 204
+    order.status = "cancelled"
+  } else {
+    expect is_refused(reply, "not_waiting")
+  }
+}
+
+fn Model.freeze_supplement(edit self, number: Int) {
+  reply = office.freeze_supplement(number)
+  if number > @supplements + 1 {
+    expect is_out_of_order(reply, @supplements + 1)
+    return
+  }
+
+  is_new = number > @supplements
+  if is_new {
+    for who in 0..@readers.size {
+      for month in 3..=5 {
+        for issue in 0..=3 {
+          if @issues.get(issue)?.date == first_of(month) { @send_ordered(who, issue, number) }
+        }
+      }
+    }
+  }
+
+  copies = @supplement(number).size
+  if copies == 0 {
+    expect is_refused(reply, "nothing_to_send")
+    return
+  }
+
+  expect reply.status() == (if is_new { 201 } else { 200 }) and reply.int_at("copies") == copies
+  if is_new { @supplements = number }
+}
+
+fn Model.send_ordered(edit self, who: Int, issue: Int, supplement: Int) {
+  at = @find_waiting(@readers[who].id, issue) else return
+  edit reader = @readers[who]
+  edit order = @orders[at]
+  if reader.suspended or (order.kind is :late and reader.balance == 0) { return }
+
+  cost = if @issues[issue].kind is :double and reader.balance > 1 { 2 } else { 1 }
+  charged = if order.kind is :late { cost } else { 0 }
+  reader.balance -= charged
+  order.status = "sent"
+  order.supplement = supplement
+  (name, address, kind) = (reader.name, reader.address, order.kind.name)
+  @sent.push(Sent { issue, reader: reader.id, name, address, charged, kind, supplement })
+}
+
+fn Model.supplement(self, number: Int) -> List<Sent> {
+  @sent.filter(sent => sent.supplement == number).sorted_by(sent => sent.issue)
+}
 
 fn Model.act(edit self, action: Action) {
   match action {
@@ -200,6 +314,13 @@ fn Model.act(edit self, action: Action) {
     :cancel(number) => @cancel(number)
     :freeze(number, boss) => @freeze(number, boss)
     :freeze_next(boss) => if @next_to_freeze() is some(number) { @freeze(number, boss) }
+    :order(who, issue, kind) => @order(who, issue, kind)
+    :order_all(who) => for issue in 0..=3 {
+      for kind in Wanted.all { @order(who, issue, kind) }
+    }
+    :cancel_order(age) => @cancel_order(age)
+    :supplement(number) => @freeze_supplement(number)
+    :next_supplement => @freeze_supplement(@supplements + 1)
     :lose_power => {
       power_loss()
       start([])
@@ -229,6 +350,14 @@ fn Model.expect_same_issues(self) {
   for number, _ in @frozen_by { expect shown<Sent>("/issues/{number}/list") == @list(number) }
 }
 
+fn Model.expect_same_orders(self) {
+  expect shown<Order>("/orders") == @orders
+  expect clerk().get("/supplements").int_at("items.size") == @supplements
+  for number in 1..=@supplements {
+    expect shown<Sent>("/supplements/{number}/list") == @supplement(number)
+  }
+}
+
 fn Model.line(self, reader: Reader) -> Line {
   history = @history(reader.id)
   Line {
@@ -247,10 +376,18 @@ fn Model.expect_same_report(self) {
 
   issues = @frozen_by.keys().sorted().map(number => {
     list = @list(number)
-    IssueLine { number, copies: list.size, charged: list.sum(sent => sent.charged) }
+    ListLine { number, copies: list.size, charged: list.sum(sent => sent.charged) }
   })
 
-  expect json.decode<List<IssueLine>>(report.json_at("issues")) == issues
+  expect json.decode<List<ListLine>>(report.json_at("issues")) == issues
+
+  var supplements = List<ListLine>()
+  for number in 1..=@supplements {
+    list = @supplement(number)
+    supplements.push(ListLine { number, copies: list.size, charged: list.sum(it => it.charged) })
+  }
+
+  expect json.decode<List<ListLine>>(report.json_at("supplements")) == supplements
 }
 
 fn compare(actions: [Action]) {
@@ -262,6 +399,7 @@ fn compare(actions: [Action]) {
       model.act(action)
       model.expect_same_readers()
       model.expect_same_issues()
+      model.expect_same_orders()
       model.expect_same_report()
     }
   })
@@ -272,6 +410,24 @@ test "the server agrees with a plain model" (actions: Actions) with scenarios {
 
   // The last freezes show the effect of whatever came before them.
   compare(actions + [:freeze(3, :meg), :freeze_next(:meg), :freeze_next(:meg)])
+}
+
+// Ann was sent the two earliest issues, Bo none, and both have ordered all four.
+const backlog: List<Action> = [
+  :buy(0, 3, none),
+  :move_issue(3, 3),
+  :freeze_next(:meg),
+  :freeze_next(:meg),
+  :freeze_next(:meg),
+  :freeze_next(:meg),
+  :order_all(0),
+  :order_all(1),
+]
+
+test "it also agrees when there are orders waiting" (actions: Actions) with scenarios {
+  set_time_limit(120s)
+
+  compare(backlog + actions + [:renew(1, 3, none), :next_supplement])
 }
 
 // Generated actions seldom line up like this.
