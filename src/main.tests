@@ -5,8 +5,8 @@ import server/access_test { Customer }
 import server/request_search
 import server/scenarios { Reply, TestClient, stored_rows }
 import ./office {
-  balance, clerk, freeze_issue, freeze_supplement, manager, order_copy, payment, schedule,
-  signed_in, subscriber, with_server,
+  balance, clerk, freeze_issue, freeze_supplement, manager, order_copy, orders_in, payment,
+  schedule, signed_in, subscriber, with_server,
 }
 
 with scenarios
@@ -24,6 +24,27 @@ test "whatever fails, a freeze happens in full or not at all, and a retry charge
     retry = freeze_issue(1)
     expect retry.status() == if was_saved { 200 } else { 201 }
     expect retry.int_at("copies") == 2 and ids.map(id => balance(id)) == [3, 0]
+    expect clerk().get("/reconciliation").json_at("reconciled") == "true"
+  })
+}
+
+test "whatever fails, a supplement happens in full or not at all, and a retry charges once" {
+  with_server(() => {
+    ann = subscriber("Ann", 3)
+    schedule(1, "double")
+    _ = freeze_issue(1)
+    bo = subscriber("Bo", 5)
+    _ = (order_copy(ann, 1, "replacement"), order_copy(bo, 1, "late"))
+    reply = simulate(() => freeze_supplement(1))
+
+    was_saved = clerk().get("/supplements/1/list").status() == 200
+    if reply.end is :status(201) { expect was_saved }
+    expect balance(bo) == if was_saved { 3 } else { 5 }
+    expect orders_in("/orders?status=sent").size == if was_saved { 2 } else { 0 }
+
+    retry = freeze_supplement(1)
+    expect retry.status() == if was_saved { 200 } else { 201 }
+    expect retry.int_at("copies") == 2 and balance(ann) == 1 and balance(bo) == 3
     expect clerk().get("/reconciliation").json_at("reconciled") == "true"
   })
 }
@@ -85,6 +106,9 @@ fn set_up(name: Str) -> Customer {
   expect order_copy(id, first, "replacement").status() == 201
   expect freeze_supplement(clerk().get("/supplements").int_at("items.size") + 1).status() == 201
   expect order_copy(id, first, "replacement").status() == 201
+
+  // A resumption can only be tried on a reader who is left suspended.
+  _ = clerk().post("/readers/{id}/suspensions", "\{}")
   Customer {
     people: [manager(), clerk(), signed_in("carl")],
     refused: [
