@@ -1,6 +1,6 @@
 // Takes the built server through two print runs, with readers who have the longest names and
 // addresses, and who all paid under the longest reference. It also kills the server, to see that
-// the lists and the references are on the disk.
+// the lists and the references are on the disk. Then it sends the largest supplement.
 import exec
 import json { Json }
 import settings
@@ -8,6 +8,7 @@ import tasks
 import web
 
 pub const max_readers = 100_000
+const max_waiting = 10_000
 pub const clerks_at_once = 100
 pub const clerk_token: Literal = "clerk-token-0123456789"
 pub const manager_token: Literal = "manager-token-0123456789"
@@ -15,6 +16,7 @@ pub const manager_token: Literal = "manager-token-0123456789"
 data Reader is Json { id: Text }
 data Summary is Json { copies: Int }
 data Label is Json { reader: Text, charged: Int }
+data Order is Json { status: Text }
 data Page<T> { items: List<T>, next: Text? }
 Page<T: Json> is Json
 data Totals is Json { bought: Int, dispatched: Int, balance: Int }
@@ -71,16 +73,23 @@ pub fn freeze(manager: web.Client, number: Int, count: Int) {
   if summary.copies != count { panic("the list has {summary.copies} copies") }
 }
 
-fn check_list(manager: web.Client, number: Int, count: Int, charged: Int) {
-  var readers = Set<Text>(), from = ""
+// `page_at` fetches the page that a cursor leads to.
+fn read_all<T: Owned + Copy, E>(page_at: fn(Str) -> Page<T> fails E) -> List<T> fails E {
+  var items = List<T>(), from = ""
   loop {
-    page = manager.get_json<Page<Label>>("/issues/{number}/list?limit=1000&from={from}")
-    for label in page.items {
-      if label.charged != charged or readers.has(label.reader) { panic("a label is wrong") }
-      readers.add(label.reader)
-    }
+    page = page_at(from)
+    items.extend(page.items)
+    from = page.next else return items
+  }
+}
 
-    from = page.next else break
+fn check_list(manager: web.Client, number: Int, count: Int, charged: Int) {
+  var readers = Set<Text>()
+  labels =
+    read_all(from => manager.get_json<Page<Label>>("/issues/{number}/list?limit=1000&from={from}"))
+  for label in labels {
+    if label.charged != charged or readers.has(label.reader) { panic("a label is wrong") }
+    readers.add(label.reader)
   }
 
   if readers.size != count { panic("the list has {readers.size} readers") }
@@ -102,7 +111,64 @@ fn check_report(manager: web.Client, count: Int) {
   }
 }
 
-// `count` is the number of readers, in whole hundreds.
+fn order(issue: Int, kind: Str) -> Text {
+  json.object().put("issue", issue).put("kind", kind).put("note", "n".repeat(1000)).finish()
+}
+
+// Half of the orders are for replacements of issue 1, and half for late copies of issue 3.
+fn fill_orders(clerk: web.Client) {
+  ids = clerk.get_json<Report>("/reconciliation").readers.map(reader => copy reader.id)
+  _ = tasks.map_index(clerks_at_once, first => {
+    for at in first..max_waiting / 2 by clerks_at_once {
+      id = ids[at]
+      _ = clerk.post_json<json.RawJson>("/readers/{id}/renewals", `{"issues":1}`)
+      _ = clerk.post_json<json.RawJson>("/readers/{id}/orders", order(1, "replacement"))
+      _ = clerk.post_json<json.RawJson>("/readers/{id}/orders", order(3, "late"))
+    }
+  })
+
+  one_more = web.Request {
+    method: "POST",
+    body: :bytes("application/json", order(2, "replacement")),
+  }
+
+  :response(reply) =
+    clerk.send("/readers/{ids[0]}/orders", one_more) else panic("an order got no reply")
+  if reply.status != 409 or json.parse(reply.body).at("error").text() != "too_many_orders" {
+    panic("the limit on orders isn't kept")
+  }
+}
+
+fn send_supplement(clerk: web.Client, manager: web.Client) {
+  _ = manager.post_json<json.RawJson>(
+    "/issues",
+    `{"number":3,"title":"Missed","date":"2027-05-01"}`,
+  )
+  freeze(manager, 3, 0)
+  timed("ordering", () => fill_orders(clerk))
+  timed("freezing a supplement", () => {
+    summary = manager.post_json<Summary>("/supplements/1/freeze", "\{}")
+    if summary.copies != max_waiting { panic("the supplement has {summary.copies} copies") }
+  })
+
+  timed("reading a supplement", () => {
+    labels =
+      read_all(from => manager.get_json<Page<Label>>("/supplements/1/list?limit=1000&from={from}"))
+    if labels.size != max_waiting or labels.sum(it => it.charged) != max_waiting / 2 {
+      panic("the supplement's lines are wrong")
+    }
+  })
+
+  timed("reading the orders", () => {
+    orders = read_all(from => manager.get_json<Page<Order>>("/orders?limit=1000&from={from}"))
+    if orders.count(it => it.status == "sent") != max_waiting { panic("an order wasn't sent") }
+  })
+
+  report = manager.get_json<Report>("/reconciliation")
+  if not report.reconciled or report.totals.balance != 0 { panic("the report is wrong") }
+}
+
+// `count` is the number of readers, in whole hundreds, and at least 5,000.
 pub fn run(count: Int) {
   var server = start()
   (clerk, manager) = (client(clerk_token), client(manager_token))
@@ -124,5 +190,6 @@ pub fn run(count: Int) {
     if not found.items.is_empty() { panic("the search found someone") }
   })
 
+  send_supplement(clerk, manager)
   if exec.stop(server, :term, 30s) is not :exited(0) { panic("the server didn't stop cleanly") }
 }
