@@ -55,6 +55,21 @@ pub fn Account.dispatch(edit self, kind: IssueKind) -> Charge? {
 
 // Charges for a copy that was ordered, or returns none if it can't go yet.
 pub fn Account.dispatch_order(edit self, order: OrderKind, issue: IssueKind) -> Charge? {
+  claim (result is not none)
+    == (not old @is_suspended and (order is :replacement or old @balance() > 0))
+  claim if result is some(charged) {
+    charged
+      == if order is :replacement {
+        0
+      } else if issue is :double and old @balance() >= 2 {
+        2
+      } else {
+        1
+      }
+  }
+
+  claim self == Account { ..old self, dispatched: old @dispatched + (result else 0) }
+
   match order {
     :late => try @dispatch(issue)
     :replacement => if @is_suspended { none } else { 0 }
@@ -135,12 +150,19 @@ pub fn Account.apply(edit self, event: Event) {
 }
 
 // The claims above say nothing of a call that panics, as one would if it overdrew an Account and
-// broke its `where`. These two are never called. They prove that it doesn't come to that.
+// broke its `where`. These three are never called. They prove that it doesn't come to that.
 pub fn dispatch_never_overdraws(edit account: Account, kind: IssueKind) {
   require account.is_far_from_overflow()
   claim never panics
 
   _ = account.dispatch(kind)
+}
+
+pub fn order_never_overdraws(edit account: Account, order: OrderKind, issue: IssueKind) {
+  require account.is_far_from_overflow()
+  claim never panics
+
+  _ = account.dispatch_order(order, issue)
 }
 
 pub fn apply_never_overdraws(edit account: Account, event: Event) {

@@ -62,7 +62,7 @@ spec fn is_open(state: State, number: Int) -> Bool {
   state.issues.row(number) is some(issue) and issue.frozen is none
 }
 
-spec fn is_earlier(state: State, number: Int, than: Int) -> Bool {
+pub spec fn is_earlier(state: State, number: Int, than: Int) -> Bool {
   state.issues.row(number) is some(one)
     and state.issues.row(than) is some(other)
     and (one.date < other.date or (one.date == other.date and number < than))
@@ -74,6 +74,10 @@ fn add_labels(edit state: State, number: Int, kind: IssueKind) {
     if (old state).readers.row(id) is some(was) and is_owed(was) {
       state.labels.row((number, main_list, id)) is not none
     }
+  }
+
+  claim every key: LabelKey {
+    state.labels.row(key) == (old state).labels.row(key) or (key.0 == number and key.1 == main_list)
   }
 
   ids = state.readers.all().keys()

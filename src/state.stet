@@ -5,6 +5,7 @@ import server/saved_state { Tx }
 import server/store
 import ./access { clerk_role, manager_role }
 import ./account { Account, Charge, Event, IssueKind, OrderKind }
+import ./charged_once { nobody_pays_twice }
 import ./figures { all_balances_right }
 import ./wording { is_visible, reference_key }
 
@@ -219,6 +220,8 @@ pub fn State.is_frozen(self, number: Int) -> Bool {
 
 // Whether the reader was sent the issue, on its list or in a supplement.
 pub fn State.was_sent(self, number: Int, reader_id: Str) -> Bool {
+  claim result == any list: Int { @labels.row((number, list, reader_id)) is not none }
+
   @labels.has((number, main_list, reader_id))
     or @labels.count_by(it => it.extra, (number, reader_id)) > 0
 }
@@ -357,6 +360,7 @@ pub State is saved_state.Stored {
     // The rules above only read what has changed. This says what they come to, over all the rows.
     if not tx.skips_proof {
       proved require if all_balances_right(before) { all_balances_right(after) }
+      proved require if nobody_pays_twice(before) { nobody_pays_twice(after) }
     }
   }
 }
@@ -473,6 +477,7 @@ inline fn guard_supplements(before: State, after: State, edit tx: Tx) {
     },
   )
 
+  // This is only guarded here, as its proof needs all the rows. That's `nobody_pays_twice`.
   tx.guard_rule("an issue is charged for once", are_charged_once)
 
   none_is_missed = supplements.all_changes(before.supplements, (_, _, _) => {
@@ -494,10 +499,10 @@ fn sends_order(before: State, after: State, key: LabelKey, answer: Answer) -> Bo
 }
 
 // Like `expected_label`, this is apart from `Account.dispatch_order`.
-fn is_right_extra(before: State, after: State, key: LabelKey, label: Label) -> Bool {
+pub fn is_right_extra(before: State, after: State, key: LabelKey, label: Label) -> Bool {
   reader = before.readers.get(key.2) else return false
   issue = before.issues.get(key.0) else return false
-  is_spent = after.readers.get(key.2)?.account.balance() == 0
+  is_spent = after.readers.get(key.2) is some(now) and has_none_left(now)
   is_right_charge = match (label.answers?.kind, issue.kind) {
     (some(:replacement), _) => label.charged == 0
     (some(:late), :regular) => label.charged == 1
@@ -512,9 +517,14 @@ fn is_right_extra(before: State, after: State, key: LabelKey, label: Label) -> B
     and label.address == reader.address
 }
 
-fn could_go(state: State, order: Order) -> Bool {
+pub fn could_go(state: State, order: Order) -> Bool {
   reader = state.readers.get(order.reader_id) else return false
-  if order.kind is :late { is_owed(reader) } else { not reader.account.is_suspended }
+  not reader.account.is_suspended and not (order.kind is :late and has_none_left(reader))
+}
+
+// Unlike `balance`, this can't overflow, so a loop's invariant can ask it of any reader.
+fn has_none_left(reader: Reader) -> Bool {
+  reader.account.corrected == reader.account.dispatched - reader.account.bought
 }
 
 // Each route has already refused the wrong role. One that forgets to can't prove these rules.
