@@ -13,12 +13,13 @@
    freeze is repeated. I'm never charged for a replacement.
 4. My balance is never negative.
 5. My balance is what I bought, less what was dispatched to me, plus corrections.
-6. A frozen list or supplement never changes, and nor does any entry. A mistake is put right by a new
-   entry.
+6. A frozen list or supplement never changes, and nor does any entry. A mistake is put right by a
+   new entry.
 7. Only a clerk records readers, purchases, renewals and suspensions, and makes or cancels orders.
    Only the manager schedules issues, freezes lists and supplements, and enters corrections.
 8. I'm suspended just when I have a suspension entry that no resumption has ended.
-9. I'm never deleted, so every entry, order and line of a list is about a reader who can be looked up.
+9. I'm never deleted, so every entry, order and line of a list is about a reader who can be looked
+   up.
 10. An entry, a freeze, an order or its cancellation says who made it, and when.
 11. No name, address, title or reference is saved blank, and a correction gives a reason. Text is
     blank if it would print as nothing, as a zero-width space does.
@@ -30,13 +31,14 @@
     moment. References match if they differ only in case, accents, spaces and invisible characters,
     wherever those are. Entries that were recorded before they counted as a match stay as they are.
 15. A refused freeze, payment or order changes no balance, entry, order or list.
-16. An order is for a frozen issue. It's for a late copy only if I wasn't sent that issue, on its list
-    or in a supplement, and for a replacement only if I was. Ordering charges and reserves nothing.
+16. An order is for a frozen issue. It's for a late copy only if I wasn't sent that issue, on its
+    list or in a supplement, and for a replacement only if I was. Ordering charges and reserves
+    nothing.
 17. I have at most one order waiting for an issue, and at most 10,000 orders wait in all.
 18. Every line of a supplement answers one order. No order is sent twice, or after it's cancelled,
     and every order stays on record.
-19. A supplement takes every waiting order that can go at its freeze, with my name and address at that
-    time. Nothing goes to me while I'm suspended. A replacement needs no balance.
+19. A supplement takes every waiting order that can go at its freeze, with my name and address at
+    that time. Nothing goes to me while I'm suspended. A replacement needs no balance.
 20. A late copy needs issues left, and costs what it would on the issue's list. Mine are taken
     earliest issue first, while my balance lasts, and the rest keep waiting.
 21. Supplements are numbered from 1 with no gaps, and none is empty.
@@ -51,13 +53,13 @@
   suspension.
 - Suspending a reader who is suspended, or resuming one who isn't, gets 409.
 - A correction gets 409 if it would take the balance below zero.
-- A double that was sent for a reader's last issue counts as one dispatched. The other is never owed,
-  even after a renewal.
+- A double that was sent for a reader's last issue counts as one dispatched. The other is never
+  owed, even after a renewal.
 - Until an issue is frozen it has no list, and asking for one gets 409. A list may be frozen empty.
 - A freeze that's out of order gets 409 `out_of_order`, with the number of the earliest open issue.
   Repeating a freeze gets 200 whatever is open.
-- An issue may be scheduled at, or moved to, any date, even one before a frozen issue's. Today's date
-  plays no part, and lists that were once frozen out of order stay as they are.
+- An issue may be scheduled at, or moved to, any date, even one before a frozen issue's. Today's
+  date plays no part, and lists that were once frozen out of order stay as they are.
 - A payment whose reference matches an earlier one of that reader's gets 409 `duplicate_payment`,
   with the oldest such entry's id. Its clerk, age and size don't matter, and a correction doesn't
   free it. Different readers may share a reference, and a payment without one is never a duplicate.
@@ -72,8 +74,8 @@
   `already_ordered` and `too_many_orders` that applies.
 - Cancelling an order that isn't waiting gets 409 `not_waiting`.
 - A supplement's freeze that skips a number gets 409 `out_of_order`, with the next number, even if
-  nothing could go. Otherwise, if nothing can go, it gets 409 `nothing_to_send`, and the number stays
-  free. A number below 1 gets 404.
+  nothing could go. Otherwise, if nothing can go, it gets 409 `nothing_to_send`, and the number
+  stays free. A number below 1 gets 404.
 - Open issues don't hold up a supplement, and waiting orders don't hold up an issue. So a reader's
   last issue goes to whichever is frozen first.
 - An issue's list, its summary and its line in the report cover only its own freeze.

@@ -2,7 +2,9 @@
 
 An HTTP service for a small magazine that sells subscriptions as a number of issues. Clerks record
 readers, purchases, renewals and suspensions. The circulation manager schedules issues, freezes each
-one's dispatch list and enters corrections. A report reconciles every balance with those records.
+one's dispatch list and enters corrections. Clerks also order late copies and replacements of past
+issues, which the manager freezes into supplements. A report reconciles every balance with those
+records.
 
 A regular issue uses one issue of a balance, and a double uses two. **A reader with one issue left
 still gets a double, and is charged that one.** NOTES.md has the other rules and decisions.
@@ -16,8 +18,10 @@ still gets a double, and is charged that one.** NOTES.md has the other rules and
 Each of those settings is a comma-separated list of `name:token`. Use random tokens of at least 16
 bytes. To revoke one, remove it and restart. The server listens on `HOST` (127.0.0.1) and `PORT`
 (8080), and keeps its data in the folder `DATA` (data). After the first start, set `DATA_THERE=1`.
-Otherwise a wrong folder starts an empty magazine, with only a warning in the log. Once a payment has
-a `reference`, a build from before references won't open the data.
+Otherwise a wrong folder starts an empty magazine, with only a warning in the log.
+
+**Take a backup before you first run this on data from before supplements.** That start upgrades the
+stored lists, and takes about twice as long as usual. An older build then won't open the data.
 
 In another shell:
 
@@ -30,7 +34,10 @@ In another shell:
     manager /issues --json '{"number":1,"title":"Summer","date":"2027-07-01","kind":"double"}'
     manager /issues/1/freeze -X POST
     manager /issues/1/list
-    manager /readers/$ann/corrections --json '{"issues":2,"note":"Issue 1 was lost in the post"}'
+    clerk /readers/$ann/orders --json '{"issue":1,"kind":"replacement","note":"Lost in the post"}'
+    manager /supplements/1/freeze -X POST
+    manager /supplements/1/list
+    manager /readers/$ann/corrections --json '{"issues":2,"note":"The cheque was for eight"}'
     manager /reconciliation
 
 ## Routes
@@ -46,17 +53,28 @@ In another shell:
 | `PATCH /issues/:number` | manager | Any of `title`, `date` and `kind`, until it's frozen |
 | `DELETE /issues/:number` | manager | Cancels an issue that isn't frozen |
 | `POST /issues/:number/freeze` | manager | 201 the first time, and then 200 with the same summary. 409 while an earlier issue is open |
+| `POST /readers/:id/orders` | clerk | A frozen `issue`, `kind`: `late` or `replacement`, and optionally `note` |
+| `DELETE /orders/:id` | clerk | Cancels an order that's waiting. It stays on record |
+| `POST /supplements/:number/freeze` | manager | Takes every waiting order that can go. 201 the first time, and then 200 with the same summary. 409 if it skips a number, or nothing can go |
 | `GET /readers`, `/readers/:id` | both | Details, `balance` and `suspended`. `?name=` searches the list |
 | `GET /readers/:id/entries` | both | What was recorded for the reader, by whom and when, with its `reference` or null |
-| `GET /readers/:id/dispatches` | both | The reader's line in each frozen list |
+| `GET /readers/:id/dispatches` | both | The reader's lines in the lists and supplements, by issue number and then oldest first |
 | `GET /issues`, `/issues/:number` | both | The schedule, with each issue's `frozen_at` |
-| `GET /issues/:number/list` | both | Each `reader`, `name`, `address` and the issues `charged` |
-| `GET /reconciliation` | both | `reconciled`, any `mismatched` readers, `totals`, and a line for each frozen issue and each reader |
+| `GET /issues/:number/list` | both | The lines of the issue's own freeze |
+| `GET /orders`, `/readers/:id/orders` | both | Oldest first. `?status=` keeps just the `waiting`, `sent` or `cancelled` |
+| `GET /supplements` | both | Each `supplement`, with its `copies`, `frozen_by` and `frozen_at` |
+| `GET /supplements/:number/list` | both | Its lines, by issue number and then in the readers' order |
+| `GET /reconciliation` | both | `reconciled`, any `mismatched` readers, `totals`, and a line for each frozen issue, supplement and reader |
 | `GET /healthz` | anyone | 200 while the server is up |
 
+- A line has its `issue`, `reader`, `name`, `address`, the issues `charged`, its `kind` (`main`,
+  `late` or `replacement`) and its `supplement`, which is null for `main`.
+- An order has its `id`, `reader`, `issue`, `kind`, `note`, `status`, `made_by` and `made_at`. Its
+  `supplement` is null until it's sent, and its `cancelled_by` and `cancelled_at` until it's
+  cancelled.
 - Lists come in pages, as `{"items":[…],"next":…}`. Pass `next` as `?from=` until it's null.
-  `?limit=` is 100 by default, and at most 1,000. A `from` that isn't one of that list's own gets the
-  first page again, and not an error.
+  `?limit=` is 100 by default, and at most 1,000. A `from` that isn't one of that list's own gets
+  the first page again, and not an error.
 - No write takes query parameters. A freeze or a cancellation takes no body, or `{}`. Anything else
   gets 400, as an unknown field does.
 - An error is `{"error":"code","message":"…"}`, with a status such as 400, 403, 404 or 409.
@@ -64,7 +82,8 @@ In another shell:
   recorded twice. The key doesn't stop someone else from entering the same thing. A freeze needs
   none.
 - Give a payment a `reference`, such as its cheque's number, and nobody can credit it to that reader
-  again. They get 409 `duplicate_payment`, with the first entry's id.
+  again. They get 409 `duplicate_payment`, with the first entry's id. Case, accents, spaces and
+  invisible characters make no difference.
 
 ## What's proved, and what's tested
 
@@ -72,21 +91,36 @@ The proofs trust the store's library, and are about calls that return. A change 
 nothing.
 
 **Proved for every route,** and also checked as each change is saved (src/state.stet):
-- A list has exactly the readers who had issues left and weren't suspended at its freeze, with
-  their name and address at that time.
+- An issue's list has exactly the readers who had issues left and weren't suspended at its freeze,
+  with their name and address at that time.
 - Each is charged one for a regular issue, and two for a double, or one if that's all they had.
-- A frozen issue and its list never change, so nobody is charged for it again.
-- No list is frozen while an earlier issue, by date and then by number, is scheduled and not frozen.
+- A frozen issue, its list and a supplement never change.
+- Nobody is charged twice for an issue, across its list and every supplement
+  (src/charged_once.stet), and nobody is charged for a replacement.
+- An order is for a frozen issue and a reader who exists. It's for a late copy only if they weren't
+  sent that issue, and for a replacement only if they were. A reader has at most one waiting for an
+  issue, and at most 10,000 wait in all.
+- An order is never removed. It changes just once, from waiting to sent or cancelled.
+- Each line of a supplement answers one order that was waiting, and each sent order has its line.
+- Supplements are numbered in turn from 1, and none is empty. One leaves no order waiting that could
+  still go, and has no line for a suspended reader. Its lines have the names and addresses at its
+  freeze.
+- A late copy is charged one for a regular issue, and two for a double, or one if that freeze leaves
+  the reader with none.
+- No issue is frozen while an earlier issue, by date and then by number, is scheduled and not
+  frozen.
 - An entry is never edited or removed, and is about a reader who exists. A reader is never deleted.
-- No two of a reader's entries have references that match, and only a purchase or a renewal has one.
-  Which spellings match is only tested.
+- No new entry has a reference that matches another of that reader's, and only a purchase or a
+  renewal has one. Which spellings match is only tested.
 - A stored balance equals the reader's purchases and renewals, less their charges in the frozen
-  lists, plus their corrections.
+  lists and supplements, plus their corrections.
 - A suspended reader has one more suspension than resumptions. Any other has as many of each.
-- Only a change with a clerk's role adds or amends a reader, or records a purchase, a renewal, a
-  suspension or a resumption. Only one with the manager's changes the schedule, freezes a list or
-  enters a correction. So no route can leave out its test of the role.
-- An entry or a freeze is stored with the user and the time of the change that made it.
+- Only a change with a clerk's role adds or amends a reader, records a purchase, a renewal, a
+  suspension or a resumption, or makes or cancels an order. Only one with the manager's changes the
+  schedule, freezes a list or a supplement, or enters a correction. So no route can leave out its
+  test of the role.
+- An entry, a freeze, an order or its cancellation is stored with the user and the time of the
+  change that made it.
 - No name, address, title or reference is given a blank value, and a new correction has a reason.
   Which characters count as blank is only tested.
 
@@ -96,7 +130,8 @@ sent, is only tested.
 **Proved of the reconciliation report,** whatever rows are stored (src/reconciliation.stet):
 - Each reader has one line, with their stored balance, the sums of their entries and charges, and
   the difference. The totals are the sums of those lines.
-- Each frozen issue has one line, with the size of its list and the sum of its charges.
+- Each frozen issue and each supplement has one line, with the size of its own list and the sum of
+  its charges.
 - `mismatched` has just the readers whose balance is wrong, and `reconciled` is true just when there
   are none. It's true of an empty store, and no route can make it false.
 
@@ -106,9 +141,13 @@ and sends its answer as JSON, is only tested.
 **Also proved:**
 - An account takes any sale, and any correction that it can cover, and refuses any other correction.
   No charge or entry overdraws it, or panics while its totals are within 2^50.
-- The issue that a freeze waits for is the earliest open one. The search for an earlier payment finds
-  one of that reader's with a matching reference, just when there is one. That the 409's message
-  names what was found is only tested.
+- An account gives a replacement free to anyone who isn't suspended, and charges for a late copy
+  just as it would on the issue's list.
+- The function that fills a supplement never sends a reader's late copy while leaving their late
+  copy of an earlier issue waiting.
+- The issue that a freeze waits for is the earliest open one. The search for an earlier payment
+  finds one of that reader's with a matching reference, just when there is one. That the 409's
+  message names what was found is only tested.
 - Every route but `/healthz` needs a caller who has signed in.
 - No route calls `database.write`, which is how they all save, for a request that has a query.
   Refusing an unwanted body is only tested.
@@ -120,17 +159,21 @@ any code that edits an account directly, that no balance is negative.
 - Signing in, and which name and role a token gets. A stranger can't tell who subscribes, and no
   token or address is logged.
 - What the other routes show, including their paging and the search.
+- Which 409 a refused order or supplement gets.
 - What happens when requests race, the disk fails or the power is cut.
 
-src/model.tests compares the server with a plain model, and src/state.tests breaks each stored rule
-on purpose. On the built server, test/quota.stet fills all 100,000 places and freezes that list.
-slow/largest.stet, which the gate doesn't run, does so with the longest names and addresses.
+src/model.tests compares the server with a plain model, src/state.tests breaks each stored rule on
+purpose, and src/upgrade.tests opens data from before supplements. On the built server,
+test/quota.stet fills all 100,000 places and freezes that list, and test/run.stet sends a supplement
+of 10,000 orders. slow/largest.stet, which the gate doesn't run, does both with the longest names
+and addresses.
 
 ## Size
 
-All rows are held in memory. With 10,000 readers and 240 frozen issues, the server used about 500 MB,
-and took 0.3 s to freeze a list, 1 s to reconcile and 9 s to start. With 100,000 readers who all have
-the longest names and addresses, a freeze took 3 to 9 s, and other writes wait for it.
+All rows are held in memory. With 10,000 readers and 240 frozen issues, the server used about 500
+MB, and took 0.3 s to freeze a list, 1 s to reconcile and 9 s to start. With 100,000 readers who all
+have the longest names and addresses, a freeze took 3 to 9 s, and other writes wait for it. A
+supplement of 10,000 orders took under 1 s.
 
 Every list is kept for good, so the server needs more each year. With 100,000 ordinary readers and
 120 frozen issues, it used 1.8 GB, and took 14 s to reconcile and 96 s to start. If memory runs
