@@ -161,3 +161,16 @@ test "when a supplement races an issue for a reader's last one, just one gets it
     expect balance(ann) == 0
   })
 }
+
+// The worked example races sixteen, but is too long to be run in many orders.
+test "freezes of a supplement that arrive together send and charge once" {
+  with_server(() => {
+    back_issue(1, "double")
+    ann = subscriber("Ann", 5)
+    _ = ordered(ann, 1, "late")
+    replies = simulate(only: [], () => tasks.map_index(3, _ => freeze_supplement(1)))
+
+    expect replies.map(reply => reply.status()).sorted() == [200, 200, 201]
+    expect replies.all(reply => reply.body == replies[0].body) and balance(ann) == 3
+  })
+}
