@@ -1,8 +1,11 @@
 # Notes
 
 ## Open questions about the spec
-- **Should a correction for a lost copy stop a replacement?** A correction doesn't name an issue, so
-  a reader who was given an issue back by one can still be sent a free replacement of it.
+- **Should a payment with a `start_issue` pass over issues that the reader already has?** Rules 16
+  and 17 forbid a late copy of an issue that they were sent, or have an order waiting for. Today
+  those are passed over, and don't count against the payment, which goes on to the next issues.
+- **Should such a payment be refused when its orders won't fit among the 10,000?** Today it is, as
+  rules 17 and 22 leave no way to record all of it. The clerk can enter it without `start_issue`.
 
 ## Rules that must always hold
 1. I'm on an issue's list if I have issues left and I'm not suspended when it's frozen, and
@@ -42,6 +45,9 @@
 20. A late copy needs issues left, and costs what it would on the issue's list. Mine are taken
     earliest issue first, while my balance lasts, and the rest keep waiting.
 21. Supplements are numbered from 1 with no gaps, and none is empty.
+22. My payment and the orders that it makes are recorded together, or not at all.
+23. My balance rises by the whole payment, even if it makes orders. Nothing is charged until a copy
+    goes out.
 
 ## Other rules
 - The owner has decided that only the manager corrects, and that the manager does no clerk's work.
@@ -49,6 +55,8 @@
 - The owner has decided that a suspension runs from when it's recorded until a clerk ends it. So a
   reader who suspends after an early freeze is still sent that issue, and charged.
 - The owner has decided that a reader's details are never erased.
+- The owner has decided that a correction doesn't stop a replacement, and a replacement doesn't stop
+  a correction. That's for the staff to judge.
 - A renewal adds issues just as a purchase does, and needs no earlier purchase. Neither ends a
   suspension.
 - Suspending a reader who is suspended, or resuming one who isn't, gets 409.
@@ -72,6 +80,16 @@
 - An order for an unknown reader or issue gets 404, or 400 if no issue could have that number.
   Otherwise it gets 409 for the first of `not_frozen`, `already_sent`, `never_sent`,
   `already_ordered` and `too_many_orders` that applies.
+- A payment with a `start_issue` orders late copies of that issue and the frozen ones after it,
+  earliest first, until they would use up the payment. A regular issue counts one and a double two,
+  and a double is still ordered when only one is left. An earlier balance plays no part.
+- It passes over an issue that's open, that the reader was sent, or that they have an order waiting
+  for, and those don't count. If that leaves nothing, the payment is recorded and `orders` is empty.
+- Its orders are ordinary ones, made by that clerk with an empty note. Only a purchase or a renewal
+  takes a `start_issue`, and a null is the same as leaving it out.
+- A `start_issue` gets 400 if no issue could have that number, and 404 if none has. Otherwise the
+  payment gets 409 for the first of `duplicate_payment`, `not_frozen` and `too_many_orders` that
+  applies.
 - Cancelling an order that isn't waiting gets 409 `not_waiting`.
 - A supplement's freeze that skips a number gets 409 `out_of_order`, with the next number, even if
   nothing could go. Otherwise, if nothing can go, it gets 409 `nothing_to_send`, and the number
