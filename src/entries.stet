@@ -5,8 +5,9 @@ import server/http { Created, Reply, Request, Response, SignedIn }
 import server/verbs { Verbs }
 import ./access { Clerk, Manager, require_role, role_that_records }
 import ./account { Adjustment, Event, Quantity }
+import ./orders { OrderView }
 import ./paging { PageView, Wanted }
-import ./state { database, Entry, Note, Stamp }
+import ./state { database, Entry, IssueNumber, Note, Stamp }
 import ./unasked { refuse_query }
 import ./wording { NewReference, Reason }
 
@@ -32,7 +33,8 @@ data EntryView {
 
 EntryView is Json { writes_null = true }
 
-data Recorded is Json { entry: EntryView, balance: Int }
+// `orders` is left out unless the entry is a payment that starts from a past issue.
+data Recorded is Json { entry: EntryView, balance: Int, orders: List<OrderView>? }
 
 fn kind_of(event: Event) -> Str {
   match event {
@@ -56,14 +58,21 @@ fn view(id: Str, entry: Entry) -> EntryView {
   }
 }
 
-data Sale is Json { issues: Quantity, note: Note = "", reference: NewReference? }
+data Sale is Json {
+  issues: Quantity,
+  note: Note = "",
+  reference: NewReference?,
+  start_issue: IssueNumber?,
+}
 
 fn purchase(clerk: Clerk, request: Request, id: Str, sale: Sale) -> Response {
-  record(clerk.caller, request, id, :purchase(sale.issues), sale.note, sale.reference)
+  event = Event.purchase(sale.issues)
+  record(clerk.caller, request, id, event, sale.note, sale.reference, sale.start_issue)
 }
 
 fn renew(clerk: Clerk, request: Request, id: Str, sale: Sale) -> Response {
-  record(clerk.caller, request, id, :renewal(sale.issues), sale.note, sale.reference)
+  event = Event.renewal(sale.issues)
+  record(clerk.caller, request, id, event, sale.note, sale.reference, sale.start_issue)
 }
 
 data Remark is Json { note: Note = "" }
@@ -89,8 +98,9 @@ fn record(
   event: Event,
   note: Note,
   reference: NewReference? = none,
+  start_issue: IssueNumber? = none,
 ) -> Response {
-  require reference is none or event is :purchase(_) | :renewal(_)
+  require (reference is none and start_issue is none) or event is :purchase(_) | :renewal(_)
 
   refuse_query(request)
   database.write(request, caller, (state, tx) => {
@@ -100,6 +110,7 @@ fn record(
     }
 
     var reader = state.reader(reader_id)
+    if start_issue is some(start) { _ = state.issue(start) }
     entry = Entry { reader_id, event, note, made: Stamp.of(tx), reference }
     if state.earlier_payment(entry) is some(earlier) { return refuse_duplicate(earlier) }
 
@@ -111,7 +122,14 @@ fn record(
 
     id = tx.new_id()
     state.entries.insert(id, entry)
-    Created(Recorded { entry: view(id, entry), balance: reader.account.balance() }).respond()
+    placed = if start_issue is some(start) {
+      orders.place_from(edit state, edit tx, reader_id, start, paid: event.bought())
+    } else {
+      none
+    }
+
+    balance = reader.account.balance()
+    Created(Recorded { entry: view(id, entry), balance, orders: placed }).respond()
   })
 }
 

@@ -74,6 +74,10 @@ pub fn payment(issues: Int, reference: Str) -> Text {
   json.object().put("issues", issues).put("reference", reference).finish()
 }
 
+pub fn payment_from(issues: Int, start_issue: Int) -> Text {
+  json.object().put("issues", issues).put("start_issue", start_issue).finish()
+}
+
 // Whether a payment was refused, with a message that names this entry.
 pub fn is_duplicate_of(reply: Reply, entry_id: Str) -> Bool {
   reply.status() == 409

@@ -2,9 +2,11 @@
 import error
 import json { Json }
 import server/http { Created, Reply, Request, Response, SignedIn }
+import server/saved_state { Tx }
 import server/verbs { Verbs }
 import ./access { Clerk, clerk_role, require_role }
-import ./account { OrderKind }
+import ./account { OrderKind, Quantity }
+import ./late_start { issues_to_order }
 import ./paging { PageSize, PageView }
 import ./state { database, IssueNumber, max_waiting, Note, Order, Stamp, State, Status }
 import ./unasked { refuse_body, refuse_query }
@@ -16,7 +18,7 @@ pub fn add_routes(edit router: http.Router<Text>) {
   router.read("GET /readers/:id/orders", list_for_reader)
 }
 
-data OrderView {
+pub data OrderView {
   id: Text,
   reader: Text,
   issue: Int,
@@ -30,7 +32,7 @@ data OrderView {
   cancelled_at: Moment?,
 }
 
-OrderView is Json { writes_null = true }
+pub OrderView is Json { writes_null = true }
 
 fn view(id: Str, order: Order) -> OrderView {
   OrderView {
@@ -56,6 +58,8 @@ table Refusal     | message: Literal {
   too_many_orders | "10,000 orders are already waiting."
 }
 
+fn Refusal.error(self) -> error.Error { error.conflict("{@message}", code: "{self}") }
+
 // The first reason that this new order can't be taken.
 fn refusal(state: State, order: Order) -> Refusal? {
   if not state.is_frozen(order.issue) { return :not_frozen }
@@ -64,7 +68,7 @@ fn refusal(state: State, order: Order) -> Refusal? {
   if order.kind is :late and was_sent { return :already_sent }
   if order.kind is :replacement and not was_sent { return :never_sent }
 
-  if state.orders.count_by(it => it.waiting, order.copy_key()) > 0 { return :already_ordered }
+  if state.is_on_order(order.issue, order.reader_id) { return :already_ordered }
   if state.orders.count_by(it => it.status, Status.waiting.name) >= max_waiting {
     return :too_many_orders
   }
@@ -82,14 +86,36 @@ fn place(clerk: Clerk, request: Request, id: Str, new: NewOrder) -> Response {
     _ = state.issue(new.issue)
     made = Stamp.of(tx)
     order = Order { reader_id: id, issue: new.issue, kind: new.kind, note: new.note, made }
-    if refusal(state, order) is some(reason) {
-      fail error.conflict("{reason.message}", code: "{reason}")
-    }
-
-    order_id = tx.new_id()
-    state.orders.insert(order_id, order)
-    Created(view(order_id, order)).respond()
+    Created(add(edit state, edit tx, order)).respond()
   })
+}
+
+fn add(edit state: State, edit tx: Tx, order: Order) -> OrderView {
+  if refusal(state, order) is some(reason) { fail reason.error() }
+
+  id = tx.new_id()
+  state.orders.insert(id, order)
+  view(id, order)
+}
+
+// Makes the orders of a payment that starts from a past issue. This is part of the payment's own
+// change, so if one of them is refused, nothing is saved.
+pub fn place_from(
+  edit state: State,
+  edit tx: Tx,
+  reader_id: Str,
+  start: IssueNumber,
+  paid: Quantity,
+) -> List<OrderView> {
+  if not state.is_frozen(start) { fail Refusal.not_frozen.error() }
+
+  made = Stamp.of(tx)
+  var placed = List<OrderView>()
+  for issue in issues_to_order(state, reader_id, start, paid) {
+    placed.push(add(edit state, edit tx, Order { reader_id, issue, kind: :late, note: "", made }))
+  }
+
+  placed
 }
 
 fn cancel(clerk: Clerk, request: Request, id: Str, body: http.Body) -> Response {

@@ -226,6 +226,11 @@ pub fn State.was_sent(self, number: Int, reader_id: Str) -> Bool {
     or @labels.count_by(it => it.extra, (number, reader_id)) > 0
 }
 
+// Whether the reader has an order waiting for the issue.
+pub fn State.is_on_order(self, number: Int, reader_id: Str) -> Bool {
+  @orders.count_by(it => it.waiting, (number, reader_id)) > 0
+}
+
 pub State is saved_state.Stored {
   // This runs after every change. If a rule is broken, nothing is saved. Each `proved require` also
   // has the prover show that no route can break its rule.

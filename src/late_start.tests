@@ -1,0 +1,187 @@
+// Payments that start from a past issue.
+import json
+import server/scenarios { Reply, kill, start, stored_rows }
+import ./office {
+  add_reader, balance, clerk, freeze_issue, freeze_supplement, is_refused, manager, order_copy,
+  orders_in, payment, payment_from, read_pages, schedule, signed_in, subscriber, with_server,
+}
+
+with scenarios
+
+// Issues 7, 5 and 9 are frozen in that order, and 11 is open.
+fn publish() {
+  schedule(7, "regular", "2027-01-15")
+  schedule(5, "double", "2027-02-15")
+  schedule(9, "regular", "2027-03-15")
+  schedule(11, "regular", "2027-04-15")
+  for number in [7, 5, 9] { expect freeze_issue(number).status() == 201 }
+}
+
+fn buy_from(id: Str, issues: Int, first: Int) -> Reply {
+  clerk().post("/readers/{id}/purchases", payment_from(issues, first))
+}
+
+// The issues that an accepted payment ordered.
+fn ordered(reply: Reply) -> List<Int> {
+  expect reply.status() == 201
+  List.filled_by(reply.int_at("orders.size"), at => reply.int_at("orders.{at}.issue"))
+}
+
+fn entry_count(id: Str) -> Int { clerk().get("/readers/{id}/entries").int_at("items.size") }
+
+// The owner's worked example, in order on one server.
+data Readers { ann: Text, bo: Text, cy: Text, di: Text, ed: Text }
+
+// Returns the id of her order for issue 9.
+fn Readers.start_ann(self) -> Text {
+  retrying = signed_in("carl").with_header("idempotency-key", "sale-1")
+  bought = retrying.post("/readers/{@ann}/purchases", payment_from(6, 7))
+  expect ordered(bought) == [7, 5, 9] and bought.int_at("balance") == 6
+  for at in 0..3 {
+    fields = ["reader", "kind", "status", "made_by", "note"]
+    expect fields.map(field => bought.text_at("orders.{at}.{field}"))
+      == [@ann, "late", "waiting", "carl", ""]
+  }
+
+  retry = retrying.post("/readers/{@ann}/purchases", payment_from(6, 7))
+  expect retry.status() == 201 and retry.body == bought.body and entry_count(@ann) == 1
+  expect clerk().get("/orders").json_at("items") == bought.json_at("orders")
+  bought.text_at("orders.2.id")
+}
+
+// Returns the id of Di's order.
+fn Readers.start_the_others(self) -> Text {
+  expect ordered(buy_from(@bo, 2, 7)) == [7, 5]
+  expect ordered(clerk().post("/readers/{@cy}/renewals", payment_from(2, 5))) == [5]
+  for_di = buy_from(@di, 1, 9)
+  expect ordered(for_di) == [9]
+  for_di.text_at("orders.0.id")
+}
+
+fn Readers.refuse_ed(self) {
+  expect is_refused(buy_from(@ed, 3, 11), "not_frozen")
+  expect buy_from(@ed, 3, 99).status() == 404 and buy_from(@ed, 3, -1).status() == 400
+  expect manager().post("/readers/{@ed}/purchases", payment_from(3, 7)).status() == 403
+  expect clerk().post("/readers/{@ed}/suspensions", `{"start_issue":7}`).status() == 400
+  expect entry_count(@ed) == 0 and orders_in("/readers/{@ed}/orders").is_empty()
+  expect balance(@ed) == 0
+}
+
+fn Readers.credit_ed_once(self) {
+  sale = `{"issues":3,"reference":"CHQ 2","start_issue":null}`
+  bought = clerk().post("/readers/{@ed}/purchases", sale)
+  expect bought.status() == 201 and not bought.body.contains("orders")
+  for first in [7, 11] {
+    again = json.object().put("issues", 3).put("reference", "chq2").put("start_issue", first)
+    expect is_refused(clerk().post("/readers/{@ed}/renewals", again.finish()), "duplicate_payment")
+  }
+
+  expect balance(@ed) == 3 and orders_in("/readers/{@ed}/orders").is_empty()
+}
+
+// A list's lines, each as "issue name charged".
+fn lines(path: Str) -> List<Text> {
+  read_pages(path, 2).map(item => {
+    line = json.parse(item)
+    "{line.at("issue").int()} {line.at("name").text()} {line.at("charged").int()}"
+  })
+}
+
+test "four readers start from past issues, and a fifth doesn't" {
+  with_server(() => {
+    publish()
+    readers = Readers {
+      ann: add_reader("Ann"),
+      bo: add_reader("Bo"),
+      cy: add_reader("Cy"),
+      di: add_reader("Di"),
+      ed: add_reader("Ed"),
+    }
+
+    expect clerk().post("/readers/{readers.di}/suspensions", "\{}").status() == 201
+
+    for_ann = readers.start_ann()
+    for_di = readers.start_the_others()
+    readers.refuse_ed()
+    readers.credit_ed_once()
+
+    expect clerk().delete("/orders/{for_ann}").status() == 204 and balance(readers.ann) == 6
+    expect freeze_supplement(1).int_at("copies") == 5
+    expect lines("/supplements/1/list") == ["5 Ann 2", "5 Bo 1", "5 Cy 2", "7 Ann 1", "7 Bo 1"]
+    expect orders_in("/orders?status=waiting") == [for_di]
+
+    expect freeze_issue(11).status() == 201 and lines("/issues/11/list") == ["11 Ann 1", "11 Ed 1"]
+    kill()
+    start([])
+    report = clerk().get("/reconciliation")
+    expect report.json_at("reconciled") == "true"
+    expect report.json_at("totals") == `{"bought":14,"dispatched":9,"corrections":0,"balance":5}`
+  })
+}
+
+test "an earlier balance buys no late copies" {
+  with_server(() => {
+    publish()
+    bought = buy_from(subscriber("Ann", 10), 1, 7)
+    expect ordered(bought) == [7] and bought.int_at("balance") == 11
+  })
+}
+
+test "issues go by date and then number, whenever they were frozen, and open ones are left out" {
+  with_server(() => {
+    publish()
+    for number in [4, 6] {
+      schedule(number, "regular", "2027-02-15")
+      expect freeze_issue(number).status() == 201
+    }
+
+    schedule(8, "regular", "2027-02-15")
+    expect ordered(buy_from(add_reader("Ann"), 10_000, 7)) == [7, 4, 5, 6, 9]
+    expect ordered(buy_from(add_reader("Bo"), 4, 5)) == [5, 6, 9]
+  })
+}
+
+test "an issue that the reader was sent, or has on order, is passed over and doesn't count" {
+  with_server(() => {
+    ann = subscriber("Ann", 1)
+    publish()  // Ann is on issue 7's list.
+    expect order_copy(ann, 5, "late").status() == 201
+    expect ordered(buy_from(ann, 1, 7)) == [9]
+
+    nothing_left = buy_from(ann, 2, 7)
+    expect ordered(nothing_left).is_empty() and nothing_left.int_at("balance") == 3
+    expect freeze_supplement(1).int_at("copies") == 2
+    expect ordered(buy_from(ann, 2, 5)).is_empty() and balance(ann) == 2
+  })
+}
+
+test "an issue whose order was cancelled is ordered again" {
+  with_server(() => {
+    publish()
+    ann = add_reader("Ann")
+    expect clerk().delete("/orders/{buy_from(ann, 3, 7).text_at("orders.0.id")}").status() == 204
+    expect ordered(buy_from(ann, 1, 7)) == [7]
+  })
+}
+
+test "a wrong start comes before a duplicate payment, and a refusal leaves no trace" {
+  with_server(() => {
+    publish()
+    ann = add_reader("Ann")
+    path = "/readers/{ann}/{each("purchases", "renewals")}"
+    expect clerk().post(path, payment(1, "CHQ 2")).status() == 201
+
+    before = stored_rows()
+    for (first, status) in [("1000000000", 400), ("7.5", 400), (`"7"`, 400), ("999999999", 404)] {
+      again = "\{\"issues\":1,\"reference\":\"CHQ 2\",\"start_issue\":{first}}"
+      expect clerk().post(path, again).status() == status
+    }
+
+    expect buy_from("nobody", 1, 7).status() == 404
+    expect is_refused(clerk().post(path, payment_from(1, 11)), "not_frozen")
+    expect clerk().post("/readers/{ann}/resumptions", `{"start_issue":7}`).status() == 400
+    correction = `{"issues":1,"note":"lost","start_issue":7}`
+    expect manager().post("/readers/{ann}/corrections", correction).status() == 400
+    expect stored_rows() == before
+  })
+}
