@@ -1,7 +1,7 @@
 // Runs generated actions on the server and on a plain model, and compares them after each one. The
 // model is written from the spec and NOTES.md, and calls nothing of the server's.
 import json { Json }
-import server/scenarios { power_loss, start }
+import server/scenarios { Reply, power_loss, start }
 import ./office {
   add_reader, clerk, is_duplicate_of, is_out_of_order, is_refused, manager, order_copy, signed_in,
   with_server,
@@ -27,6 +27,8 @@ type Action =
   | join(Few)
   | buy(Who, Few, Reference?)
   | renew(Who, Few, Reference?)
+  | buy_from(Who, Few, Reference?, Number)
+  | renew_from(Who, Few, Reference?, Number)
   | credit(Who, Few)
   | debit(Who, Few)
   | suspend(Who)
@@ -91,16 +93,34 @@ fn Model.join(edit self, name: Str) {
   @readers.push(Reader { id, name, address: "1 Elm St", balance: 0, suspended: false })
 }
 
-fn Model.enter(edit self, who: Who, kind: Str, issues: Int, reference: Reference? = none) {
+fn Model.enter(
+  edit self,
+  who: Who,
+  kind: Str,
+  issues: Int,
+  reference: Reference? = none,
+  first: Number? = none,
+) {
   edit reader = @readers[who % @readers.size]
   by = if kind == "correction" { "meg" } else if who % 2 == 0 { "cleo" } else { "carl" }
   note = "note {@entries.size}"
   var body = json.object().put("note", note)
   if issues != 0 { body = body.put("issues", issues) }
   if reference is some(sent) { body = body.put("reference", sent.text) }
+  if first is some(number) { body = body.put("start_issue", number) }
   reply = signed_in(by).post("/readers/{reader.id}/{kind}s", body.finish())
+  if first is some(number) and not @issues.has(number) {
+    expect reply.status() == 404
+    return
+  }
+
   if reference is some(sent) and @cheques.get((reader.id, sent.cheque)) is some(earlier) {
     expect is_duplicate_of(reply, earlier)
+    return
+  }
+
+  if first is some(number) and not @frozen_by.has(number) {
+    expect is_refused(reply, "not_frozen")
     return
   }
 
@@ -120,6 +140,26 @@ fn Model.enter(edit self, who: Who, kind: Str, issues: Int, reference: Reference
   if reference is some(sent) {
     @cheques[(reader.id, sent.cheque)] = reply.text_at("entry.id")
   }
+
+  if first is some(number) { @order_from(copy reader.id, number, issues, reply) }
+}
+
+fn Model.order_from(edit self, reader: Str, first: Number, paid: Int, reply: Reply) {
+  var has_begun = false, left = paid, made = List<Order>()
+  for month in 3..=5 {
+    for issue in 0..=3 {
+      if @issues.get(issue)?.date != first_of(month) { continue }
+      if issue == first { has_begun = true }
+      if not has_begun or left <= 0 or not @frozen_by.has(issue) { continue }
+      if @was_sent(reader, issue) or @find_waiting(reader, issue) is not none { continue }
+
+      made.push(Order { id: reply.text_at("orders.{made.size}.id"), reader, issue, kind: :late })
+      left -= if @issues[issue].kind is :double { 2 } else { 1 }
+    }
+  }
+
+  expect json.decode<List<Order>>(reply.json_at("orders")) == made
+  @orders.append(made)
 }
 
 fn Model.amend(edit self, who: Who, field: Str, value: Str) {
@@ -210,6 +250,10 @@ fn Model.list(self, number: Int) -> List<Sent> {
   @sent.filter(sent => sent.issue == number and sent.kind == "main")
 }
 
+fn Model.was_sent(self, reader: Str, issue: Int) -> Bool {
+  @sent.any(sent => sent.reader == reader and sent.issue == issue)
+}
+
 fn Model.find_waiting(self, reader: Str, issue: Int) -> Int? {
   @orders.find_where(it => it.reader == reader and it.issue == issue and it.status == "waiting")
 }
@@ -217,7 +261,7 @@ fn Model.find_waiting(self, reader: Str, issue: Int) -> Int? {
 fn Model.order(edit self, who: Who, issue: Number, kind: Wanted) {
   reader = copy @readers[who % @readers.size].id
   reply = order_copy(reader, issue, kind.name)
-  was_sent = @sent.any(sent => sent.reader == reader and sent.issue == issue)
+  was_sent = @was_sent(reader, issue)
   if not @issues.has(issue) {
     expect reply.status() == 404
   } else if not @frozen_by.has(issue) {
@@ -302,6 +346,8 @@ fn Model.act(edit self, action: Action) {
     }
     :buy(who, issues, reference) => @enter(who, "purchase", issues, reference)
     :renew(who, issues, reference) => @enter(who, "renewal", issues, reference)
+    :buy_from(who, issues, reference, first) => @enter(who, "purchase", issues, reference, first)
+    :renew_from(who, issues, reference, first) => @enter(who, "renewal", issues, reference, first)
     :credit(who, issues) => @enter(who, "correction", issues)
     :debit(who, issues) => @enter(who, "correction", -issues)
     :suspend(who) => @enter(who, "suspension", 0)
@@ -428,6 +474,26 @@ test "it also agrees when there are orders waiting" (actions: Actions) with scen
   set_time_limit(120s)
 
   compare(backlog + actions + [:renew(1, 3, none), :next_supplement])
+}
+
+// Ann was sent the earliest issue, and Bo none. Nothing is on order.
+const missed: List<Action> = [
+  :buy(0, 1, none),
+  :move_issue(3, 3),
+  :freeze_next(:meg),
+  :freeze_next(:meg),
+  :freeze_next(:meg),
+]
+
+test "it also agrees when payments start from past issues" (
+  actions: Actions,
+  paid: Few,
+  first: Number,
+) with scenarios {
+  set_time_limit(120s)
+
+  payments: List<Action> = [:buy_from(1, paid, none, first), :renew_from(0, paid, none, first)]
+  compare(missed + actions + payments + [:next_supplement])
 }
 
 // Generated actions seldom line up like this.
