@@ -5,8 +5,8 @@ import server/access_test { Customer }
 import server/request_search
 import server/scenarios { Reply, TestClient, stored_rows }
 import ./office {
-  balance, clerk, freeze_issue, freeze_supplement, manager, order_copy, orders_in, payment,
-  schedule, signed_in, subscriber, with_server,
+  add_reader, balance, clerk, freeze_issue, freeze_supplement, manager, order_copy, orders_in,
+  payment, payment_from, schedule, signed_in, subscriber, with_server,
 }
 
 with scenarios
@@ -87,6 +87,48 @@ test "whatever fails, a payment that two clerks enter is credited once" {
   })
 }
 
+// Returns the id of a reader who has missed issues 1 to 3.
+fn latecomer() -> Text {
+  for number in 1..=3 {
+    schedule(number, "regular")
+    _ = freeze_issue(number)
+  }
+
+  add_reader("Ann")
+}
+
+test "whatever fails, a payment and its orders are saved together, and a retry adds neither" {
+  with_server(() => {
+    ann = latecomer()
+    retrying = clerk().with_header("idempotency-key", "sale-1")
+    reply = simulate(() => retrying.post("/readers/{ann}/purchases", payment_from(2, 1)))
+
+    saved = (balance(ann), orders_in("/orders").size)
+    expect saved is (0, 0) | (2, 2)
+    if reply.end is :status(201) { expect saved == (2, 2) }
+
+    retry = retrying.post("/readers/{ann}/purchases", payment_from(2, 1))
+    expect retry.int_at("orders.size") == 2 and balance(ann) == 2
+    expect clerk().get("/orders").json_at("items") == retry.json_at("orders")
+  })
+}
+
+test "two payments that start from one issue at once order each copy once" {
+  with_server(() => {
+    ann = latecomer()
+    replies = simulate(only: [], () => {
+      tasks.map_index(2, at => {
+        signed_in(["cleo", "carl"][at]).post("/readers/{ann}/renewals", payment_from(2, 1))
+      })
+    })
+
+    expect replies.map(reply => reply.int_at("orders.size")).sorted() == [1, 2]
+    waiting = clerk().get("/orders")
+    expect waiting.int_at("items.size") == 3 and balance(ann) == 4
+    for at in 0..3 { expect waiting.int_at("items.{at}.issue") == at + 1 }
+  })
+}
+
 // All of the staff share one magazine, so a "customer" is just some of its data. This takes each
 // route through a request that works, for the next two tests to vary.
 fn set_up(name: Str) -> Customer {
@@ -106,6 +148,11 @@ fn set_up(name: Str) -> Customer {
   expect order_copy(id, first, "replacement").status() == 201
   expect freeze_supplement(clerk().get("/supplements").int_at("items.size") + 1).status() == 201
   expect order_copy(id, first, "replacement").status() == 201
+
+  for route in ["purchases", "renewals"] {
+    late = clerk().post("/readers/{add_reader(name)}/{route}", payment_from(1, first))
+    expect late.int_at("orders.size") == 1
+  }
 
   // A resumption can only be tried on a reader who is left suspended.
   _ = clerk().post("/readers/{id}/suspensions", "\{}")
