@@ -12,8 +12,12 @@ import ./unasked { refuse_query }
 import ./wording { NewReference, Reason }
 
 pub fn add_routes(edit router: http.Router<Text>) {
-  router.write("POST /readers/:id/purchases", purchase)
-  router.write("POST /readers/:id/renewals", renew)
+  // A payment may make 10,000 orders.
+  router.with(http.Options { cpu: 5s }, group => {
+    group.write("POST /readers/:id/purchases", purchase)
+    group.write("POST /readers/:id/renewals", renew)
+  })
+
   router.write("POST /readers/:id/suspensions", suspend)
   router.write("POST /readers/:id/resumptions", resume)
   router.write("POST /readers/:id/corrections", correct)

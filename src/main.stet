@@ -42,7 +42,11 @@ fn main() {
   host = settings.host("HOST") else "127.0.0.1"
   port = settings.port("PORT") else 8080
   tokens = StaffTokens.from_env()
-  http_config = http.Config { max_body: 65_536, logged_params: ["id", "number"] }
+  http_config = http.Config {
+    max_body: 65_536,
+    max_kept_response: 4 << 20,  // A payment's retry gets its reply, which may have 10,000 orders.
+    logged_params: ["id", "number"],
+  }
 
   // Check the settings first, since opening the data may upgrade it, and that can't be undone.
   http_config.validate(host)

@@ -8,7 +8,7 @@ import tasks
 import web
 
 pub const max_readers = 100_000
-const max_waiting = 10_000
+pub const max_waiting = 10_000
 pub const clerks_at_once = 100
 pub const clerk_token: Literal = "clerk-token-0123456789"
 pub const manager_token: Literal = "manager-token-0123456789"
@@ -43,7 +43,7 @@ pub fn client(token: Str) -> web.Client {
   web.Client { site: web.site(url), auth: web.bearer_from_secret(copy token, url), timeout: 120s }
 }
 
-fn timed<E>(name: Str, step: fn() fails E) {
+pub fn timed<E>(name: Str, step: fn() fails E) {
   began = Clock.monotonic()
   step()
   Console.print("{name}: {Clock.monotonic() - began}")
@@ -127,13 +127,15 @@ fn fill_orders(clerk: web.Client) {
     }
   })
 
-  one_more = web.Request {
-    method: "POST",
-    body: :bytes("application/json", order(2, "replacement")),
-  }
+  expect_no_room(clerk, "/readers/{ids[0]}/orders", order(2, "replacement"))
 
-  :response(reply) =
-    clerk.send("/readers/{ids[0]}/orders", one_more) else panic("an order got no reply")
+  // The report would show this payment, if it were saved without its order.
+  expect_no_room(clerk, "/readers/{ids[ids.size - 1]}/renewals", `{"issues":1,"start_issue":3}`)
+}
+
+fn expect_no_room(clerk: web.Client, path: Url, body: Str) {
+  one_more = web.Request { method: "POST", body: :bytes("application/json", body) }
+  :response(reply) = clerk.send(path, one_more) else panic("an order got no reply")
   if reply.status != 409 or json.parse(reply.body).at("error").text() != "too_many_orders" {
     panic("the limit on orders isn't kept")
   }
@@ -168,7 +170,7 @@ fn send_supplement(clerk: web.Client, manager: web.Client) {
   if not report.reconciled or report.totals.balance != 0 { panic("the report is wrong") }
 }
 
-// `count` is the number of readers, in whole hundreds, and at least 5,000.
+// `count` is the number of readers, in whole hundreds, and more than 5,000.
 pub fn run(count: Int) {
   var server = start()
   (clerk, manager) = (client(clerk_token), client(manager_token))
