@@ -91,6 +91,14 @@ fn place(clerk: Clerk, request: Request, id: Str, new: NewOrder) -> Response {
 }
 
 fn add(edit state: State, edit tx: Tx, order: Order) -> OrderView {
+  claim if succeeds {
+    waiting_for(old state, order.copy_key()) == 0 and waiting_for(state, order.copy_key()) <= 1
+  }
+
+  claim every key: (Int, Text) {
+    key == order.copy_key() or waiting_for(state, key) == waiting_for(old state, key)
+  }
+
   if refusal(state, order) is some(reason) { fail reason.error() }
 
   id = tx.new_id()
@@ -107,15 +115,33 @@ pub fn place_from(
   start: IssueNumber,
   paid: Quantity,
 ) -> List<OrderView> {
+  // Nothing is charged, and the payment is left as it was recorded.
+  claim identical(state, State { ..old state, orders: state.orders })
+
   if not state.is_frozen(start) { fail Refusal.not_frozen.error() }
 
   made = Stamp.of(tx)
   var placed = List<OrderView>()
   for issue in issues_to_order(state, reader_id, start, paid) {
+    invariant every key: (Int, Text) {
+      (was, now) = (waiting_for(old state, key), waiting_for(state, key))
+      now == was or (was == 0 and now <= 1)
+    }
+
+    invariant every id: Text {
+      if (old state).orders.row(id) is none and state.orders.row(id) is some(order) {
+        waiting_for(old state, order.copy_key()) == 0
+      }
+    }
+
     placed.push(add(edit state, edit tx, Order { reader_id, issue, kind: :late, note: "", made }))
   }
 
   placed
+}
+
+spec fn waiting_for(state: State, copy_key: (Int, Text)) -> Int {
+  state.orders.rows_with(it => it.waiting, copy_key).size()
 }
 
 fn cancel(clerk: Clerk, request: Request, id: Str, body: http.Body) -> Response {

@@ -228,6 +228,13 @@ pub fn State.was_sent(self, number: Int, reader_id: Str) -> Bool {
 
 // Whether the reader has an order waiting for the issue.
 pub fn State.is_on_order(self, number: Int, reader_id: Str) -> Bool {
+  claim result == any id: Text {
+    @orders.row(id) is some(order)
+      and order.status() is :waiting
+      and order.issue == number
+      and order.reader_id == reader_id
+  }
+
   @orders.count_by(it => it.waiting, (number, reader_id)) > 0
 }
 
