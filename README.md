@@ -3,8 +3,8 @@
 An HTTP service for a small magazine that sells subscriptions as a number of issues. Clerks record
 readers, purchases, renewals and suspensions. The circulation manager schedules issues, freezes each
 one's dispatch list and enters corrections. Clerks also order late copies and replacements of past
-issues, which the manager freezes into supplements. A report reconciles every balance with those
-records.
+issues, which the manager freezes into supplements. A payment can start from a past issue, and then
+orders its own late copies. A report reconciles every balance with those records.
 
 A regular issue uses one issue of a balance, and a double uses two. **A reader with one issue left
 still gets a double, and is charged that one.** NOTES.md has the other rules and decisions.
@@ -46,7 +46,7 @@ In another shell:
 |-|-|-|
 | `POST /readers` | clerk | `name`, and an `address` whose lines end in LF or CR LF |
 | `PATCH /readers/:id` | clerk | Either of those |
-| `POST /readers/:id/purchases`, `/renewals` | clerk | `issues`, and optionally `note` and the payment's `reference` |
+| `POST /readers/:id/purchases`, `/renewals` | clerk | `issues`, and optionally `note`, the payment's `reference` and a `start_issue` |
 | `POST /readers/:id/suspensions`, `/resumptions` | clerk | `{}`, or a `note` |
 | `POST /readers/:id/corrections` | manager | `issues` to add, or to remove if negative, and `note` |
 | `POST /issues` | manager | `number`, `title`, `date`, and `kind`: `regular` (the default) or `double` |
@@ -84,6 +84,10 @@ In another shell:
 - Give a payment a `reference`, such as its cheque's number, and nobody can credit it to that reader
   again. They get 409 `duplicate_payment`, with the first entry's id. Case, accents, spaces and
   invisible characters make no difference.
+- Give a payment a `start_issue`, the number of a frozen issue, and it also orders late copies of
+  that issue and the frozen ones after it, until they would use up the payment. The reply's `orders`
+  shows them. It passes over any that the reader was sent or has on order. If its orders would leave
+  more than 10,000 waiting, it gets 409 `too_many_orders`, and nothing is recorded.
 
 ## What's proved, and what's tested
 
@@ -145,6 +149,11 @@ and sends its answer as JSON, is only tested.
   just as it would on the issue's list.
 - The function that fills a supplement never sends a reader's late copy while leaving their late
   copy of an earlier issue waiting.
+- For a payment with a `start_issue`, the search for missed issues finds just the frozen ones from
+  there on that the reader wasn't sent and has no order waiting for, earliest first. The count of
+  how many to order stops at the first that uses up the payment. Making the orders changes nothing
+  else, so it charges nothing. That the route joins those steps up, and orders just those issues, is
+  only tested.
 - The issue that a freeze waits for is the earliest open one. The search for an earlier payment
   finds one of that reader's with a matching reference, just when there is one. That the 409's
   message names what was found is only tested.
@@ -159,21 +168,22 @@ any code that edits an account directly, that no balance is negative.
 - Signing in, and which name and role a token gets. A stranger can't tell who subscribes, and no
   token or address is logged.
 - What the other routes show, including their paging and the search.
-- Which 409 a refused order or supplement gets.
+- Which 409 a refused order, payment or supplement gets.
+- That a payment and its orders are saved together, or not at all.
 - What happens when requests race, the disk fails or the power is cut.
 
 src/model.tests compares the server with a plain model, src/state.tests breaks each stored rule on
 purpose, and src/upgrade.tests opens data from before supplements. On the built server,
 test/quota.stet fills all 100,000 places and freezes that list, and test/run.stet sends a supplement
 of 10,000 orders. slow/largest.stet, which the gate doesn't run, does both with the longest names
-and addresses.
+and addresses. Nor does it run slow/back_run.stet, in which one payment orders 10,000 issues.
 
 ## Size
 
 All rows are held in memory. With 10,000 readers and 240 frozen issues, the server used about 500
 MB, and took 0.3 s to freeze a list, 1 s to reconcile and 9 s to start. With 100,000 readers who all
 have the longest names and addresses, a freeze took 3 to 9 s, and other writes wait for it. A
-supplement of 10,000 orders took under 1 s.
+supplement of 10,000 orders took under 1 s, and so did a payment that made 10,000.
 
 Every list is kept for good, so the server needs more each year. With 100,000 ordinary readers and
 120 frozen issues, it used 1.8 GB, and took 14 s to reconcile and 96 s to start. If memory runs
