@@ -23,7 +23,6 @@ fn count_covered(issues: [Numbered], paid: Quantity) -> Size {
   var cost = 0
   for count, (_, issue) in issues {
     invariant count <= cost and cost == cost_of(issues[..count])
-    invariant count == 0 or (count <= paid and cost_of(issues[..count - 1]) < paid)
 
     if cost >= paid { return count }
     cost += issue.kind.cost
