@@ -92,7 +92,8 @@ In another shell:
 ## What's proved, and what's tested
 
 The proofs trust the store's library, and are about calls that return. A change that panics saves
-nothing.
+nothing. They show that each change keeps the rules, and take the data that's already stored to be
+right. That a valid request is accepted, and that what's saved is what was sent, is only tested.
 
 **Proved for every route,** and also checked as each change is saved (src/state.stet):
 - An issue's list has exactly the readers who had issues left and weren't suspended at its freeze,
@@ -109,27 +110,22 @@ nothing.
 - Supplements are numbered in turn from 1, and none is empty. One leaves no order waiting that could
   still go, and has no line for a suspended reader. Its lines have the names and addresses at its
   freeze.
-- A late copy is charged one for a regular issue, and two for a double, or one if that freeze leaves
-  the reader with none.
+- A late copy costs one for a regular issue, and two for a double. A double can cost just one, but
+  only if the reader has nothing left after that supplement.
 - No issue is frozen while an earlier issue, by date and then by number, is scheduled and not
   frozen.
 - An entry is never edited or removed, and is about a reader who exists. A reader is never deleted.
-- No new entry has a reference that matches another of that reader's, and only a purchase or a
-  renewal has one. Which spellings match is only tested.
+- A new entry's reference never matches another of that reader's, and only a purchase or a renewal
+  has a reference. Which spellings match is only tested.
 - A stored balance equals the reader's purchases and renewals, less their charges in the frozen
   lists and supplements, plus their corrections.
-- A suspended reader has one more suspension than resumptions. Any other has as many of each.
-- Only a change with a clerk's role adds or amends a reader, records a purchase, a renewal, a
-  suspension or a resumption, or makes or cancels an order. Only one with the manager's changes the
-  schedule, freezes a list or a supplement, or enters a correction. So no route can leave out its
-  test of the role.
-- An entry, a freeze, an order or its cancellation is stored with the user and the time of the
-  change that made it.
+- A reader is suspended just when they have a suspension that no resumption has ended.
+- Only a clerk adds or amends a reader, records a purchase, a renewal, a suspension or a resumption,
+  or makes or cancels an order. Only the manager changes the schedule, freezes a list or a
+  supplement, or enters a correction.
+- An entry, a freeze, an order or its cancellation says who made it, and when.
 - No name, address, title or reference is given a blank value, and a new correction has a reason.
   Which characters count as blank is only tested.
-
-These say what may be saved. That a valid request is accepted, and that what's saved is what was
-sent, is only tested.
 
 **Proved of the reconciliation report,** whatever rows are stored (src/reconciliation.stet):
 - Each reader has one line, with their stored balance, the sums of their entries and charges, and
@@ -142,23 +138,27 @@ sent, is only tested.
 That proof is of the function that works out the report. That the route gives it the stored rows,
 and sends its answer as JSON, is only tested.
 
-**Also proved:**
-- An account takes any sale, and any correction that it can cover, and refuses any other correction.
-  No charge or entry overdraws it, or panics while its totals are within 2^50.
-- An account gives a replacement free to anyone who isn't suspended, and charges for a late copy
-  just as it would on the issue's list.
-- The function that fills a supplement never sends a reader's late copy while leaving their late
-  copy of an earlier issue waiting.
-- For a payment with a `start_issue`, the search for missed issues finds just the frozen ones from
-  there on that the reader wasn't sent and has no order waiting for, earliest first. The count of
-  how many to order stops at the first that uses up the payment. Making the orders changes nothing
-  else, so it charges nothing. That the route joins those steps up, and orders just those issues, is
-  only tested.
-- The issue that a freeze waits for is the earliest open one. The search for an earlier payment
-  finds one of that reader's with a matching reference, just when there is one. That the 409's
-  message names what was found is only tested.
+**Proved of single steps.** That the routes join these steps up, and reply with what they found, is
+only tested.
+- A reader's account takes any payment. It refuses a correction just when that would take the
+  balance below zero.
+- No charge or entry overdraws an account, or crashes on one whose totals are within 2^50 issues.
+- A replacement is free to anyone who isn't suspended, and a late copy costs just what it would on
+  the issue's list.
+- A supplement never sends a reader's late copy while their late copy of an earlier issue is left
+  waiting.
+- For a payment with a `start_issue`, the issues that count as missed are just the frozen ones from
+  there on that the reader wasn't sent and has no order waiting for. They're counted earliest first,
+  and the count stops at the one that uses up the payment.
+- Making a payment's orders changes no balance, entry or list. That they're late copies of just
+  those issues, for that reader, and that other orders are left alone, is only tested.
+- The issue that a freeze waits for is the earliest open one.
+- The search for an earlier payment finds one of that reader's with a matching reference, just when
+  there is one.
+
+**Proved of requests:**
 - Every route but `/healthz` needs a caller who has signed in.
-- No route calls `database.write`, which is how they all save, for a request that has a query.
+- A request with query parameters never reaches `database.write`, which is how every route saves.
   Refusing an unwanted body is only tested.
 
 **Checked at run time:** the limit of 100,000 readers, the limits on each text and number, and, for
@@ -171,6 +171,7 @@ any code that edits an account directly, that no balance is negative.
 - Which 409 a refused order, payment or supplement gets.
 - That a payment and its orders are saved together, or not at all.
 - What happens when requests race, the disk fails or the power is cut.
+- Upgrading data from before supplements.
 
 src/model.tests compares the server with a plain model, src/state.tests breaks each stored rule on
 purpose, and src/upgrade.tests opens data from before supplements. On the built server,
