@@ -1,9 +1,10 @@
 // Payments that start from a past issue.
 import json
-import server/scenarios { Reply, kill, start, stored_rows }
+import server/scenarios { kill, start, stored_rows }
 import ./office {
-  add_reader, balance, clerk, freeze_issue, freeze_supplement, is_refused, manager, order_copy,
-  orders_in, payment, payment_from, read_pages, schedule, signed_in, subscriber, with_server,
+  add_reader, balance, buy_from, clerk, entry_count, freeze_issue, freeze_supplement, is_refused,
+  manager, order_copy, ordered, orders_in, payment, payment_from, read_pages, schedule, signed_in,
+  subscriber, with_server,
 }
 
 with scenarios
@@ -16,18 +17,6 @@ fn publish() {
   schedule(11, "regular", "2027-04-15")
   for number in [7, 5, 9] { expect freeze_issue(number).status() == 201 }
 }
-
-fn buy_from(id: Str, issues: Int, first: Int) -> Reply {
-  clerk().post("/readers/{id}/purchases", payment_from(issues, first))
-}
-
-// The issues that an accepted payment ordered.
-fn ordered(reply: Reply) -> List<Int> {
-  expect reply.status() == 201
-  List.filled_by(reply.int_at("orders.size"), at => reply.int_at("orders.{at}.issue"))
-}
-
-fn entry_count(id: Str) -> Int { clerk().get("/readers/{id}/entries").int_at("items.size") }
 
 // The owner's worked example, in order on one server.
 data Readers { ann: Text, bo: Text, cy: Text, di: Text, ed: Text }

@@ -78,6 +78,18 @@ pub fn payment_from(issues: Int, start_issue: Int) -> Text {
   json.object().put("issues", issues).put("start_issue", start_issue).finish()
 }
 
+pub fn buy_from(id: Str, issues: Int, first: Int) -> Reply {
+  clerk().post("/readers/{id}/purchases", payment_from(issues, first))
+}
+
+// The issues that an accepted payment ordered.
+pub fn ordered(reply: Reply) -> List<Int> {
+  expect reply.status() == 201
+  List.filled_by(reply.int_at("orders.size"), at => reply.int_at("orders.{at}.issue"))
+}
+
+pub fn entry_count(id: Str) -> Int { clerk().get("/readers/{id}/entries").int_at("items.size") }
+
 // Whether a payment was refused, with a message that names this entry.
 pub fn is_duplicate_of(reply: Reply, entry_id: Str) -> Bool {
   reply.status() == 409

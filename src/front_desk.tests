@@ -1,0 +1,61 @@
+// The owner's worked example of a day's work for the clerks, in order on one server.
+import server/scenarios
+import ./office {
+  add_reader, balance, buy_from, clerk, details, freeze_issue, freeze_supplement, is_refused,
+  order_copy, ordered, orders_in, payment_from, renew, schedule, with_server,
+}
+
+data Readers { ann: Text, bo: Text, cy: Text, di: Text }
+
+// Issues 1 to 4 are frozen with empty lists, and only 3 is a double. Nobody has bought anything.
+fn set_up() -> Readers {
+  for number in 1..=4 {
+    schedule(number, if number == 3 { "double" } else { "regular" }, "2027-0{number}-01")
+    expect freeze_issue(number).int_at("copies") == 0
+  }
+
+  Readers {
+    ann: clerk().post("/readers", details("Ann Ash", "1 Elm")).text_at("id"),
+    bo: add_reader("Bo  Birch"),
+    cy: add_reader("Cy Cole"),
+    di: add_reader("Di Dean"),
+  }
+}
+
+fn Readers.pay_for_what_is_on_order(self) {
+  for issue in [1, 2] { expect order_copy(@ann, issue, "late").status() == 201 }
+  waiting = clerk().get("/orders").body
+  bought = buy_from(@ann, 2, 1)
+  expect ordered(bought) == [] and bought.int_at("balance") == 2
+  expect clerk().get("/orders").body == waiting
+  expect freeze_supplement(1).int_at("copies") == 2 and balance(@ann) == 0
+
+  renew(@ann, 6)
+  expect is_refused(freeze_supplement(2), "nothing_to_send") and balance(@ann) == 6
+}
+
+fn Readers.pay_for_more_than_is_on_order(self) {
+  expect order_copy(@bo, 3, "late").status() == 201
+  expect ordered(buy_from(@bo, 4, 1)) == [1, 2] and orders_in("/readers/{@bo}/orders").size == 3
+
+  expect order_copy(@cy, 2, "late").status() == 201
+  expect clerk().delete("/orders/{order_copy(@cy, 3, "late").text_at("id")}").status() == 204
+  expect ordered(buy_from(@cy, 4, 1)) == [1, 3] and orders_in("/readers/{@cy}/orders").size == 4
+}
+
+fn Readers.pay_past_other_orders(self) {
+  expect order_copy(@di, 1, "late").status() == 201
+  expect ordered(buy_from(@di, 1, 2)) == [2]
+
+  expect order_copy(@ann, 1, "replacement").status() == 201
+  expect ordered(clerk().post("/readers/{@ann}/renewals", payment_from(3, 1))) == [3, 4]
+}
+
+test "the clerks look after four readers who missed the first issues" with scenarios {
+  with_server(() => {
+    readers = set_up()
+    readers.pay_for_what_is_on_order()
+    readers.pay_for_more_than_is_on_order()
+    readers.pay_past_other_orders()
+  })
+}
