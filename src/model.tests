@@ -151,10 +151,11 @@ fn Model.order_from(edit self, reader: Str, first: Number, paid: Int, reply: Rep
       if @issues.get(issue)?.date != first_of(month) { continue }
       if issue == first { has_begun = true }
       if not has_begun or left <= 0 or not @frozen_by.has(issue) { continue }
-      if @was_sent(reader, issue) or @find_waiting(reader, issue) is not none { continue }
+      if @was_sent(reader, issue) { continue }
 
-      made.push(Order { id: reply.text_at("orders.{made.size}.id"), reader, issue, kind: :late })
       left -= if @issues[issue].kind is :double { 2 } else { 1 }
+      if @find_waiting(reader, issue) is not none { continue }
+      made.push(Order { id: reply.text_at("orders.{made.size}.id"), reader, issue, kind: :late })
     }
   }
 
@@ -494,6 +495,17 @@ test "it also agrees when payments start from past issues" (
 
   payments: List<Action> = [:buy_from(1, paid, none, first), :renew_from(0, paid, none, first)]
   compare(missed + actions + payments + [:next_supplement])
+}
+
+test "it also agrees whichever of a payment's issues are already on order" with scenarios {
+  set_time_limit(120s)
+
+  var actions = missed + [:freeze_next(:meg)]
+  for issue in 0..=3 {
+    if each(false, true) { actions.push(:order(1, issue, :late)) }
+  }
+
+  compare(actions + [:buy_from(1, each(1, 2, 3), none, each(3, 0)), :next_supplement])
 }
 
 // Generated actions seldom line up like this.
