@@ -1,10 +1,10 @@
 # Notes
 
 ## Open questions about the spec
-- **Should a payment with a `start_issue` pass over issues that the reader already has?** Rules 16
-  and 17 forbid a late copy of an issue that they were sent, or have an order waiting for. Today
-  those are passed over, and don't count against the payment, which goes on to the next issues.
-- **Should such a payment be refused when its orders won't fit among the 10,000?** Today it is, as
+- **Should a waiting copy count against two payments?** An order doesn't record which payment covered
+  it. So a second payment of 2 from issue 1 orders nothing while the first one's copies of 1 and 2
+  are waiting, but orders the next issues once they're sent. The balance rises in full either way.
+- **Should a payment be refused when its orders won't fit among the 10,000?** Today it is, as
   rules 17 and 22 leave no way to record all of it. The clerk can enter it without `start_issue`.
 
 ## Rules that must always hold
@@ -48,6 +48,8 @@
 22. My payment and the orders that it makes are recorded together, or not at all.
 23. My balance rises by the whole payment, even if it makes orders. Nothing is charged until a copy
     goes out.
+24. My payment orders no issue beyond those that it covers, counting my late copies that are already
+    waiting from its start on.
 
 ## Other rules
 - The owner has decided that only the manager corrects, and that the manager does no clerk's work.
@@ -83,8 +85,9 @@
 - A payment with a `start_issue` orders late copies of that issue and the frozen ones after it,
   earliest first, until they would use up the payment. A regular issue counts one and a double two,
   and a double is still ordered when only one is left. An earlier balance plays no part.
-- It passes over an issue that's open, that the reader was sent, or that they have an order waiting
-  for, and those don't count. If that leaves nothing, the payment is recorded and `orders` is empty.
+- An issue that's open, or that the reader was sent, doesn't count, even with a replacement waiting.
+  One with a late copy waiting counts when the count reaches it, and gets no second order. `orders`
+  has only the new ones, and the payment is recorded even if there are none.
 - Its orders are ordinary ones, made by that clerk with an empty note. Only a purchase or a renewal
   takes a `start_issue`, and a null is the same as leaving it out.
 - A `start_issue` gets 400 if no issue could have that number, and 404 if none has. Otherwise the

@@ -86,8 +86,9 @@ In another shell:
   invisible characters make no difference.
 - Give a payment a `start_issue`, the number of a frozen issue, and it also orders late copies of
   that issue and the frozen ones after it, until they would use up the payment. The reply's `orders`
-  shows them. It passes over any that the reader was sent or has on order. If its orders would leave
-  more than 10,000 waiting, it gets 409 `too_many_orders`, and nothing is recorded.
+  shows them. An issue that the reader was sent doesn't count. One with a late copy already waiting
+  counts, but gets no second order. If its orders would leave more than 10,000 waiting, the payment
+  gets 409 `too_many_orders`, and nothing is recorded.
 
 ## What's proved, and what's tested
 
@@ -147,9 +148,9 @@ only tested.
   the issue's list.
 - A supplement never sends a reader's late copy while their late copy of an earlier issue is left
   waiting.
-- For a payment with a `start_issue`, the issues that count as missed are just the frozen ones from
-  there on that the reader wasn't sent and has no order waiting for. They're counted earliest first,
-  and the count stops at the one that uses up the payment.
+- For a payment with a `start_issue`, the missed issues are the frozen ones from there on that the
+  reader wasn't sent. One is chosen just when it has no order waiting, and the missed ones before it,
+  on order or not, cost less than the payment.
 - Making a payment's orders changes no balance, entry or list. That they're late copies of just
   those issues, for that reader, and that other orders are left alone, is only tested.
 - The issue that a freeze waits for is the earliest open one.

@@ -25,7 +25,8 @@ pub fn issues_to_order(state: State, reader_id: Str, start: Int, paid: Quantity)
     earlier_ones_are_in_front(state, all_missed(state, reader_id, start), missed, i)
   }
 
-  missed[..count_covered(missed, paid)].map(((number, _)) => number)
+  covered = missed[..count_covered(missed, paid)].map(((number, _)) => number)
+  covered.filter(number => not state.is_on_order(number, reader_id))
 }
 
 // How many of these issues a payment covers, from the first on.
@@ -72,7 +73,6 @@ fn missed_from(state: State, reader_id: Str, start: Int) -> List<Numbered> {
     issue.frozen is not none
       and (issue.date, number) >= (first.date, start)
       and not state.was_sent(number, reader_id)
-      and not state.is_on_order(number, reader_id)
   })
 
   prove missed == all_missed(state, reader_id, start)

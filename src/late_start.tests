@@ -130,17 +130,18 @@ test "issues go by date and then number, whenever they were frozen, and open one
   })
 }
 
-test "an issue that the reader was sent, or has on order, is passed over and doesn't count" {
+test "an issue that the reader was sent doesn't count, and one that's on order does" {
   with_server(() => {
     ann = subscriber("Ann", 1)
     publish()  // Ann is on issue 7's list.
     expect order_copy(ann, 5, "late").status() == 201
-    expect ordered(buy_from(ann, 1, 7)) == [9]
+    expect ordered(buy_from(ann, 1, 7)).is_empty()
+    expect ordered(buy_from(ann, 3, 7)) == [9]
 
     nothing_left = buy_from(ann, 2, 7)
-    expect ordered(nothing_left).is_empty() and nothing_left.int_at("balance") == 3
+    expect ordered(nothing_left).is_empty() and nothing_left.int_at("balance") == 6
     expect freeze_supplement(1).int_at("copies") == 2
-    expect ordered(buy_from(ann, 2, 5)).is_empty() and balance(ann) == 2
+    expect ordered(buy_from(ann, 2, 5)).is_empty() and balance(ann) == 5
   })
 }
 

@@ -122,10 +122,10 @@ test "two payments that start from one issue at once order each copy once" {
       })
     })
 
-    expect replies.map(reply => reply.int_at("orders.size")).sorted() == [1, 2]
+    expect replies.map(reply => reply.int_at("orders.size")).sorted() == [0, 2]
     waiting = clerk().get("/orders")
-    expect waiting.int_at("items.size") == 3 and balance(ann) == 4
-    for at in 0..3 { expect waiting.int_at("items.{at}.issue") == at + 1 }
+    expect waiting.int_at("items.size") == 2 and balance(ann) == 4
+    for at in 0..2 { expect waiting.int_at("items.{at}.issue") == at + 1 }
   })
 }
 
