@@ -1,8 +1,9 @@
 // The owner's worked example of a day's work for the clerks, in order on one server.
-import server/scenarios
+import server/scenarios { anonymous, kill, start }
 import ./office {
-  add_reader, balance, buy_from, clerk, details, freeze_issue, freeze_supplement, is_refused,
-  order_copy, ordered, orders_in, payment_from, renew, schedule, with_server,
+  add_reader, balance, buy_from, Change, changes_of, clerk, details, entry_count, freeze_issue,
+  freeze_supplement, is_refused, manager, order_copy, ordered, orders_in, payment_from, renew,
+  schedule, signed_in, with_server,
 }
 
 data Readers { ann: Text, bo: Text, cy: Text, di: Text }
@@ -51,11 +52,52 @@ fn Readers.pay_past_other_orders(self) {
   expect ordered(clerk().post("/readers/{@ann}/renewals", payment_from(3, 1))) == [3, 4]
 }
 
+// Returns her changes, as they should be on record.
+fn Readers.slip_and_mend(self) -> List<Change> {
+  path = "/readers/{@ann}"
+  expect clerk().get("{path}/changes").body == `{"items":[],"next":null}`
+  expect clerk().patch(path, details("Bo Birch", "2 Oak")).status() == 200
+  for _ in 0..2 {
+    expect signed_in("carl").patch(path, `{"name":"Ann Ash"}`).status() == 200
+  }
+
+  expect manager().patch(path, `{"name":"Meg"}`).status() == 403
+  expect clerk().patch(path, `{"name":" "}`).status() == 400
+
+  [
+    Change {
+      old_name: "Ann Ash",
+      old_address: "1 Elm",
+      name: "Bo Birch",
+      address: "2 Oak",
+      by: "cleo",
+    },
+    Change {
+      old_name: "Bo Birch",
+      old_address: "2 Oak",
+      name: "Ann Ash",
+      address: "2 Oak",
+      by: "carl",
+    },
+  ]
+}
+
+fn Readers.look_up_changes(self, expected: [Change]) {
+  kill()
+  start([])
+  expect changes_of(@ann) == expected and changes_of(@bo).is_empty()
+  expect entry_count(@ann) == 3 and clerk().get("/reconciliation").json_at("reconciled") == "true"
+  expect manager().get("/readers/{@ann}/changes").int_at("items.size") == 2
+  expect clerk().get("/readers/nobody/changes").status() == 404
+  expect anonymous().get("/readers/{@ann}/changes").status() == 401
+}
+
 test "the clerks look after four readers who missed the first issues" with scenarios {
   with_server(() => {
     readers = set_up()
     readers.pay_for_what_is_on_order()
     readers.pay_for_more_than_is_on_order()
     readers.pay_past_other_orders()
+    readers.look_up_changes(readers.slip_and_mend())
   })
 }

@@ -1,5 +1,5 @@
 // What the scenes share: the server on a simulated network, disk and clock, and its staff.
-import json
+import json { Json }
 import server/scenarios { Reply, TestClient, as_user }
 import ./main
 
@@ -127,4 +127,11 @@ pub fn read_pages(path: Str, limit: Int) -> List<Text> {
     expect size == limit and page.text_at("next") != from
     from = page.text_at("next")
   }
+}
+
+pub data Change is Json { old_name: Text, old_address: Text, name: Text, address: Text, by: Text }
+
+// A reader's changes of name or address, which are read one to a page.
+pub fn changes_of(reader_id: Str) -> List<Change> {
+  read_pages("/readers/{reader_id}/changes", 1).map(item => json.decode<Change>(item))
 }
