@@ -37,6 +37,10 @@ pub data Stamp { by: Text, at: Moment }
 
 pub fn Stamp.of(tx: Tx) -> Stamp { Stamp { by: tx.user_id, at: tx.now } }
 
+// A change of a reader's name, their address or both. Its key is the reader's id, and the number of
+// changes that they'd had before it.
+pub data Change { old_name: Name, old_address: Address, name: Name, address: Address, made: Stamp }
+
 pub data Entry {
   reader_id: Text,
   event: Event,
@@ -154,6 +158,7 @@ pub type State {
   pub labels: store.Table<LabelKey, Label, store.InMemory, LabelIndexes> = store.Table(),
   pub orders: store.Table<Text, Order, store.InMemory, OrderIndexes> = store.Table(),  // by id
   pub supplements: store.Table<Int, Supplement> = store.Table(),                       // by number
+  pub changes: store.Table<(Text, Int), Change> = store.Table(),
 }
 
 pub State is store.Tables { labels as store.key_version(2, by: on_main_list) }
@@ -243,7 +248,7 @@ pub State is saved_state.Stored {
   // has the prover show that no route can break its rule.
   fn rules(before: State, after: State, edit tx: Tx) {
     // A new table won't compile until it's listed here.
-    State { readers, entries, issues, labels, orders: _, supplements } = after
+    State { readers, entries, issues, labels, orders: _, supplements, changes: _ } = after
 
     entries_are_fixed = entries.all_old_rows(before.entries, _ => false)
     kept_entries_fixed = tx.keeps_rule("an entry never changes", entries_are_fixed)
@@ -368,6 +373,7 @@ pub State is saved_state.Stored {
     guard_roles(before, after, edit tx)
     guard_stamps(before, after, edit tx)
     guard_wording(before, after, edit tx)
+    guard_changes(before, after, edit tx)
 
     // The rules above only read what has changed. This says what they come to, over all the rows.
     if not tx.skips_proof {
@@ -582,6 +588,7 @@ inline fn guard_stamps(before: State, after: State, edit tx: Tx) {
   are_true = after.entries.all_new_values(before.entries, it => it.made, made => made == truth)
     and after.issues.all_changes(before.issues, (_, _, now) => (now?.frozen else truth) == truth)
     and after.orders.all_new_values(before.orders, it => it.made, made => made == truth)
+    and after.changes.all_new_values(before.changes, it => it.made, made => made == truth)
     and after.supplements.all_new_values(before.supplements, it => it.frozen, it => it == truth)
     and after.orders.all_new_values(
       before.orders,
@@ -617,4 +624,38 @@ inline fn guard_wording(before: State, after: State, edit tx: Tx) {
 
   kept_references = tx.keeps_rule("a reference is a payment's, and isn't blank", references_fit)
   proved require kept_references
+}
+
+inline fn guard_changes(before: State, after: State, edit tx: Tx) {
+  are_fixed = after.changes.all_old_rows(before.changes, _ => false)
+  kept_fixed = tx.keeps_rule("a change of details stays on record", are_fixed)
+  proved require kept_fixed
+
+  are_recorded = after.readers.all_changes(before.readers, (id, was, now) => {
+    if was is none or (was?.name == now?.name and was?.address == now?.address) { return true }
+    turn = before.changes.count_under(id)
+    after.changes.has((id, turn)) and not before.changes.has((id, turn))
+  })
+
+  kept_recorded = tx.keeps_rule("each change of details is recorded", are_recorded)
+  proved require kept_recorded
+
+  are_true = after.changes.all_changes(before.changes, ((id, turn), _, now) => {
+    turn == before.changes.count_under(id)
+      and now is some(change)
+      and is_true_change(before, after, id, change)
+  })
+
+  kept_true = tx.keeps_rule("a recorded change is one that was made", are_true)
+  proved require kept_true
+}
+
+fn is_true_change(before: State, after: State, reader_id: Str, change: Change) -> Bool {
+  was = before.readers.get(reader_id) else return false
+  now = after.readers.get(reader_id) else return false
+  (was.name != now.name or was.address != now.address)
+    and change.old_name == was.name
+    and change.old_address == was.address
+    and change.name == now.name
+    and change.address == now.address
 }

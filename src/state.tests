@@ -216,8 +216,7 @@ test "an address that's already blank doesn't hold up a freeze, or its own repai
   before.edit_ann(ann => ann.address = blank)
   sent = Label { ..label(2), address: blank }
   expect broken_from(before, manager_role, state => state.send(sent)) == ""
-  expect broken_from(before, clerk_role, state => state.edit_ann(it => it.address = "2 Oak St"))
-    == ""
+  expect broken_from(before, clerk_role, state => state.amend_ann("Ann", "2 Oak St")) == ""
 }
 
 test "a correction gives a reason, though a sale needn't" {
@@ -499,4 +498,60 @@ test "only the manager freezes a supplement, and in their own name" {
     state.send_order(extra(:late, 2))
     state.supplements.put(1, Supplement { frozen: Stamp { ..stamp, by: "max" } })
   }) == "a record says who made it, and when"
+}
+
+// Gives Ann these details, and records that as her first change.
+fn State.amend_ann(edit self, name: Name, address: Address) {
+  was = @reader("ann")
+  change = Change { old_name: was.name, old_address: was.address, name, address, made: stamp }
+  @changes.insert(("ann", 0), change)
+  @readers.put("ann", Reader { ..was, name, address })
+}
+
+fn State.edit_change(edit self, make_edit: fn(edit Change)) {
+  expect @changes.update(("ann", 0), make_edit)
+}
+
+test "each change of details is recorded" {
+  rule = "each change of details is recorded"
+  expect broken_by(clerk_role, state => state.amend_ann("Bo", "2 Oak St")) == ""
+
+  var before = sample()
+  if each(false, true) { before.amend_ann("Bo", "2 Oak St") }
+  expect broken_from(before, clerk_role, state => state.edit_ann(it => it.name = "Cy")) == rule
+  expect broken_from(before, clerk_role, state => state.edit_ann(it => it.address = "3")) == rule
+}
+
+test "a change of details stays on record" {
+  rule = "a change of details stays on record"
+  var before = sample()
+  before.amend_ann("Bo", "2 Oak St")
+  expect broken_from(before, clerk_role, state => state.changes.remove(("ann", 0))) == rule
+  expect broken_from(before, clerk_role, state => state.edit_change(it => it.name = "Cy")) == rule
+}
+
+fn broken_by_record(spoil: fn(edit State)) -> Text {
+  broken_by(clerk_role, state => {
+    state.amend_ann("Bo", "2 Oak St")
+    spoil(edit state)
+  })
+}
+
+test "a recorded change is one that was made" {
+  rule = "a recorded change is one that was made"
+  expect broken_by(clerk_role, state => state.amend_ann("Ann", "1 Elm St")) == rule
+  expect broken_by_record(state => state.edit_change(it => it.old_name = "Cy")) == rule
+  expect broken_by_record(state => state.edit_change(it => it.old_address = "3")) == rule
+  expect broken_by_record(state => state.edit_change(it => it.name = "Cy")) == rule
+  expect broken_by_record(state => state.edit_change(it => it.address = "3")) == rule
+
+  key = each(("ann", 1), ("nobody", 0))
+  expect broken_by_record(state => state.changes.insert(key, state.changes.all().values()[0]))
+    == rule
+}
+
+test "a change of details says who made it, and when" {
+  forged = each(Stamp { ..stamp, by: "carl" }, Stamp { ..stamp, at: Moment.epoch() + 1s })
+  expect broken_by_record(state => state.edit_change(it => it.made = forged))
+    == "a record says who made it, and when"
 }
