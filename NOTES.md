@@ -50,6 +50,8 @@
     goes out.
 24. My payment orders no issue beyond those that it covers, counting my late copies that are already
     waiting from its start on.
+25. Every name and address that I have stays on record. Each change is saved together with who made
+    it and when, and is never edited or removed.
 
 ## Other rules
 - The owner has decided that only the manager corrects, and that the manager does no clerk's work.
@@ -57,6 +59,8 @@
 - The owner has decided that a suspension runs from when it's recorded until a clerk ends it. So a
   reader who suspends after an early freeze is still sent that issue, and charged.
 - The owner has decided that a reader's details are never erased.
+- Any difference in a saved name or address is a change, even one of case or spacing. Adding a reader
+  isn't one, and a change isn't an entry. Readers from before changes were kept start with none.
 - The owner has decided that a correction doesn't stop a replacement, and a replacement doesn't stop
   a correction. That's for the staff to judge.
 - A renewal adds issues just as a purchase does, and needs no earlier purchase. Neither ends a

@@ -45,7 +45,7 @@ In another shell:
 | Route | Who | What it takes, or gives |
 |-|-|-|
 | `POST /readers` | clerk | `name`, and an `address` whose lines end in LF or CR LF |
-| `PATCH /readers/:id` | clerk | Either of those |
+| `PATCH /readers/:id` | clerk | Either of those. The old details stay on record |
 | `POST /readers/:id/purchases`, `/renewals` | clerk | `issues`, and optionally `note`, the payment's `reference` and a `start_issue` |
 | `POST /readers/:id/suspensions`, `/resumptions` | clerk | `{}`, or a `note` |
 | `POST /readers/:id/corrections` | manager | `issues` to add, or to remove if negative, and `note` |
@@ -58,6 +58,7 @@ In another shell:
 | `POST /supplements/:number/freeze` | manager | Takes every waiting order that can go. 201 the first time, and then 200 with the same summary. 409 if it skips a number, or nothing can go |
 | `GET /readers`, `/readers/:id` | both | Details, `balance` and `suspended`. `?name=` searches the list |
 | `GET /readers/:id/entries` | both | What was recorded for the reader, by whom and when, with its `reference` or null |
+| `GET /readers/:id/changes` | both | Each change of name or address, oldest first: `old_name`, `old_address`, `name`, `address`, `by` and `at` |
 | `GET /readers/:id/dispatches` | both | The reader's lines in the lists and supplements, by issue number and then oldest first |
 | `GET /issues`, `/issues/:number` | both | The schedule, with each issue's `frozen_at` |
 | `GET /issues/:number/list` | both | The lines of the issue's own freeze |
@@ -116,6 +117,8 @@ right. That a valid request is accepted, and that what's saved is what was sent,
 - No issue is frozen while an earlier issue, by date and then by number, is scheduled and not
   frozen.
 - An entry is never edited or removed, and is about a reader who exists. A reader is never deleted.
+- A reader's name or address changes only together with one record of their old and new details. No
+  such record is made at any other time, and none is edited or removed.
 - A new entry's reference never matches another of that reader's, and only a purchase or a renewal
   has a reference. Which spellings match is only tested.
 - A stored balance equals the reader's purchases and renewals, less their charges in the frozen
@@ -124,7 +127,7 @@ right. That a valid request is accepted, and that what's saved is what was sent,
 - Only a clerk adds or amends a reader, records a purchase, a renewal, a suspension or a resumption,
   or makes or cancels an order. Only the manager changes the schedule, freezes a list or a
   supplement, or enters a correction.
-- An entry, a freeze, an order or its cancellation says who made it, and when.
+- An entry, a change of details, a freeze, an order or its cancellation says who made it, and when.
 - No name, address, title or reference is given a blank value, and a new correction has a reason.
   Which characters count as blank is only tested.
 

@@ -5,8 +5,8 @@ import server/access_test { Customer }
 import server/request_search
 import server/scenarios { Reply, TestClient, stored_rows }
 import ./office {
-  add_reader, balance, clerk, freeze_issue, freeze_supplement, manager, order_copy, orders_in,
-  payment, payment_from, schedule, signed_in, subscriber, with_server,
+  add_reader, balance, changes_of, clerk, details, freeze_issue, freeze_supplement, manager,
+  order_copy, orders_in, payment, payment_from, schedule, signed_in, subscriber, with_server,
 }
 
 with scenarios
@@ -126,6 +126,39 @@ test "two payments that start from one issue at once order each copy once" {
     waiting = clerk().get("/orders")
     expect waiting.int_at("items.size") == 2 and balance(ann) == 4
     for at in 0..2 { expect waiting.int_at("items.{at}.issue") == at + 1 }
+  })
+}
+
+test "whatever fails, new details are saved with their record, and a retry adds no second one" {
+  with_server(() => {
+    ann = add_reader("Ann")
+    (path, slip) = ("/readers/{ann}", details("Bo", "2 Oak St"))
+    reply = simulate(() => clerk().patch(path, slip))
+
+    was_saved = clerk().get(path).text_at("name") == "Bo"
+    if reply.end is :status(200) { expect was_saved }
+    expect changes_of(ann).size == if was_saved { 1 } else { 0 }
+
+    expect clerk().patch(path, slip).status() == 200
+    expect changes_of(ann).map(change => copy change.old_name) == ["Ann"]
+  })
+}
+
+test "when two clerks rename a reader at once, every name stays on record" {
+  with_server(() => {
+    ann = add_reader("Ann")
+    replies = simulate(only: [], () => {
+      tasks.map_index(2, at => {
+        name = ["cleo", "carl"][at]
+        signed_in(name).patch("/readers/{ann}", details(name, "1 Elm St"))
+      })
+    })
+
+    changes = changes_of(ann)
+    expect replies.all(reply => reply.status() == 200) and changes.size == 2
+    expect changes.all(change => change.name == change.by)
+    expect changes[0].old_name == "Ann" and changes[1].old_name == changes[0].name
+    expect clerk().get("/readers/{ann}").text_at("name") == changes[1].name
   })
 }
 

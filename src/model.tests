@@ -3,8 +3,8 @@
 import json { Json }
 import server/scenarios { Reply, power_loss, start }
 import ./office {
-  add_reader, clerk, is_duplicate_of, is_out_of_order, is_refused, manager, order_copy, signed_in,
-  with_server,
+  add_reader, Change, clerk, is_duplicate_of, is_out_of_order, is_refused, manager, order_copy,
+  signed_in, with_server,
 }
 
 type Who = Int where 0 <= it <= 3  // It counts round the readers that there are so far.
@@ -81,6 +81,7 @@ data Model {
   readers: List<Reader> = [],
   entries: List<(Text, Entry)> = [],        // each with its reader's id
   cheques: Map<(Text, Int), Text> = Map(),  // each entry's id, by its reader's id and its cheque
+  changes: List<(Text, Change)> = [],       // each with its reader's id
   issues: Map<Int, Issue> = Map(),
   frozen_by: Map<Int, Boss> = Map(),
   sent: List<Sent> = [],
@@ -166,8 +167,14 @@ fn Model.order_from(edit self, reader: Str, first: Number, paid: Int, reply: Rep
 fn Model.amend(edit self, who: Who, field: Str, value: Str) {
   edit reader = @readers[who % @readers.size]
   body = json.object().put(field, value).finish()
-  expect clerk().patch("/readers/{reader.id}", body).status() == 200
+  by = if who % 2 == 0 { "cleo" } else { "carl" }
+  expect signed_in(by).patch("/readers/{reader.id}", body).status() == 200
+  (old_name, old_address) = (copy reader.name, copy reader.address)
+  if value == if field == "name" { old_name } else { old_address } { return }
+
   if field == "name" { reader.name = value } else { reader.address = value }
+  change = Change { old_name, old_address, name: reader.name, address: reader.address, by }
+  @changes.push((reader.id, change))
 }
 
 fn first_of(month: Month) -> Text { "2027-0{month}-01" }
@@ -387,6 +394,8 @@ fn Model.expect_same_readers(self) {
   expect shown<Reader>("/readers") == @readers
   for reader in @readers {
     expect shown<Entry>("/readers/{reader.id}/entries") == @history(reader.id)
+    changes = @changes.filter(it => it.0 == reader.id).map(it => copy it.1)
+    expect shown<Change>("/readers/{reader.id}/changes") == changes
     received = @sent.filter(sent => sent.reader == reader.id).sorted_by(sent => sent.issue)
     expect shown<Sent>("/readers/{reader.id}/dispatches") == received
   }

@@ -1,8 +1,8 @@
 import json
 import server/scenarios { kill, start }
 import ./office {
-  add_reader, clerk, freeze_issue, freeze_supplement, manager, order_copy, read_pages, renew,
-  schedule, subscriber, with_server,
+  add_reader, changes_of, clerk, details, freeze_issue, freeze_supplement, manager, order_copy,
+  read_pages, renew, schedule, subscriber, with_server,
 }
 
 with scenarios
@@ -33,6 +33,23 @@ test "a reader's entries are paged oldest first, with nobody else's" {
     cursor = clerk().get("/readers/{ann}/entries?limit=2").text_at("next")
     expect clerk().get("/readers/{bo}/entries?from={cursor}").body
       == clerk().get("/readers/{bo}/entries").body
+  })
+}
+
+test "a reader's changes are paged oldest first, with nobody else's" {
+  with_server(() => {
+    ids = [add_reader("Ann"), add_reader("Bo")]
+    for house in 0..12 {
+      for id in ids { _ = clerk().patch("/readers/{id}", details(id, "{house}")) }
+    }
+
+    for at, id in ids {
+      expect changes_of(id).map(it => "{it.name} {it.address}")
+        == List.filled_by(12, house => "{id} {house}")
+
+      cursor = clerk().get("/readers/{ids[1 - at]}/changes?limit=2").text_at("next")
+      expect clerk().get("/readers/{id}/changes?from={cursor}").int_at("items.size") == 12
+    }
   })
 }
 

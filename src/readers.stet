@@ -1,10 +1,10 @@
-// The routes for readers and their addresses.
+// The routes for readers, their addresses, and the record of changes to those.
 import json { Json }
 import server/http { Created, Reply, Request, Response, SignedIn }
 import server/verbs { Verbs }
 import ./access { Clerk, clerk_role, require_role }
-import ./paging { PageSize, PageView }
-import ./state { database, Reader }
+import ./paging { PageSize, PageView, Wanted }
+import ./state { Change, database, Reader, Stamp }
 import ./unasked { refuse_query }
 import ./wording { address_to_save, NewName, search_key, SentAddress }
 
@@ -13,6 +13,7 @@ pub fn add_routes(edit router: http.Router<Text>) {
   router.read("GET /readers", list)
   router.read("GET /readers/:id", show)
   router.write("PATCH /readers/:id", amend)
+  router.read("GET /readers/:id/changes", list_changes)
 }
 
 data Details is Json { name: NewName, address: SentAddress }
@@ -54,17 +55,57 @@ fn show(_: SignedIn<Text>, request: Request, id: Str) -> ReaderView {
   database.read(request, state => view(id, state.reader(id)))
 }
 
-data Changes { name: NewName?, address: SentAddress? }
-Changes is Json { null_is_none = false }
+data Amendment { name: NewName?, address: SentAddress? }
+Amendment is Json { null_is_none = false }
 
-fn amend(clerk: Clerk, request: Request, id: Str, changes: Changes) -> Response {
+fn amend(clerk: Clerk, request: Request, id: Str, amendment: Amendment) -> Response {
   refuse_query(request)
   database.write(request, clerk.caller, (state, tx) => {
     require_role(tx.role, clerk_role)
-    var reader = state.reader(id)
-    if changes.name is some(name) { reader.name = name }
-    if changes.address is some(address) { reader.address = address_to_save(address) }
-    state.readers.put(id, reader)
+    was = state.reader(id)
+    var reader = was
+    if amendment.name is some(name) { reader.name = name }
+    if amendment.address is some(address) { reader.address = address_to_save(address) }
+    if reader != was {
+      change = Change {
+        old_name: was.name,
+        old_address: was.address,
+        name: reader.name,
+        address: reader.address,
+        made: Stamp.of(tx),
+      }
+
+      state.changes.insert((id, state.changes.count_under(id)), change)
+      state.readers.put(id, reader)
+    }
+
     http.json_of(200, view(id, reader))
+  })
+}
+
+data ChangeView is Json {
+  old_name: Text,
+  old_address: Text,
+  name: Text,
+  address: Text,
+  by: Text,
+  at: Moment,
+}
+
+fn view_change(change: Change) -> ChangeView {
+  Change { old_name, old_address, name, address, made } = change
+  ChangeView { old_name, old_address, name, address, by: made.by, at: made.at }
+}
+
+fn list_changes(
+  _: SignedIn<Text>,
+  request: Request,
+  id: Str,
+  wanted: Wanted,
+) -> PageView<ChangeView> {
+  database.read(request, state => {
+    _ = state.reader(id)
+    changes = state.changes.all().under(id)
+    paging.view(changes.page<ChangeView>(wanted.from, wanted.limit, (_, it) => view_change(it)))
   })
 }

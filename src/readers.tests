@@ -1,6 +1,7 @@
 import json
-import server/scenarios { stored_rows }
-import ./office { add_reader, clerk, details, invisible_texts, manager, with_server }
+import time
+import server/scenarios { checkpoint, kill, start, stored_rows, wait }
+import ./office { add_reader, changes_of, clerk, details, invisible_texts, manager, with_server }
 
 with scenarios
 
@@ -99,6 +100,43 @@ test "a change of address keeps the name" {
     expect shown.text_at("name") == "Ann" and shown.text_at("address") == "2 Oak St"
     expect clerk().get("/readers/nobody").status() == 404
     expect clerk().patch("/readers/nobody", `{"name":"Bo"}`).status() == 404
+  })
+}
+
+test "each change of details keeps its own time" {
+  with_server(() => {
+    path = "/readers/{add_reader("Ann")}"
+    spans = ["Bo", "Cy"].map(name => {
+      wait(1m)
+      began = Moment.from_ms(checkpoint().at)
+      expect clerk().patch(path, details(name, "1 Elm St")).status() == 200
+      (began, Moment.from_ms(checkpoint().at))
+    })
+
+    kill()
+    start([])
+    shown = clerk().get("{path}/changes")
+    for turn, (began, ended) in spans {
+      expect time.parse(shown.text_at("items.{turn}.at")) is some(at) and began <= at <= ended
+    }
+  })
+}
+
+test "a change is recorded just when what's saved differs, however slightly" {
+  with_server(() => {
+    ann = clerk().post("/readers", details("Ann", "1 Elm St\nLeeds")).text_at("id")
+    for body in ["\{}", details("Ann", "1 Elm St\r\nLeeds")] {
+      expect clerk().patch("/readers/{ann}", body).status() == 200
+    }
+
+    expect clerk().patch("/readers/{ann}", details("Bo", "")).status() == 400
+    expect changes_of(ann).is_empty()
+
+    for name in ["ANN", "ANN\u{200b}"] {
+      expect clerk().patch("/readers/{ann}", details(name, "1 Elm St\nLeeds")).status() == 200
+    }
+
+    expect changes_of(ann).map(change => copy change.old_name) == ["Ann", "ANN"]
   })
 }
 

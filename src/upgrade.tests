@@ -7,7 +7,8 @@ import server/store
 import ./account { Account }
 import ./main
 import ./office {
-  balance, clerk, freeze_issue, is_duplicate_of, is_refused, order_copy, payment, staff_settings,
+  balance, changes_of, clerk, freeze_issue, is_duplicate_of, is_refused, order_copy, payment,
+  staff_settings,
 }
 import ./state { Entry, Issue, Reader, Stamp }
 
@@ -74,6 +75,7 @@ test "lists and payments from before supplements are kept as they were" with sce
 
       expect clerk().get("/readers/ann/entries").int_at("items.size") == 2
       expect is_duplicate_of(clerk().post("/readers/ann/renewals", payment(1, "CHQ41")), "first")
+      expect changes_of("ann").is_empty()
       report = clerk().get("/reconciliation")
       expect report.json_at("reconciled") == "true"
       expect report.json_at("issues") == `[{"number":7,"copies":1,"charged":2}]`
