@@ -92,6 +92,25 @@ fn Readers.look_up_changes(self, expected: [Change]) {
   expect anonymous().get("/readers/{@ann}/changes").status() == 401
 }
 
+fn try_unknown_filters() {
+  for path in [
+    "/readers?suspended=true",
+    "/readers?Name=Bo",
+    "/orders?issue=2",
+    "/orders?status=waiting&issue=",
+    "/issues/1/list?name=Ann",
+    "/issues/99?limit=1",
+    "/reconciliation?issue=1",
+  ] {
+    expect clerk().get(path).status() == 400
+  }
+
+  expect anonymous().get("/readers?suspended=true").status() == 401
+  for path in ["/orders?status=waiting&limit=1&from=", "/readers?", "/healthz?x=1"] {
+    expect clerk().get(path).status() == 200
+  }
+}
+
 test "the clerks look after four readers who missed the first issues" with scenarios {
   with_server(() => {
     readers = set_up()
@@ -99,5 +118,6 @@ test "the clerks look after four readers who missed the first issues" with scena
     readers.pay_for_more_than_is_on_order()
     readers.pay_past_other_orders()
     readers.look_up_changes(readers.slip_and_mend())
+    try_unknown_filters()
   })
 }
