@@ -52,6 +52,7 @@
     waiting from its start on.
 25. Every name and address that I have stays on record. Each change is saved together with who made
     it and when, and is never edited or removed.
+26. No read but `/healthz` answers while ignoring a query parameter that it doesn't know.
 
 ## Other rules
 - The owner has decided that only the manager corrects, and that the manager does no clerk's work.

@@ -76,6 +76,9 @@ In another shell:
 - Lists come in pages, as `{"items":[…],"next":…}`. Pass `next` as `?from=` until it's null.
   `?limit=` is 100 by default, and at most 1,000. A `from` that isn't one of that list's own gets
   the first page again, and not an error.
+- A list takes `from`, `limit` and any filter in its row above, and other reads take no parameters.
+  Any other gets 400, even if it's empty. That comes after 401, and before 404 or 409. Only
+  `/healthz` ignores its query.
 - No write takes query parameters. A freeze or a cancellation takes no body, or `{}`. Anything else
   gets 400, as an unknown field does.
 - An error is `{"error":"code","message":"…"}`, with a status such as 400, 403, 404 or 409.
@@ -164,6 +167,8 @@ only tested.
 - Every route but `/healthz` needs a caller who has signed in.
 - A request with query parameters never reaches `database.write`, which is how every route saves.
   Refusing an unwanted body is only tested.
+- A request's parameters are checked before it reaches `database.read`, which is how every read gets
+  its data. Which ones that check refuses is only tested.
 
 **Checked at run time:** the limit of 100,000 readers, the limits on each text and number, and, for
 any code that edits an account directly, that no balance is negative.

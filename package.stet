@@ -6,5 +6,7 @@ limits src/main.stet
   may read $BACKUP_SENT
   // `including` lets an operator link a subfolder to another disk, which they name in MORE_DATA.
   may edit ($DATA or data) including $MORE_DATA
+  // A read's caller is an `Asking`, since a plain `SignedIn` would let any parameter through.
+  only src/access, src/unasked may use http.SignedIn.admit
   // No change is let off the proofs of the rules in src/state.stet.
   nobody may use saved_state.Tx.skip_proof

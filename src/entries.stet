@@ -8,7 +8,7 @@ import ./account { Adjustment, Event, Quantity }
 import ./orders { OrderView }
 import ./paging { PageView, Wanted }
 import ./state { database, Entry, IssueNumber, Note, Stamp }
-import ./unasked { refuse_query }
+import ./unasked { Asking, refuse_query }
 import ./wording { NewReference, Reason }
 
 pub fn add_routes(edit router: http.Router<Text>) {
@@ -145,7 +145,8 @@ fn refuse_duplicate(earlier_id: Str) -> Response {
   http.json(409, json.encode(ErrorView { error: "duplicate_payment", message }))
 }
 
-fn list(_: SignedIn<Text>, request: Request, id: Str, wanted: Wanted) -> PageView<EntryView> {
+fn list(asking: Asking<Wanted>, request: Request, id: Str) -> PageView<EntryView> {
+  wanted = asking.query
   database.read(request, state => {
     _ = state.reader(id)
     entries = state.entries.all_with_key(it => it.reader, id)

@@ -2,13 +2,13 @@
 import error
 import json { Json }
 import time
-import server/http { Created, Reply, Request, Response, SignedIn }
+import server/http { Created, Reply, Request, Response }
 import server/verbs { Verbs }
 import ./access { Manager, manager_role, require_role }
 import ./account { IssueKind }
 import ./paging { PageView, Wanted }
 import ./state { database, Issue, IssueNumber, State }
-import ./unasked { refuse_body, refuse_query }
+import ./unasked { Asking, NoQuery, refuse_body, refuse_query }
 import ./wording { NewName }
 
 pub fn add_routes(edit router: http.Router<Text>) {
@@ -53,7 +53,8 @@ fn add(manager: Manager, request: Request, new: NewIssue) -> Response {
   })
 }
 
-fn list(_: SignedIn<Text>, request: Request, wanted: Wanted) -> PageView<IssueView> {
+fn list(asking: Asking<Wanted>, request: Request) -> PageView<IssueView> {
+  wanted = asking.query
   database.read(request, state => {
     issues = state.issues.all()
     paging.view(
@@ -62,7 +63,7 @@ fn list(_: SignedIn<Text>, request: Request, wanted: Wanted) -> PageView<IssueVi
   })
 }
 
-fn show(_: SignedIn<Text>, request: Request, number: IssueNumber) -> IssueView {
+fn show(_: Asking<NoQuery>, request: Request, number: IssueNumber) -> IssueView {
   database.read(request, state => view(number, state.issue(number)))
 }
 

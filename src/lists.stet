@@ -1,13 +1,13 @@
 // Freezing an issue's dispatch list, and reading back the lines of issues and supplements.
 import error
 import json { Json }
-import server/http { Request, Response, SignedIn }
+import server/http { Request, Response }
 import server/verbs { Verbs }
 import ./access { Manager, manager_role, require_role }
 import ./account { IssueKind }
 import ./paging { PageView, Wanted }
 import ./state { database, is_owed, IssueNumber, Label, LabelKey, main_list, Stamp, State }
-import ./unasked { refuse_body, refuse_query }
+import ./unasked { Asking, refuse_body, refuse_query }
 
 pub fn add_routes(edit router: http.Router<Text>) {
   router.with(http.Options { cpu: 30s, memory: 1 << 30, time_limit: 120s }, group => {
@@ -132,11 +132,11 @@ fn view(key: LabelKey, label: Label) -> LabelView? {
 }
 
 fn list_for_issue(
-  _: SignedIn<Text>,
+  asking: Asking<Wanted>,
   request: Request,
   number: IssueNumber,
-  wanted: Wanted,
 ) -> PageView<LabelView> {
+  wanted = asking.query
   database.read(request, state => {
     // An empty page would say that nobody gets the issue.
     if state.issue(number).frozen is none {
@@ -149,11 +149,11 @@ fn list_for_issue(
 }
 
 fn list_for_supplement(
-  _: SignedIn<Text>,
+  asking: Asking<Wanted>,
   request: Request,
   number: Int,
-  wanted: Wanted,
 ) -> PageView<LabelView> {
+  wanted = asking.query
   database.read(request, state => {
     if not state.supplements.has(number) {
       fail error.new(404, "There's no such supplement.", code: "not_found")
@@ -164,12 +164,8 @@ fn list_for_supplement(
   })
 }
 
-fn list_for_reader(
-  _: SignedIn<Text>,
-  request: Request,
-  id: Str,
-  wanted: Wanted,
-) -> PageView<LabelView> {
+fn list_for_reader(asking: Asking<Wanted>, request: Request, id: Str) -> PageView<LabelView> {
+  wanted = asking.query
   database.read(request, state => {
     _ = state.reader(id)
     labels = state.labels.all_with_key(it => it.reader, id)

@@ -15,10 +15,16 @@ import ./readers
 import ./reconciliation
 import ./state { database, store_options }
 import ./supplements
+import ./unasked
 
 // No write takes a query, so one that went ahead with `?dry_run=true` would have ignored it.
 claim before saved_state.Database.write(_, request, _, _) {
   (request.target().cut('?').1 else "") == ""
+}
+
+// No read answers from the data until its query has been checked.
+claim before saved_state.Database.read(_, _, _) inside http.run_route {
+  unasked.refuse_other_parameters returned _
 }
 
 fn add_routes(edit router: http.Router<Text>) {

@@ -1,7 +1,7 @@
 // The routes for orders of late copies and replacements.
 import error
 import json { Json }
-import server/http { Created, Reply, Request, Response, SignedIn }
+import server/http { Created, Reply, Request, Response }
 import server/saved_state { Tx }
 import server/verbs { Verbs }
 import ./access { Clerk, clerk_role, require_role }
@@ -9,7 +9,7 @@ import ./account { OrderKind, Quantity }
 import ./late_start { issues_to_order }
 import ./paging { PageSize, PageView }
 import ./state { database, IssueNumber, max_waiting, Note, Order, Stamp, State, Status }
-import ./unasked { refuse_body, refuse_query }
+import ./unasked { Asking, refuse_body, refuse_query }
 
 pub fn add_routes(edit router: http.Router<Text>) {
   router.write("POST /readers/:id/orders", place)
@@ -161,7 +161,8 @@ fn cancel(clerk: Clerk, request: Request, id: Str, body: http.Body) -> Response 
 
 data Search is http.Query { status: Status?, from: Text = "", limit: PageSize = paging.usual_size }
 
-fn list(_: SignedIn<Text>, request: Request, search: Search) -> PageView<OrderView> {
+fn list(asking: Asking<Search>, request: Request) -> PageView<OrderView> {
+  search = asking.query
   (from, limit) = (search.from, search.limit)
   database.read(request, state => {
     paging.view(
@@ -175,12 +176,8 @@ fn list(_: SignedIn<Text>, request: Request, search: Search) -> PageView<OrderVi
   })
 }
 
-fn list_for_reader(
-  _: SignedIn<Text>,
-  request: Request,
-  id: Str,
-  search: Search,
-) -> PageView<OrderView> {
+fn list_for_reader(asking: Asking<Search>, request: Request, id: Str) -> PageView<OrderView> {
+  search = asking.query
   database.read(request, state => {
     _ = state.reader(id)
     orders = state.orders.all_with_key(it => it.reader, id)

@@ -1,11 +1,11 @@
 // The routes for readers, their addresses, and the record of changes to those.
 import json { Json }
-import server/http { Created, Reply, Request, Response, SignedIn }
+import server/http { Created, Reply, Request, Response }
 import server/verbs { Verbs }
 import ./access { Clerk, clerk_role, require_role }
 import ./paging { PageSize, PageView, Wanted }
 import ./state { Change, database, Reader, Stamp }
-import ./unasked { refuse_query }
+import ./unasked { Asking, NoQuery, refuse_query }
 import ./wording { address_to_save, NewName, search_key, SentAddress }
 
 pub fn add_routes(edit router: http.Router<Text>) {
@@ -42,7 +42,8 @@ fn add(clerk: Clerk, request: Request, details: Details) -> Response {
 
 data Search is http.Query { name: Text = "", from: Text = "", limit: PageSize = paging.usual_size }
 
-fn list(_: SignedIn<Text>, request: Request, search: Search) -> PageView<ReaderView> {
+fn list(asking: Asking<Search>, request: Request) -> PageView<ReaderView> {
+  search = asking.query
   part = search_key(search.name)
   database.read(request, state => {
     paging.view(state.readers.all().page<ReaderView>(search.from, search.limit, (id, reader) => {
@@ -51,7 +52,7 @@ fn list(_: SignedIn<Text>, request: Request, search: Search) -> PageView<ReaderV
   })
 }
 
-fn show(_: SignedIn<Text>, request: Request, id: Str) -> ReaderView {
+fn show(_: Asking<NoQuery>, request: Request, id: Str) -> ReaderView {
   database.read(request, state => view(id, state.reader(id)))
 }
 
@@ -97,12 +98,8 @@ fn view_change(change: Change) -> ChangeView {
   ChangeView { old_name, old_address, name, address, by: made.by, at: made.at }
 }
 
-fn list_changes(
-  _: SignedIn<Text>,
-  request: Request,
-  id: Str,
-  wanted: Wanted,
-) -> PageView<ChangeView> {
+fn list_changes(asking: Asking<Wanted>, request: Request, id: Str) -> PageView<ChangeView> {
+  wanted = asking.query
   database.read(request, state => {
     _ = state.reader(id)
     changes = state.changes.all().under(id)

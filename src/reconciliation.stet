@@ -1,17 +1,18 @@
 // The report that sets every balance beside the records behind it.
 import format
 import json { Json }
-import server/http { Request, SignedIn }
+import server/http { Request }
 import server/verbs { Verbs }
 import ./figures { all_balances_right, Figures, figures_by_reader, is_balance_right }
 import ./state { database, Label, LabelKey, main_list, State }
+import ./unasked { Asking, NoQuery }
 
 pub fn add_routes(edit router: http.Router<Text>) {
   // The report reads every list that was ever frozen, so it takes longer each year.
   router.with(http.Options { time_limit: 120s }, group => group.read("GET /reconciliation", show))
 }
 
-fn show(_: SignedIn<Text>, request: Request) -> Report {
+fn show(_: Asking<NoQuery>, request: Request) -> Report {
   database.read(request, state => reconcile(state))
 }
 

@@ -1,7 +1,7 @@
 // Freezing the waiting orders into a supplement, which is an extra list for any past issues.
 import error
 import json { Json }
-import server/http { Request, Response, SignedIn }
+import server/http { Request, Response }
 import server/verbs { Verbs }
 import ./access { Manager, manager_role, require_role }
 import ./charged_once { nobody_pays_twice }
@@ -12,7 +12,7 @@ import ./state {
   Answer, could_go, database, is_right_extra, Label, LabelKey, Order, Stamp, State, Supplement,
   SupplementNumber,
 }
-import ./unasked { refuse_body, refuse_query }
+import ./unasked { Asking, refuse_body, refuse_query }
 
 pub fn add_routes(edit router: http.Router<Text>) {
   router.with(http.Options { cpu: 30s, time_limit: 120s }, group => {
@@ -181,7 +181,8 @@ fn send(edit state: State, number: SupplementNumber, order_id: Text) {
   state.orders.put(order_id, Order { ..order, supplement: number })
 }
 
-fn list(_: SignedIn<Text>, request: Request, wanted: Wanted) -> PageView<Summary> {
+fn list(asking: Asking<Wanted>, request: Request) -> PageView<Summary> {
+  wanted = asking.query
   database.read(request, state => {
     paging.view(state.supplements.all().page<Summary>(wanted.from, wanted.limit, (number, it) => {
       summary(state, number, it)

@@ -45,8 +45,12 @@ test "each read takes its own parameters, and not those of another" {
   (name, value) = each(("from", "a"), ("limit", "1"), ("name", "Ann"), ("status", "sent"))
   with_server(() => {
     for Read { path, takes, status } in every_read() {
-      for query in ["{name}={value}", "{name}=", "&{name}&"] {
-        expect clerk().get("{path}?{query}").status() == if takes.has(name) { status } else { 400 }
+      expected = if takes.has(name) { status } else { 400 }
+      expect clerk().get("{path}?{name}={value}").status() == expected
+      for empty in ["{name}=", "&{name}&"] {
+        // A limit has to be a number.
+        expect clerk().get("{path}?{empty}").status()
+          == if name == "limit" { 400 } else { expected }
       }
 
       expect manager().get("{path}?").status() == status
