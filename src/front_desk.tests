@@ -3,7 +3,7 @@ import server/scenarios { anonymous, kill, start }
 import ./office {
   add_reader, balance, buy_from, Change, changes_of, clerk, details, entry_count, freeze_issue,
   freeze_supplement, is_refused, manager, order_copy, ordered, orders_in, payment_from, renew,
-  schedule, signed_in, with_server,
+  schedule, search_for, signed_in, with_server,
 }
 
 data Readers { ann: Text, bo: Text, cy: Text, di: Text }
@@ -111,6 +111,14 @@ fn try_unknown_filters() {
   }
 }
 
+fn find_hidden_names() {
+  _ = add_reader("Fa\u{200b}y Fox")
+  expect search_for("fay fox") == ["Fa\u{200b}y Fox"]
+  expect search_for("Bo Birch") == ["Bo  Birch"]
+  expect search_for("Cy   Cole") == ["Cy Cole"]
+  expect search_for("Anna") == []
+}
+
 test "the clerks look after four readers who missed the first issues" with scenarios {
   with_server(() => {
     readers = set_up()
@@ -119,5 +127,6 @@ test "the clerks look after four readers who missed the first issues" with scena
     readers.pay_past_other_orders()
     readers.look_up_changes(readers.slip_and_mend())
     try_unknown_filters()
+    find_hidden_names()
   })
 }

@@ -135,3 +135,9 @@ pub data Change is Json { old_name: Text, old_address: Text, name: Text, address
 pub fn changes_of(reader_id: Str) -> List<Change> {
   read_pages("/readers/{reader_id}/changes", 1).map(item => json.decode<Change>(item))
 }
+
+// The names that a search finds.
+pub fn search_for(typed: Str) -> List<Text> {
+  found = read_pages("/readers?name={typed.percent_encode()}", 100)
+  found.map(item => json.parse(item).at("name").text())
+}
