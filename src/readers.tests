@@ -1,7 +1,9 @@
 import json
 import time
 import server/scenarios { checkpoint, kill, start, stored_rows, wait }
-import ./office { add_reader, changes_of, clerk, details, invisible_texts, manager, with_server }
+import ./office {
+  add_reader, changes_of, clerk, details, invisible_texts, manager, search_for, with_server,
+}
 
 with scenarios
 
@@ -174,6 +176,48 @@ test "a search finds a name however its capitals and accents were typed" {
     found = clerk().get("/readers?name={typed.percent_encode()}")
     expect found.int_at("items.size") == 1
     expect found.text_at("items.0.id") == id and found.text_at("items.0.name") == name
+  })
+}
+
+table Space   | text: Str {
+  plain       | " "
+  no_break    | "\u{a0}"
+  thin        | "\u{2009}"
+  ideographic | "\u{3000}"
+}
+
+table Invisible    | text: Str {
+  zero_width_space | "\u{200b}"
+  non_joiner       | "\u{200c}"
+  word_joiner      | "\u{2060}"
+  byte_order_mark  | "\u{feff}"
+  soft_hyphen      | "\u{ad}"
+  hangul_filler    | "\u{3164}"
+  braille_cell     | "\u{2800}"
+}
+
+// A way to type a name that reads the same. `hidden` goes round the places between its characters.
+data Typing { gap: List<Space>, hidden: [Invisible?; 3] } where 1 <= gap.size <= 3
+
+fn Typing.of(self, name: Str) -> Text {
+  var typed = ""
+  for at, c in name.replace(" ", @gap.map(it => it.text).join("")).char_list() {
+    typed.add("{@hidden[at % 3]?.text else ""}{c}")
+  }
+
+  typed
+}
+
+// The last word is 한, in parts that have to be composed.
+test "spacing and invisible characters never change what's found" (entered: Typing, typed: Typing) {
+  name = entered.of(" Bo Zoe\u{308} \u{1112}\u{1161}\u{11ab} ")
+  run_together = entered.of("BoZoë한")
+  with_server(() => {
+    _ = (add_reader(name), add_reader(run_together))
+    for part in ["Bo Zoë 한", " o z ", "e 한"] { expect search_for(typed.of(part)) == [name] }
+    expect search_for(typed.of("oz")) == [run_together]
+    expect search_for(typed.of(" zoe ")) == [name, run_together]
+    expect search_for(typed.of("B o")) == []
   })
 }
 
