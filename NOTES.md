@@ -78,8 +78,8 @@
 - A payment whose reference matches an earlier one of that reader's gets 409 `duplicate_payment`,
   with the oldest such entry's id. Its clerk, age and size don't matter, and a correction doesn't
   free it. Different readers may share a reference, and a payment without one is never a duplicate.
-- A character is invisible in a reference if it would count as blank by itself. Punctuation counts,
-  so `CHQ-41` isn't `CHQ 41`.
+- A character is invisible in a reference or a search if it would count as blank by itself.
+  Punctuation counts, so `CHQ-41` isn't `CHQ 41`.
 - Only a purchase or a renewal takes a reference. It follows the rules for a name, with at most 100
   bytes, and is shown as it was sent. A null is the same as leaving it out.
 - A reader may order while suspended, or with nothing left. An order waits until it's sent or
@@ -108,6 +108,8 @@
 - A reader who already has a blank name or address stays on the lists until a clerk mends it.
 - Two readers may share a name and an address.
 - A search finds any part of a name. It ignores case, accents and any spaces around what was typed.
+  In both, it drops invisible characters other than spaces, and then counts a run of spaces as one.
+  Any Unicode white space is a space, but a zero-width space isn't. Names are shown as entered.
 - There may be 100,000 readers, counting those who have lapsed. One more gets 409.
 - One entry moves at most 10,000 issues. An issue's number is from 0 to 999,999,999.
 - A name or a title is one line of up to 200 bytes, and an address has up to 500. They can't have

@@ -32,17 +32,29 @@ fn leaves_a_mark(c: Char) -> Bool {
     and c != empty_braille_cell
 }
 
-// Names are searched by this. `fold` drops case and accents, but needs Korean and Japanese to be
-// composed, as `name_key` does.
-pub fn search_key(text: Str) -> Text { text_search.fold(unicode.name_key(text)) }
+// Names are searched by this. Invisible characters go first, since one could keep a letter from
+// composing, or split a run of spaces.
+pub fn search_key(text: Str) -> Text {
+  // A search may go through every name, and most have nothing to drop.
+  if text.bytes.all(b => b is ' '..='~') and not text.contains("  ") { return fold(text) }
 
-// References are matched by this. The blanks go first, since one could keep a letter from
-// composing.
+  var shown = ""
+  for c in text.chars {
+    if c.is_space() { shown.push(' ') } else if leaves_a_mark(c) { shown.push_char(c) }
+  }
+
+  fold(shown).words().list().join(" ")
+}
+
+// References are matched by this, which drops their spaces too.
 pub fn reference_key(text: Str) -> Text {
   var marks = ""
   for c in text.chars {
     if leaves_a_mark(c) { marks.push_char(c) }
   }
 
-  search_key(marks)
+  fold(marks)
 }
+
+// Drops case and accents. That needs Korean and Japanese to be composed, as `name_key` does.
+fn fold(text: Str) -> Text { text_search.fold(unicode.name_key(text)) }
