@@ -1,6 +1,6 @@
 // Payments that start from a past issue.
 import json
-import server/scenarios { kill, start, stored_rows }
+import server/scenarios { Reply, kill, start, stored_rows }
 import ./office {
   add_reader, balance, buy_from, clerk, entry_count, freeze_issue, freeze_supplement, is_refused,
   manager, order_copy, ordered, orders_in, payment, payment_from, read_pages, schedule, signed_in,
@@ -173,5 +173,40 @@ test "a wrong start comes before a duplicate payment, and a refusal leaves no tr
     correction = `{"issues":1,"note":"lost","start_issue":7}`
     expect manager().post("/readers/{ann}/corrections", correction).status() == 400
     expect stored_rows() == before
+  })
+}
+
+const no_room_for_payment: Str =
+  "The payment wasn't recorded, because its orders would leave more than 10,000 waiting."
+
+const no_room_for_order: Str = "10,000 orders are already waiting."
+
+// Freezes regular issues 1 to 100, and has this many orders waiting for them.
+fn fill_backlog(count: Int) {
+  for number in 1..=100 {
+    schedule(number, "regular")
+    expect freeze_issue(number).status() == 201
+  }
+
+  for done in 0..count by 100 {
+    paid = min(100, count - done)
+    expect buy_from(add_reader("Ann"), paid, 1).int_at("orders.size") == paid
+  }
+}
+
+fn is_told(reply: Reply, message: Str) -> Bool {
+  is_refused(reply, "too_many_orders") and reply.text_at("message") == message
+}
+
+test "a payment that needs two places, when one is left, is told that it wasn't recorded" {
+  set_time_limit(120s)
+  with_server(() => {
+    fill_backlog(9_998)
+    ed = add_reader("Ed")
+    expect order_copy(ed, 1, "late").status() == 201
+
+    expect is_told(buy_from(ed, 3, 1), no_room_for_payment) and entry_count(ed) == 0
+    expect ordered(buy_from(ed, 2, 1)) == [2]
+    expect is_told(order_copy(ed, 3, "late"), no_room_for_order)
   })
 }
