@@ -210,3 +210,35 @@ test "a payment that needs two places, when one is left, is told that it wasn't 
     expect is_told(order_copy(ed, 3, "late"), no_room_for_order)
   })
 }
+
+// `room` is how many more orders may wait, both before this and after it.
+fn pay_near_the_limit(route: Str, needed: Int, room: Int) {
+  ed = add_reader("Ed")
+  reply = clerk().post("/readers/{ed}/{route}", payment_from(needed, 1))
+  placed = orders_in("/readers/{ed}/orders")
+  if needed <= room {
+    expect reply.status() == 201 and placed.size == needed and balance(ed) == needed
+  } else {
+    expect is_told(reply, no_room_for_payment)
+    expect placed.is_empty() and entry_count(ed) == 0 and balance(ed) == 0
+  }
+
+  for id in placed { expect clerk().delete("/orders/{id}").status() == 204 }
+}
+
+test "near the limit, a payment is either recorded whole, or truly told that it wasn't" {
+  set_time_limit(120s)
+  with_server(() => {
+    fill_backlog(10_000)
+    oldest = clerk().get("/orders")
+    expect ordered(buy_from(oldest.text_at("items.0.reader"), 100, 1)).is_empty()
+
+    for room in 0..=3 {
+      for route in ["purchases", "renewals"] {
+        for needed in 1..=4 { pay_near_the_limit(route, needed, room) }
+      }
+
+      expect clerk().delete("/orders/{oldest.text_at("items.{room}.id")}").status() == 204
+    }
+  })
+}
