@@ -4,8 +4,6 @@
 - **Should a waiting copy count against two payments?** An order doesn't record which payment covered
   it. So a second payment of 2 from issue 1 orders nothing while the first one's copies of 1 and 2
   are waiting, but orders the next issues once they're sent. The balance rises in full either way.
-- **Should a payment be refused when its orders won't fit among the 10,000?** Today it is, as
-  rules 17 and 22 leave no way to record all of it. The clerk can enter it without `start_issue`.
 
 ## Rules that must always hold
 1. I'm on an issue's list if I have issues left and I'm not suspended when it's frozen, and

@@ -92,7 +92,7 @@ In another shell:
   that issue and the frozen ones after it, until they would use up the payment. The reply's `orders`
   shows them. An issue that the reader was sent doesn't count. One with a late copy already waiting
   counts, but gets no second order. If its orders would leave more than 10,000 waiting, the payment
-  gets 409 `too_many_orders`, and nothing is recorded.
+  is refused whole, with 409 `too_many_orders` and a message that says it wasn't recorded.
 
 ## What's proved, and what's tested
 

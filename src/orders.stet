@@ -69,11 +69,13 @@ fn refusal(state: State, order: Order) -> Refusal? {
   if order.kind is :replacement and not was_sent { return :never_sent }
 
   if state.is_on_order(order.issue, order.reader_id) { return :already_ordered }
-  if state.orders.count_by(it => it.status, Status.waiting.name) >= max_waiting {
-    return :too_many_orders
-  }
+  if not has_room_for(state, 1) { return :too_many_orders }
 
   none
+}
+
+fn has_room_for(state: State, new_orders: Size) -> Bool {
+  state.orders.count_by(it => it.status, Status.waiting.name) + new_orders <= max_waiting
 }
 
 data NewOrder is Json { issue: IssueNumber, kind: OrderKind, note: Note = "" }
@@ -120,9 +122,17 @@ pub fn place_from(
 
   if not state.is_frozen(start) { fail Refusal.not_frozen.error() }
 
+  issues = issues_to_order(state, reader_id, start, paid)
+  if not has_room_for(state, issues.size) {
+    fail error.conflict(
+      "The payment wasn't recorded, because its orders would leave more than 10,000 waiting.",
+      code: "too_many_orders",
+    )
+  }
+
   made = Stamp.of(tx)
   var placed = List<OrderView>()
-  for issue in issues_to_order(state, reader_id, start, paid) {
+  for issue in issues {
     invariant every key: (Int, Text) {
       (was, now) = (waiting_for(old state, key), waiting_for(state, key))
       now == was or (was == 0 and now <= 1)
