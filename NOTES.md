@@ -1,9 +1,13 @@
 # Notes
 
 ## Open questions about the spec
-- **Should a waiting copy count against two payments?** An order doesn't record which payment covered
-  it. So a second payment of 2 from issue 1 orders nothing while the first one's copies of 1 and 2
-  are waiting, but orders the next issues once they're sent. The balance rises in full either way.
+- **Should a waiting copy count against two payments?** An order doesn't record which payment
+  covered it. So a second payment of 2 from issue 1 orders nothing while the first one's copies of 1
+  and 2 are waiting, but orders the next issues once they're sent. The balance rises in full either
+  way.
+- **Should a waiting copy count if the payment runs out before it?** Today it doesn't. With regular
+  issues and a copy of 4 waiting, a payment of 2 from issue 1 orders both 1 and 2. Rule 24 could
+  also be read as keeping one of the two for issue 4.
 
 ## Rules that must always hold
 1. I'm on an issue's list if I have issues left and I'm not suspended when it's frozen, and
@@ -58,8 +62,9 @@
 - The owner has decided that a suspension runs from when it's recorded until a clerk ends it. So a
   reader who suspends after an early freeze is still sent that issue, and charged.
 - The owner has decided that a reader's details are never erased.
-- Any difference in a saved name or address is a change, even one of case or spacing. Adding a reader
-  isn't one, and a change isn't an entry. Readers from before changes were kept start with none.
+- Any difference in a saved name or address is a change, even one of case or spacing. Adding a
+  reader isn't one, and a change isn't an entry. Readers from before changes were kept start with
+  none.
 - The owner has decided that a correction doesn't stop a replacement, and a replacement doesn't stop
   a correction. That's for the staff to judge.
 - A renewal adds issues just as a purchase does, and needs no earlier purchase. Neither ends a

@@ -21,7 +21,8 @@ bytes. To revoke one, remove it and restart. The server listens on `HOST` (127.0
 Otherwise a wrong folder starts an empty magazine, with only a warning in the log.
 
 **Take a backup before you first run this on data from before supplements.** That start upgrades the
-stored lists, and takes about twice as long as usual. An older build then won't open the data.
+stored lists, and takes about twice as long as usual. An older build then won't open the data. Nor
+will a build from before changes of name and address were kept, once one has been recorded.
 
 In another shell:
 
@@ -39,6 +40,35 @@ In another shell:
     manager /supplements/1/list
     manager /readers/$ann/corrections --json '{"issues":2,"note":"The cheque was for eight"}'
     manager /reconciliation
+
+## What the staff should watch for
+
+- **A correction cancels no orders, and frees no reference.** If it reverses a payment, a clerk has
+  to cancel that payment's waiting orders, and its reference still can't be used again for that
+  reader.
+- **Waiting orders never lapse, and reserve nothing.** So freeze a supplement before the next issue.
+  Otherwise that issue may use the balance that was meant for a late copy, which then waits until
+  the reader renews, however long that takes, and is charged to the renewal.
+
+## Backups
+
+**Stop the server before you take or restore a backup.** Send it SIGTERM, and wait for it to exit.
+These commands are for the folder `data`, so use your own `DATA` if you've set one.
+
+To take a backup, copy the whole folder under a new name, and then start the server again:
+
+    cp -a data/. backup-2027-07-01 && sync
+
+Keep a copy on another machine, and keep it private, since it has the readers' addresses. The tokens
+aren't in it.
+
+To restore one, move the current folder aside, so that their files don't mix, and copy the backup
+into its place:
+
+    mv data data-before-restore && cp -a backup-2027-07-01 data && sync
+
+Start the server with `DATA_THERE=1`, and check the totals in `GET /reconciliation`. Whatever was
+recorded after the backup is gone, including freezes, and has to be entered again.
 
 ## Routes
 
@@ -155,8 +185,8 @@ only tested.
 - A supplement never sends a reader's late copy while their late copy of an earlier issue is left
   waiting.
 - For a payment with a `start_issue`, the missed issues are the frozen ones from there on that the
-  reader wasn't sent. One is chosen just when it has no order waiting, and the missed ones before it,
-  on order or not, cost less than the payment.
+  reader wasn't sent. One is chosen just when it has no order waiting, and the missed ones before
+  it, on order or not, cost less than the payment.
 - Making a payment's orders changes no balance, entry or list. That they're late copies of just
   those issues, for that reader, and that other orders are left alone, is only tested.
 - The issue that a freeze waits for is the earliest open one.
@@ -177,7 +207,7 @@ any code that edits an account directly, that no balance is negative.
 - Signing in, and which name and role a token gets. A stranger can't tell who subscribes, and no
   token or address is logged.
 - What the other routes show, including their paging and the search.
-- Which 409 a refused order, payment or supplement gets.
+- Which 409 a refused order, payment or supplement gets, and its message.
 - That a payment and its orders are saved together, or not at all.
 - What happens when requests race, the disk fails or the power is cut.
 - Upgrading data from before supplements.

@@ -1,5 +1,8 @@
 # Reviews
 
+The owner has since answered both reviews below. Questions 8 and 12 led to fixes, as did the small
+things about reads' parameters, the search, `too_many_orders` and backups. The rest stands as built.
+
 ## 2027-01-06, at ba02fa7
 
 **No bug found.** All of this was tried on the built server:
