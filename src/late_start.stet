@@ -116,8 +116,6 @@ proof fn earlier_ones_are_in_front(state: State, issues: [Numbered], sorted: [Nu
   claim cost_before(state, issues, sorted[at].0) == cost_of(sorted[..at])
 
   number = sorted[at].0
-  permutation_sum(issues, sorted, it => price_if_earlier(state, it, number))
   sum_join(sorted[..at], sorted[at..], it => price_if_earlier(state, it, number))
-  sum_same(sorted[..at], it => price_if_earlier(state, it, number), it => price(it))
   sum_same(sorted[at..], it => price_if_earlier(state, it, number), _ => 0)
 }
