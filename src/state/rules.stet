@@ -6,126 +6,13 @@ pub State is saved_state.Stored {
   // has the prover show that no route can break its rule.
   fn rules(before: State, after: State, edit tx: Tx) {
     // A new table won't compile until it's listed here.
-    State { readers, entries, issues, labels, orders: _, supplements, changes: _ } = after
+    State { readers: _, entries: _, issues: _, labels: _, orders: _, supplements: _, changes: _ } =
+      after
 
-    entries_are_fixed = entries.all_old_rows(before.entries, _ => false)
-    kept_entries_fixed = tx.keeps_rule("an entry never changes", entries_are_fixed)
-    proved require kept_entries_fixed
-
-    readers_stay = readers.all_changes(before.readers, (_, _, now) => now is not none)
-    kept_readers = tx.keeps_rule("a reader is never deleted", readers_stay)
-    proved require kept_readers
-
-    // The totals below would miss an entry for nobody if another one canceled it out.
-    has_reader = entries.all_new_values(before.entries, it => it.reader_id, id => readers.has(id))
-    kept_has_reader = tx.keeps_rule("an entry is about a reader", has_reader)
-    proved require kept_has_reader
-
-    bought_adds_up = entries.totals_match(
-      before.entries,
-      key: entry => entry.reader_id,
-      amount: entry => entry.event.bought(),
-      totals: readers,
-      totals_before: before.readers,
-      total: reader => reader.account.bought,
-    )
-    kept_bought = tx.keeps_rule("issues bought add up", bought_adds_up)
-    proved require kept_bought
-
-    are_paid_once = entries.all_changes(before.entries, (_, _, now) => {
-      not (now?.payment_key() is some(key) and entries.count_by(it => it.payment, key) > 1)
-    })
-
-    kept_paid_once = tx.keeps_rule("a payment is entered once", are_paid_once)
-    proved require kept_paid_once
-
-    corrected_adds_up = entries.totals_match(
-      before.entries,
-      key: entry => entry.reader_id,
-      amount: entry => entry.event.corrected(),
-      totals: readers,
-      totals_before: before.readers,
-      total: reader => reader.account.corrected,
-    )
-    kept_corrected = tx.keeps_rule("corrections add up", corrected_adds_up)
-    proved require kept_corrected
-
-    dispatched_adds_up = labels.totals_match(
-      before.labels,
-      key: label => label.reader_id,
-      amount: label => label.charged,
-      totals: readers,
-      totals_before: before.readers,
-      total: reader => reader.account.dispatched,
-    )
-    kept_dispatched = tx.keeps_rule("issues dispatched add up", dispatched_adds_up)
-    proved require kept_dispatched
-
-    // Labels are only ever added, and only by the change that freezes their issue or supplement.
-    lists_are_fixed = issues.all_old_rows(before.issues, issue => issue.frozen is none)
-      and supplements.all_old_rows(before.supplements, _ => false)
-      and labels.all_changes(before.labels, ((number, supplement, _), was, _) => {
-        was is none
-          and if supplement == main_list {
-            not before.is_frozen(number) and after.is_frozen(number)
-          } else {
-            not before.supplements.has(supplement) and supplements.has(supplement)
-          }
-      })
-
-    kept_lists_fixed = tx.keeps_rule("a frozen list never changes", lists_are_fixed)
-    proved require kept_lists_fixed
-
-    labels_are_right = labels.all_changes(
-      before.labels,
-      ((number, supplement, reader_id), _, now) => {
-        if supplement != main_list { return true }
-        now is some(label)
-          and issues.get(number) is some(issue)
-          and before.readers.get(reader_id) is some(reader)
-          and is_owed(reader)
-          and label == expected_label(reader_id, reader, issue.kind)
-      },
-    )
-
-    kept_labels_right = tx.keeps_rule("a label is for a reader who is owed it", labels_are_right)
-    proved require kept_labels_right
-
-    nobody_is_missed = issues.all_changes(before.issues, (number, _, _) => {
-      not after.is_frozen(number) or lists_everyone_owed(before, after, number)
-    })
-
-    kept_nobody_missed = tx.keeps_rule("a list has everyone who is owed it", nobody_is_missed)
-    proved require kept_nobody_missed
-
-    // This only binds a freeze. Afterwards, an open issue may be given an earlier date.
-    are_in_order = issues.all_changes(before.issues, (number, _, now) => {
-      not (now is some(issue)
-        and issue.frozen is not none
-        and jumps_the_queue(after, number, issue))
-    })
-
-    kept_in_order = tx.keeps_rule("issues are frozen in order", are_in_order)
-    proved require kept_in_order
-
-    // Since the total is 0 or 1, a reader's suspensions and resumptions have to take turns.
-    suspensions_add_up = entries.totals_match(
-      before.entries,
-      key: entry => entry.reader_id,
-      amount: entry => entry.event.suspensions(),
-      totals: readers,
-      totals_before: before.readers,
-      total: reader => if reader.account.is_suspended { 1 } else { 0 },
-    )
-    kept_suspensions = tx.keeps_rule("suspensions and resumptions add up", suspensions_add_up)
-    proved require kept_suspensions
-
-    tx.guard_rule(
-      "a freeze has room for every reader",
-      readers.size() <= max_readers,
-      message: "The service holds at most 100,000 readers.",
-    )
-
+    guard_readers(before, after, edit tx)
+    guard_entries(before, after, edit tx)
+    guard_totals(before, after, edit tx)
+    guard_lists(before, after, edit tx)
     guard_orders(before, after, edit tx)
     guard_supplements(before, after, edit tx)
     guard_roles(before, after, edit tx)
@@ -139,6 +26,139 @@ pub State is saved_state.Stored {
       proved require if nobody_pays_twice(before) { nobody_pays_twice(after) }
     }
   }
+}
+
+inline fn guard_readers(before: State, after: State, edit tx: Tx) {
+  readers = after.readers
+
+  readers_stay = readers.all_changes(before.readers, (_, _, now) => now is not none)
+  kept_readers = tx.keeps_rule("a reader is never deleted", readers_stay)
+  proved require kept_readers
+
+  tx.guard_rule(
+    "a freeze has room for every reader",
+    readers.size() <= max_readers,
+    message: "The service holds at most 100,000 readers.",
+  )
+}
+
+inline fn guard_entries(before: State, after: State, edit tx: Tx) {
+  State { readers, entries, .. } = after
+
+  entries_are_fixed = entries.all_old_rows(before.entries, _ => false)
+  kept_entries_fixed = tx.keeps_rule("an entry never changes", entries_are_fixed)
+  proved require kept_entries_fixed
+
+  // `guard_totals` would miss an entry for nobody if another one canceled it out.
+  has_reader = entries.all_new_values(before.entries, it => it.reader_id, id => readers.has(id))
+  kept_has_reader = tx.keeps_rule("an entry is about a reader", has_reader)
+  proved require kept_has_reader
+
+  are_paid_once = entries.all_changes(before.entries, (_, _, now) => {
+    not (now?.payment_key() is some(key) and entries.count_by(it => it.payment, key) > 1)
+  })
+
+  kept_paid_once = tx.keeps_rule("a payment is entered once", are_paid_once)
+  proved require kept_paid_once
+}
+
+// Each figure in a reader's account is the total of the records behind it.
+inline fn guard_totals(before: State, after: State, edit tx: Tx) {
+  State { readers, entries, labels, .. } = after
+
+  bought_adds_up = entries.totals_match(
+    before.entries,
+    key: entry => entry.reader_id,
+    amount: entry => entry.event.bought(),
+    totals: readers,
+    totals_before: before.readers,
+    total: reader => reader.account.bought,
+  )
+  kept_bought = tx.keeps_rule("issues bought add up", bought_adds_up)
+  proved require kept_bought
+
+  corrected_adds_up = entries.totals_match(
+    before.entries,
+    key: entry => entry.reader_id,
+    amount: entry => entry.event.corrected(),
+    totals: readers,
+    totals_before: before.readers,
+    total: reader => reader.account.corrected,
+  )
+  kept_corrected = tx.keeps_rule("corrections add up", corrected_adds_up)
+  proved require kept_corrected
+
+  dispatched_adds_up = labels.totals_match(
+    before.labels,
+    key: label => label.reader_id,
+    amount: label => label.charged,
+    totals: readers,
+    totals_before: before.readers,
+    total: reader => reader.account.dispatched,
+  )
+  kept_dispatched = tx.keeps_rule("issues dispatched add up", dispatched_adds_up)
+  proved require kept_dispatched
+
+  // Since the total is 0 or 1, a reader's suspensions and resumptions have to take turns.
+  suspensions_add_up = entries.totals_match(
+    before.entries,
+    key: entry => entry.reader_id,
+    amount: entry => entry.event.suspensions(),
+    totals: readers,
+    totals_before: before.readers,
+    total: reader => if reader.account.is_suspended { 1 } else { 0 },
+  )
+  kept_suspensions = tx.keeps_rule("suspensions and resumptions add up", suspensions_add_up)
+  proved require kept_suspensions
+}
+
+inline fn guard_lists(before: State, after: State, edit tx: Tx) {
+  State { issues, labels, supplements, .. } = after
+
+  // Labels are only ever added, and only by the change that freezes their issue or supplement.
+  lists_are_fixed = issues.all_old_rows(before.issues, issue => issue.frozen is none)
+    and supplements.all_old_rows(before.supplements, _ => false)
+    and labels.all_changes(before.labels, ((number, supplement, _), was, _) => {
+      was is none
+        and if supplement == main_list {
+          not before.is_frozen(number) and after.is_frozen(number)
+        } else {
+          not before.supplements.has(supplement) and supplements.has(supplement)
+        }
+    })
+
+  kept_lists_fixed = tx.keeps_rule("a frozen list never changes", lists_are_fixed)
+  proved require kept_lists_fixed
+
+  labels_are_right = labels.all_changes(
+    before.labels,
+    ((number, supplement, reader_id), _, now) => {
+      if supplement != main_list { return true }
+      now is some(label)
+        and issues.get(number) is some(issue)
+        and before.readers.get(reader_id) is some(reader)
+        and is_owed(reader)
+        and label == expected_label(reader_id, reader, issue.kind)
+    },
+  )
+
+  kept_labels_right = tx.keeps_rule("a label is for a reader who is owed it", labels_are_right)
+  proved require kept_labels_right
+
+  nobody_is_missed = issues.all_changes(before.issues, (number, _, _) => {
+    not after.is_frozen(number) or lists_everyone_owed(before, after, number)
+  })
+
+  kept_nobody_missed = tx.keeps_rule("a list has everyone who is owed it", nobody_is_missed)
+  proved require kept_nobody_missed
+
+  // This only binds a freeze. Afterwards, an open issue may be given an earlier date.
+  are_in_order = issues.all_changes(before.issues, (number, _, now) => {
+    not (now is some(issue) and issue.frozen is not none and jumps_the_queue(after, number, issue))
+  })
+
+  kept_in_order = tx.keeps_rule("issues are frozen in order", are_in_order)
+  proved require kept_in_order
 }
 
 // The rules state who gets an issue, and at what charge, apart from `Account.dispatch`, so that one
