@@ -8,7 +8,7 @@ import ./access { Clerk, clerk_role, require_role }
 import ./account { OrderKind, Quantity }
 import ./late_start { issues_to_order }
 import ./paging { PageSize, PageView }
-import ./state { database, IssueNumber, max_waiting, Note, Order, Stamp, State, Status }
+import ./state { database, IssueNumber, Note, Order, Stamp, State, Status }
 import ./unasked { Asking, refuse_body, refuse_query }
 
 pub fn add_routes(edit router: http.Router<Text>) {
@@ -73,6 +73,8 @@ fn refusal(state: State, order: Order) -> Refusal? {
 
   none
 }
+
+const max_waiting = 10_000
 
 fn has_room_for(state: State, new_orders: Size) -> Bool {
   state.orders.count_by(it => it.status, Status.waiting.name) + new_orders <= max_waiting

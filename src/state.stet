@@ -152,8 +152,6 @@ pub OrderIndexes is store.Indexes<Text, Order> {
   }
 }
 
-pub const max_waiting = 10_000
-
 pub type State {
   pub readers: store.Table<Text, Reader> = store.Table(),                               // by id
   pub entries: store.Table<Text, Entry, store.InMemory, EntryIndexes> = store.Table(),  // by id

@@ -217,6 +217,8 @@ inline fn guard_orders(before: State, after: State, edit tx: Tx) {
   kept_wait_once = tx.keeps_rule("one order waits for each copy", wait_once)
   proved require kept_wait_once
 
+  // This is the owner's figure, and not the routes' `max_waiting`, so that the proof would notice a
+  // slip in that constant.
   have_room = orders.all_changes(before.orders, (_, was, _) => {
     was is not none or orders.count_by(it => it.status, Status.waiting.name) <= 10_000
   })
@@ -326,10 +328,8 @@ fn has_none_left(reader: Reader) -> Bool {
 // Each route has already refused the wrong role. One that forgets to can't prove these rules.
 inline fn guard_roles(before: State, after: State, edit tx: Tx) {
   role = tx.role
-  same_details = after.readers.all_changes(before.readers, (_, was, now) => {
-    was?.name == now?.name and was?.address == now?.address
-  })
-
+  same_details =
+    after.readers.all_changes(before.readers, (_, was, now) => not details_differ(was, now))
   details_by_clerk = role == clerk_role or same_details
   kept_details = tx.keeps_rule("only a clerk keeps a reader's details", details_by_clerk)
   proved require kept_details
@@ -410,7 +410,7 @@ inline fn guard_changes(before: State, after: State, edit tx: Tx) {
   proved require kept_fixed
 
   are_recorded = after.readers.all_changes(before.readers, (id, was, now) => {
-    if was is none or (was?.name == now?.name and was?.address == now?.address) { return true }
+    if was is none or not details_differ(was, now) { return true }
     turn = before.changes.count_under(id)
     after.changes.has((id, turn)) and not before.changes.has((id, turn))
   })
@@ -431,9 +431,15 @@ inline fn guard_changes(before: State, after: State, edit tx: Tx) {
 fn is_true_change(before: State, after: State, reader_id: Str, change: Change) -> Bool {
   was = before.readers.get(reader_id) else return false
   now = after.readers.get(reader_id) else return false
-  (was.name != now.name or was.address != now.address)
+  details_differ(was, now)
     and change.old_name == was.name
     and change.old_address == was.address
     and change.name == now.name
     and change.address == now.address
+}
+
+// None stands for a reader who isn't there, so a new reader's details differ too. Only the rules
+// ask this. The route that amends a reader makes its own comparison, so one slip can't change both.
+fn details_differ(was: Reader?, now: Reader?) -> Bool {
+  was?.name != now?.name or was?.address != now?.address
 }
