@@ -130,7 +130,7 @@ The proofs trust the store's library, and are about calls that return. A change 
 nothing. They show that each change keeps the rules, and take the data that's already stored to be
 right. That a valid request is accepted, and that what's saved is what was sent, is only tested.
 
-**Proved for every route,** and also checked as each change is saved (src/state.stet):
+**Proved for every route,** and also checked as each change is saved (src/state/):
 - An issue's list has exactly the readers who had issues left and weren't suspended at its freeze,
   with their name and address at that time.
 - Each is charged one for a regular issue, and two for a double, or one if that's all they had.

@@ -8,5 +8,5 @@ limits src/main.stet
   may edit ($DATA or data) including $MORE_DATA
   // A read's caller is an `Asking`, since a plain `SignedIn` would let any parameter through.
   only src/access, src/unasked may use http.SignedIn.admit
-  // No change is let off the proofs of the rules in src/state.stet.
+  // No change is let off the proofs of the rules in src/state/.
   nobody may use saved_state.Tx.skip_proof

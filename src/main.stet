@@ -1,5 +1,5 @@
 // A service that tracks magazine subscriptions by issues owed. NOTES.md lists what must always
-// hold, state.stet enforces it on every change, and access.stet says who may do what.
+// hold, state/rules.stet enforces it on every change, and access.stet says who may do what.
 import cores
 import settings
 import system

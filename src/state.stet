@@ -1,6 +1,6 @@
 // The stored rows and their tables. The parts in state/ have the lookups, and the rules that every
 // change has to follow.
-part state/lookups, state/rules
+part state/lookups, state/rules, state/reader_rules, state/list_rules, state/order_rules
 
 import error
 import time
