@@ -2,7 +2,7 @@ import server/scenarios { anonymous, checkpoint, count_writes_containing, run_co
 import server/two_worlds
 import ./main
 import ./office {
-  clerk, details, freeze_issue, manager, order_copy, schedule, signed_in, staff_settings,
+  clerk, details, freeze_issue, manager, place_order, schedule, signed_in, staff_settings,
   subscriber, with_server,
 }
 
@@ -49,7 +49,7 @@ test "a stranger can't tell that someone subscribes" {
     bo = subscriber("Bo", 1)
     schedule(1, "regular")
     _ = freeze_issue(1)
-    order_id = order_copy(bo, 1, "replacement").text_at("id")
+    order_id = place_order(bo, 1, "replacement")
     for outsider in outsiders { expect outsider.delete("/orders/{order_id}").status() == 401 }
   })
 }

@@ -3,37 +3,18 @@ import json
 import tasks
 import server/scenarios { kill, start }
 import ./office {
-  add_reader, balance, clerk, freeze_issue, freeze_supplement, is_refused, manager, order_copy,
-  orders_in, payment, read_pages, renew, schedule, signed_in, subscriber, with_server,
+  add_reader, balance, buy, clerk, expect_supplement, freeze_issue, freeze_supplement, is_refused,
+  labels_in, manager, order_copy, orders_in, payment, place_order, renew, schedule, signed_in,
+  subscriber, with_server,
 }
 
 data Readers { ann: Text, bo: Text, cy: Text, di: Text }
 
-// A list's lines, each as "issue name kind supplement charged".
-fn lines(path: Str) -> List<Text> {
-  read_pages(path, 2).map(item => {
-    line = json.parse(item)
-    from = "{line.at("kind").text()} {line.at("supplement").opt_int() else 0}"
-    "{line.at("issue").int()} {line.at("name").text()} {from} {line.at("charged").int()}"
-  })
-}
-
-fn buy(id: Str, issues: Int) {
-  expect clerk().post("/readers/{id}/purchases", "\{\"issues\":{issues}}").status() == 201
-}
-
-fn waiting_order(id: Str, issue: Int, kind: Str) -> Text {
-  reply = order_copy(id, issue, kind)
-  expect reply.status() == 201 and reply.text_at("status") == "waiting"
-  reply.text_at("id")
-}
-
 fn waiting() -> List<Text> { orders_in("/orders?status=waiting") }
 
-fn expect_supplement(number: Int, expected: [Text]) {
-  reply = freeze_supplement(number)
-  expect reply.status() == 201 and reply.int_at("copies") == expected.size
-  expect lines("/supplements/{number}/list") == expected
+fn send_supplement(number: Int, labels: [Text]) {
+  expect_supplement(number, copies: labels.size)
+  expect labels_in("/supplements/{number}/list") == labels
 }
 
 fn Readers.refuse_wrong_orders(self) {
@@ -48,9 +29,9 @@ fn Readers.refuse_wrong_orders(self) {
 // Returns the id of Cy's order.
 fn Readers.take_orders(self) -> Text {
   buy(@bo, 2)
-  for issue in [5, 7] { _ = waiting_order(@bo, issue, "late") }
-  for_cy = waiting_order(@cy, 7, "late")
-  _ = waiting_order(@ann, 5, "replacement")
+  for issue in [5, 7] { _ = place_order(@bo, issue, "late") }
+  for_cy = place_order(@cy, 7, "late")
+  _ = place_order(@ann, 5, "replacement")
   expect balance(@bo) == 2
 
   again = signed_in("carl").post("/readers/{@bo}/orders", `{"issue":7,"kind":"late"}`)
@@ -69,11 +50,12 @@ fn Readers.freeze_the_first(self, for_cy: Text) -> Text {
   replies = simulate(only: [], () => tasks.map_index(16, _ => freeze_supplement(1)))
   expect [201, 200].map(status => replies.count(reply => reply.status() == status)) == [1, 15]
   expect replies.all(reply => reply.int_at("copies") == 3)
-  expect lines("/supplements/1/list") == ["5 Ann replacement 1 0", "5 Bo late 1 1", "7 Bo late 1 1"]
+  expect labels_in("/supplements/1/list")
+    == ["5 Ann replacement 1 0", "5 Bo late 1 1", "7 Bo late 1 1"]
   expect clerk().get("/supplements/1/list").text_at("items.0.address") == "9 New Rd"
   expect balance(@bo) == 0 and waiting() == [for_cy]
 
-  expect lines("/issues/5/list") == ["5 Ann main 0 2"]
+  expect labels_in("/issues/5/list") == ["5 Ann main 0 2"]
   expect clerk().get("/issues/5/list").text_at("items.0.address") == "1 Elm St"
   again = freeze_issue(5)
   expect again.status() == 200 and again.int_at("copies") == 1
@@ -91,23 +73,23 @@ fn Readers.wait_for_cy(self, for_cy: Text, first_summary: Str) {
   expect again.status() == 200 and again.body == first_summary and waiting() == [for_cy]
   issue = freeze_issue(9)
   expect issue.status() == 201 and issue.int_at("copies") == 1 and balance(@cy) == 3
-  expect_supplement(2, ["7 Cy late 2 1"])
+  send_supplement(2, ["7 Cy late 2 1"])
   expect balance(@cy) == 2
 }
 
 fn Readers.cancel_and_order_again(self, for_cy: Text) {
   expect is_refused(order_copy(@bo, 7, "late"), "already_sent")
-  for_bo = waiting_order(@bo, 7, "replacement")
+  for_bo = place_order(@bo, 7, "replacement")
   expect clerk().delete("/orders/{for_bo}").status() == 204
   expect orders_in("/orders?status=cancelled") == [for_bo]
   for id in [for_bo, for_cy] {
     expect is_refused(clerk().delete("/orders/{id}"), "not_waiting")
   }
 
-  _ = waiting_order(@bo, 7, "replacement")
-  _ = waiting_order(@ann, 5, "replacement")
-  _ = waiting_order(@cy, 5, "late")
-  expect_supplement(3, ["5 Ann replacement 3 0", "5 Cy late 3 2", "7 Bo replacement 3 0"])
+  _ = place_order(@bo, 7, "replacement")
+  _ = place_order(@ann, 5, "replacement")
+  _ = place_order(@cy, 5, "late")
+  send_supplement(3, ["5 Ann replacement 3 0", "5 Cy late 3 2", "7 Bo replacement 3 0"])
   expect balance(@cy) == 0
 }
 
@@ -127,19 +109,19 @@ fn Readers.reconcile_after_restart(self) {
   expect report.json_at("totals") == `{"bought":9,"dispatched":9,"corrections":0,"balance":0}`
   expect report.json_at("issues") == sizes([(5, 1, 2), (7, 1, 1), (9, 1, 1)])
   expect report.json_at("supplements") == sizes([(1, 3, 2), (2, 1, 1), (3, 3, 2)])
-  expect lines("/readers/{@ann}/dispatches")
+  expect labels_in("/readers/{@ann}/dispatches")
     == ["5 Ann main 0 2", "5 Ann replacement 1 0", "5 Ann replacement 3 0", "7 Ann main 0 1"]
   expect orders_in("/orders").size == 8 and orders_in("/orders?status=sent").size == 7
 }
 
 fn Readers.send_earliest_first(self) {
   buy(@di, 1)
-  later = waiting_order(@di, 5, "late")
-  _ = waiting_order(@di, 7, "late")
-  expect_supplement(4, ["7 Di late 4 1"])
+  later = place_order(@di, 5, "late")
+  _ = place_order(@di, 7, "late")
+  send_supplement(4, ["7 Di late 4 1"])
   expect waiting() == [later]
   renew(@di, 3)
-  expect_supplement(5, ["5 Di late 5 2"])
+  send_supplement(5, ["5 Di late 5 2"])
   expect balance(@di) == 1
 }
 

@@ -2,8 +2,8 @@
 import server/scenarios { anonymous, kill, start }
 import ./office {
   add_reader, balance, buy_from, Change, changes_of, clerk, details, entry_count, freeze_issue,
-  freeze_supplement, is_refused, manager, order_copy, ordered, orders_in, payment_from, renew,
-  schedule, search_for, signed_in, with_server,
+  freeze_supplement, is_refused, issues_ordered_by, manager, order_copy, orders_in, payment_from,
+  place_order, renew, schedule, search_for, signed_in, with_server,
 }
 
 data Readers { ann: Text, bo: Text, cy: Text, di: Text }
@@ -27,7 +27,7 @@ fn Readers.pay_for_what_is_on_order(self) {
   for issue in [1, 2] { expect order_copy(@ann, issue, "late").status() == 201 }
   waiting = clerk().get("/orders").body
   bought = buy_from(@ann, 2, 1)
-  expect ordered(bought) == [] and bought.int_at("balance") == 2
+  expect issues_ordered_by(bought) == [] and bought.int_at("balance") == 2
   expect clerk().get("/orders").body == waiting
   expect freeze_supplement(1).int_at("copies") == 2 and balance(@ann) == 0
 
@@ -37,19 +37,21 @@ fn Readers.pay_for_what_is_on_order(self) {
 
 fn Readers.pay_for_more_than_is_on_order(self) {
   expect order_copy(@bo, 3, "late").status() == 201
-  expect ordered(buy_from(@bo, 4, 1)) == [1, 2] and orders_in("/readers/{@bo}/orders").size == 3
+  expect issues_ordered_by(buy_from(@bo, 4, 1)) == [1, 2]
+    and orders_in("/readers/{@bo}/orders").size == 3
 
   expect order_copy(@cy, 2, "late").status() == 201
-  expect clerk().delete("/orders/{order_copy(@cy, 3, "late").text_at("id")}").status() == 204
-  expect ordered(buy_from(@cy, 4, 1)) == [1, 3] and orders_in("/readers/{@cy}/orders").size == 4
+  expect clerk().delete("/orders/{place_order(@cy, 3, "late")}").status() == 204
+  expect issues_ordered_by(buy_from(@cy, 4, 1)) == [1, 3]
+    and orders_in("/readers/{@cy}/orders").size == 4
 }
 
 fn Readers.pay_past_other_orders(self) {
   expect order_copy(@di, 1, "late").status() == 201
-  expect ordered(buy_from(@di, 1, 2)) == [2]
+  expect issues_ordered_by(buy_from(@di, 1, 2)) == [2]
 
   expect order_copy(@ann, 1, "replacement").status() == 201
-  expect ordered(clerk().post("/readers/{@ann}/renewals", payment_from(3, 1))) == [3, 4]
+  expect issues_ordered_by(clerk().post("/readers/{@ann}/renewals", payment_from(3, 1))) == [3, 4]
 }
 
 // Returns her changes, as they should be on record.

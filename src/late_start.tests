@@ -3,8 +3,8 @@ import json
 import server/scenarios { Reply, kill, start, stored_rows }
 import ./office {
   add_reader, balance, buy_from, clerk, entry_count, freeze_issue, freeze_supplement, is_refused,
-  manager, order_copy, ordered, orders_in, payment, payment_from, read_pages, schedule, signed_in,
-  subscriber, with_server,
+  issues_ordered_by, labels_in, manager, order_copy, orders_in, payment, payment_from, schedule,
+  signed_in, subscriber, with_server,
 }
 
 with scenarios
@@ -25,7 +25,7 @@ data Readers { ann: Text, bo: Text, cy: Text, di: Text, ed: Text }
 fn Readers.start_ann(self) -> Text {
   retrying = signed_in("carl").with_header("idempotency-key", "sale-1")
   bought = retrying.post("/readers/{@ann}/purchases", payment_from(6, 7))
-  expect ordered(bought) == [7, 5, 9] and bought.int_at("balance") == 6
+  expect issues_ordered_by(bought) == [7, 5, 9] and bought.int_at("balance") == 6
   for at in 0..3 {
     fields = ["reader", "kind", "status", "made_by", "note"]
     expect fields.map(field => bought.text_at("orders.{at}.{field}"))
@@ -40,10 +40,10 @@ fn Readers.start_ann(self) -> Text {
 
 // Returns the id of Di's order.
 fn Readers.start_the_others(self) -> Text {
-  expect ordered(buy_from(@bo, 2, 7)) == [7, 5]
-  expect ordered(clerk().post("/readers/{@cy}/renewals", payment_from(2, 5))) == [5]
+  expect issues_ordered_by(buy_from(@bo, 2, 7)) == [7, 5]
+  expect issues_ordered_by(clerk().post("/readers/{@cy}/renewals", payment_from(2, 5))) == [5]
   for_di = buy_from(@di, 1, 9)
-  expect ordered(for_di) == [9]
+  expect issues_ordered_by(for_di) == [9]
   for_di.text_at("orders.0.id")
 }
 
@@ -68,14 +68,6 @@ fn Readers.credit_ed_once(self) {
   expect balance(@ed) == 3 and orders_in("/readers/{@ed}/orders").is_empty()
 }
 
-// A list's lines, each as "issue name charged".
-fn lines(path: Str) -> List<Text> {
-  read_pages(path, 2).map(item => {
-    line = json.parse(item)
-    "{line.at("issue").int()} {line.at("name").text()} {line.at("charged").int()}"
-  })
-}
-
 test "four readers start from past issues, and a fifth doesn't" {
   with_server(() => {
     publish()
@@ -96,10 +88,12 @@ test "four readers start from past issues, and a fifth doesn't" {
 
     expect clerk().delete("/orders/{for_ann}").status() == 204 and balance(readers.ann) == 6
     expect freeze_supplement(1).int_at("copies") == 5
-    expect lines("/supplements/1/list") == ["5 Ann 2", "5 Bo 1", "5 Cy 2", "7 Ann 1", "7 Bo 1"]
+    expect labels_in("/supplements/1/list")
+      == ["5 Ann late 1 2", "5 Bo late 1 1", "5 Cy late 1 2", "7 Ann late 1 1", "7 Bo late 1 1"]
     expect orders_in("/orders?status=waiting") == [for_di]
 
-    expect freeze_issue(11).status() == 201 and lines("/issues/11/list") == ["11 Ann 1", "11 Ed 1"]
+    expect freeze_issue(11).status() == 201
+    expect labels_in("/issues/11/list") == ["11 Ann main 0 1", "11 Ed main 0 1"]
     kill()
     start([])
     report = clerk().get("/reconciliation")
@@ -112,7 +106,7 @@ test "an earlier balance buys no late copies" {
   with_server(() => {
     publish()
     bought = buy_from(subscriber("Ann", 10), 1, 7)
-    expect ordered(bought) == [7] and bought.int_at("balance") == 11
+    expect issues_ordered_by(bought) == [7] and bought.int_at("balance") == 11
   })
 }
 
@@ -125,8 +119,8 @@ test "issues go by date and then number, whenever they were frozen, and open one
     }
 
     schedule(8, "regular", "2027-02-15")
-    expect ordered(buy_from(add_reader("Ann"), 10_000, 7)) == [7, 4, 5, 6, 9]
-    expect ordered(buy_from(add_reader("Bo"), 4, 5)) == [5, 6, 9]
+    expect issues_ordered_by(buy_from(add_reader("Ann"), 10_000, 7)) == [7, 4, 5, 6, 9]
+    expect issues_ordered_by(buy_from(add_reader("Bo"), 4, 5)) == [5, 6, 9]
   })
 }
 
@@ -135,13 +129,13 @@ test "an issue that the reader was sent doesn't count, and one that's on order d
     ann = subscriber("Ann", 1)
     publish()  // Ann is on issue 7's list.
     expect order_copy(ann, 5, "late").status() == 201
-    expect ordered(buy_from(ann, 1, 7)).is_empty()
-    expect ordered(buy_from(ann, 3, 7)) == [9]
+    expect issues_ordered_by(buy_from(ann, 1, 7)).is_empty()
+    expect issues_ordered_by(buy_from(ann, 3, 7)) == [9]
 
     nothing_left = buy_from(ann, 2, 7)
-    expect ordered(nothing_left).is_empty() and nothing_left.int_at("balance") == 6
+    expect issues_ordered_by(nothing_left).is_empty() and nothing_left.int_at("balance") == 6
     expect freeze_supplement(1).int_at("copies") == 2
-    expect ordered(buy_from(ann, 2, 5)).is_empty() and balance(ann) == 5
+    expect issues_ordered_by(buy_from(ann, 2, 5)).is_empty() and balance(ann) == 5
   })
 }
 
@@ -150,7 +144,7 @@ test "an issue whose order was cancelled is ordered again" {
     publish()
     ann = add_reader("Ann")
     expect clerk().delete("/orders/{buy_from(ann, 3, 7).text_at("orders.0.id")}").status() == 204
-    expect ordered(buy_from(ann, 1, 7)) == [7]
+    expect issues_ordered_by(buy_from(ann, 1, 7)) == [7]
   })
 }
 
@@ -206,7 +200,7 @@ test "a payment that needs two places, when one is left, is told that it wasn't 
     expect order_copy(ed, 1, "late").status() == 201
 
     expect is_told(buy_from(ed, 3, 1), no_room_for_payment) and entry_count(ed) == 0
-    expect ordered(buy_from(ed, 2, 1)) == [2]
+    expect issues_ordered_by(buy_from(ed, 2, 1)) == [2]
     expect is_told(order_copy(ed, 3, "late"), no_room_for_order)
   })
 }
@@ -231,7 +225,7 @@ test "near the limit, a payment is either recorded whole, or truly told that it 
   with_server(() => {
     fill_backlog(10_000)
     oldest = clerk().get("/orders")
-    expect ordered(buy_from(oldest.text_at("items.0.reader"), 100, 1)).is_empty()
+    expect issues_ordered_by(buy_from(oldest.text_at("items.0.reader"), 100, 1)).is_empty()
 
     for room in 0..=3 {
       for route in ["purchases", "renewals"] {

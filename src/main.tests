@@ -6,7 +6,8 @@ import server/request_search
 import server/scenarios { Reply, TestClient, stored_rows }
 import ./office {
   add_reader, balance, changes_of, clerk, details, freeze_issue, freeze_supplement, manager,
-  order_copy, orders_in, payment, payment_from, schedule, signed_in, subscriber, with_server,
+  order_copy, orders_in, payment, payment_from, place_order, schedule, signed_in, subscriber,
+  with_server,
 }
 
 with scenarios
@@ -49,7 +50,7 @@ test "whatever fails, a supplement happens in full or not at all, and a retry ch
   })
 }
 
-fn renew(reader_id: Str, cheque: Int) -> Reply {
+fn renew_with_key(reader_id: Str, cheque: Int) -> Reply {
   retrying = clerk().with_header("idempotency-key", "cheque-{cheque}")
   retrying.post("/readers/{reader_id}/renewals", `{"issues":4}`)
 }
@@ -57,14 +58,14 @@ fn renew(reader_id: Str, cheque: Int) -> Reply {
 test "whatever fails, an acknowledged renewal is kept, and a retry doesn't add it twice" {
   with_server(() => {
     ann = subscriber("Ann", 1)
-    replies = simulate(() => tasks.map_index(3, cheque => renew(ann, cheque)))
+    replies = simulate(() => tasks.map_index(3, cheque => renew_with_key(ann, cheque)))
 
     history = clerk().get("/readers/{ann}/entries")
     for reply in replies {
       if reply.end is :status(201) { expect history.contains(reply.text_at("entry.id")) }
     }
 
-    for cheque in 0..3 { expect renew(ann, cheque).status() == 201 }
+    for cheque in 0..3 { expect renew_with_key(ann, cheque).status() == 201 }
     expect balance(ann) == 13
   })
 }
@@ -177,7 +178,7 @@ fn set_up(name: Str) -> Customer {
   _ = manager().delete("/issues/{first + 3}")
   _ = manager().patch("/issues/{first}", `{"kind":"double","date":"2027-03-01"}`)
   expect freeze_issue(first).status() == 201
-  _ = clerk().delete("/orders/{order_copy(id, first, "replacement").text_at("id")}")
+  _ = clerk().delete("/orders/{place_order(id, first, "replacement")}")
   expect order_copy(id, first, "replacement").status() == 201
   expect freeze_supplement(clerk().get("/supplements").int_at("items.size") + 1).status() == 201
   expect order_copy(id, first, "replacement").status() == 201
@@ -250,7 +251,7 @@ test "no write goes ahead while ignoring part of what it was sent" (extra: Extra
     ann = subscriber("Ann", 2)
     for number in 0..2 { schedule(number, "regular") }
     _ = freeze_issue(0)
-    order_id = order_copy(ann, 0, "replacement").text_at("id")
+    order_id = place_order(ann, 0, "replacement")
     for (staff, method, path, body) in every_write(ann, order_id) {
       before = stored_rows()
       (full_path, full_body) = extra.added_to(path, body)

@@ -50,6 +50,13 @@ pub fn freeze_supplement(number: Int) -> Reply {
   manager().post("/supplements/{number}/freeze", "")
 }
 
+// Freezes a new supplement, which has to have this many copies.
+pub fn expect_supplement(number: Int, copies: Int) {
+  reply = freeze_supplement(number)
+  expect reply.status() == 201 and reply.int_at("supplement") == number
+  expect reply.int_at("copies") == copies
+}
+
 // Whether a freeze was refused, with a message that names this number and no other.
 pub fn is_out_of_order(reply: Reply, earliest: Int) -> Bool {
   reply.status() == 409
@@ -60,9 +67,13 @@ pub fn is_out_of_order(reply: Reply, earliest: Int) -> Bool {
 // Returns the id of a new reader who has bought that many issues.
 pub fn subscriber(name: Str, issues: Int) -> Text {
   id = add_reader(name)
-  sale = json.object().put("issues", issues).finish()
-  expect clerk().post("/readers/{id}/purchases", sale).status() == 201
+  buy(id, issues)
   id
+}
+
+pub fn buy(reader_id: Str, issues: Int) {
+  sale = json.object().put("issues", issues).finish()
+  expect clerk().post("/readers/{reader_id}/purchases", sale).status() == 201
 }
 
 pub fn renew(reader_id: Str, issues: Int) {
@@ -82,8 +93,8 @@ pub fn buy_from(id: Str, issues: Int, first: Int) -> Reply {
   clerk().post("/readers/{id}/purchases", payment_from(issues, first))
 }
 
-// The issues that an accepted payment ordered.
-pub fn ordered(reply: Reply) -> List<Int> {
+// The reply is a payment's, which has to have been accepted.
+pub fn issues_ordered_by(reply: Reply) -> List<Int> {
   expect reply.status() == 201
   List.filled_by(reply.int_at("orders.size"), at => reply.int_at("orders.{at}.issue"))
 }
@@ -102,6 +113,13 @@ pub fn order_copy(reader_id: Str, issue: Int, kind: Str) -> Reply {
   clerk().post("/readers/{reader_id}/orders", body)
 }
 
+// Returns the id of a new order, which has to be accepted.
+pub fn place_order(reader_id: Str, issue: Int, kind: Str) -> Text {
+  reply = order_copy(reader_id, issue, kind)
+  expect reply.status() == 201 and reply.text_at("status") == "waiting"
+  reply.text_at("id")
+}
+
 pub fn is_refused(reply: Reply, code: Str) -> Bool {
   reply.status() == 409 and reply.text_at("error") == code
 }
@@ -109,6 +127,15 @@ pub fn is_refused(reply: Reply, code: Str) -> Bool {
 // The ids in a list of orders, which is read two at a time.
 pub fn orders_in(path: Str) -> List<Text> {
   read_pages(path, 2).map(item => json.parse(item).at("id").text())
+}
+
+// A list's labels, each as "issue name kind supplement charged".
+pub fn labels_in(path: Str) -> List<Text> {
+  read_pages(path, 2).map(item => {
+    label = json.parse(item)
+    from = "{label.at("kind").text()} {label.at("supplement").opt_int() else 0}"
+    "{label.at("issue").int()} {label.at("name").text()} {from} {label.at("charged").int()}"
+  })
 }
 
 // Reads a whole list, `limit` items at a time, and returns each item's JSON. Every page but the

@@ -3,8 +3,8 @@ import tasks
 import time
 import server/scenarios { checkpoint, kill, start, stored_rows, wait }
 import ./office {
-  add_reader, balance, clerk, freeze_issue, is_refused, manager, order_copy, orders_in, schedule,
-  signed_in, subscriber, with_server,
+  add_reader, balance, clerk, freeze_issue, is_refused, manager, order_copy, orders_in, place_order,
+  schedule, signed_in, subscriber, with_server,
 }
 import ./state { Issue, Label, main_list }
 
@@ -121,7 +121,7 @@ test "orders are paged oldest first, for everyone or for one reader" with scenar
   with_server(() => {
     (ann, bo) = ann_and_bo()
     ids = [(bo, 2, "late"), (ann, 1, "replacement"), (bo, 1, "late")].map(
-      ((id, issue, kind)) => order_copy(id, issue, kind).text_at("id")
+      ((id, issue, kind)) => place_order(id, issue, kind)
     )
 
     expect orders_in("/orders") == ids and orders_in("/orders?status=waiting") == ids
@@ -156,7 +156,7 @@ test "a cancelled order stays on record, and its copy may be ordered again" with
     expect time.parse(shown.text_at("items.0.cancelled_at")) is some(at)
       and began <= at <= Moment.from_ms(checkpoint().at)
 
-    again = order_copy(bo, 1, "late").text_at("id")
+    again = place_order(bo, 1, "late")
     for path in ["/orders", "/readers/{bo}/orders"] {
       expect orders_in(path) == [id, again] and orders_in("{path}?status=cancelled") == [id]
       expect orders_in("{path}?status=waiting") == [again]

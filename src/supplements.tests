@@ -1,33 +1,23 @@
 import tasks
 import server/scenarios { kill, start, stored_rows, wait }
 import ./office {
-  add_reader, balance, clerk, freeze_issue, freeze_supplement, is_out_of_order, is_refused, manager,
-  order_copy, orders_in, read_pages, renew, schedule, signed_in, subscriber, with_server,
+  add_reader, balance, clerk, expect_supplement, freeze_issue, freeze_supplement, is_out_of_order,
+  is_refused, manager, order_copy, orders_in, place_order, read_pages, renew, schedule, signed_in,
+  subscriber, with_server,
 }
 
 with scenarios
-
-// Returns the id of a new order.
-fn ordered(reader_id: Str, issue: Int, kind: Str) -> Text {
-  order_copy(reader_id, issue, kind).text_at("id")
-}
 
 fn back_issue(number: Int, kind: Str, date: Str = "2027-01-15") {
   schedule(number, kind, date)
   expect freeze_issue(number).status() == 201
 }
 
-fn expect_supplement(number: Int, copies: Int) {
-  reply = freeze_supplement(number)
-  expect reply.status() == 201 and reply.int_at("supplement") == number
-  expect reply.int_at("copies") == copies
-}
-
 test "a late copy costs what it would have on the list, and needs issues left" {
   with_server(() => {
     back_issue(1, "double")
     ids = [add_reader("Ann"), subscriber("Bo", 1), subscriber("Cy", 2), subscriber("Di", 3)]
-    orders = ids.map(id => ordered(id, 1, "late"))
+    orders = ids.map(id => place_order(id, 1, "late"))
     expect clerk().get("/orders").json_at("items.1.supplement") == "null"
 
     expect_supplement(1, copies: 3)
@@ -46,7 +36,7 @@ test "a replacement is free, needs no balance, and may be ordered again once it'
     ids = [subscriber("Ann", 1), subscriber("Bo", 5)]
     back_issue(1, "double")
     for number in 1..=2 {
-      for id in ids { _ = ordered(id, 1, "replacement") }
+      for id in ids { _ = place_order(id, 1, "replacement") }
       expect_supplement(number, copies: 2)
       expect ids.map(id => balance(id)) == [0, 3]
     }
@@ -58,10 +48,10 @@ test "nothing goes to a suspended reader or for a cancelled order, and the numbe
     (ann, bo) = (subscriber("Ann", 5), add_reader("Bo"))
     back_issue(1, "regular")
     renew(bo, 5)
-    expect clerk().delete("/orders/{ordered(bo, 1, "late")}").status() == 204
+    expect clerk().delete("/orders/{place_order(bo, 1, "late")}").status() == 204
     expect is_refused(freeze_supplement(1), "nothing_to_send")
 
-    _ = (ordered(ann, 1, "replacement"), ordered(bo, 1, "late"))
+    _ = (place_order(ann, 1, "replacement"), place_order(bo, 1, "late"))
     for id in [ann, bo] { _ = clerk().post("/readers/{id}/suspensions", "\{}") }
     before = stored_rows()
     expect is_refused(freeze_supplement(1), "nothing_to_send") and stored_rows() == before
@@ -79,7 +69,7 @@ test "late copies go by date and then by number, whatever order they were frozen
     back_issue(9, "regular", "2027-02-15")
     back_issue(999_999_999, "regular", "0001-01-01")
     ann = add_reader("Ann")
-    orders = [1, 10, 9, 999_999_999].map(issue => ordered(ann, issue, "late"))
+    orders = [1, 10, 9, 999_999_999].map(issue => place_order(ann, issue, "late"))
     for number in 1..=4 {
       renew(ann, 1)
       expect_supplement(number, copies: 1)
@@ -93,13 +83,13 @@ test "supplements are numbered in turn, and a repeat changes nothing" {
     ann = subscriber("Ann", 1)
     back_issue(1, "regular")
     expect is_out_of_order(freeze_supplement(2), 1)
-    _ = ordered(ann, 1, "replacement")
+    _ = place_order(ann, 1, "replacement")
     expect freeze_supplement(0).status() == 404
     expect is_out_of_order(freeze_supplement(Int.max_value()), 1)
     first = freeze_supplement(1)
     expect first.status() == 201 and first.text_at("frozen_by") == "meg"
 
-    _ = ordered(ann, 1, "replacement")
+    _ = place_order(ann, 1, "replacement")
     wait(1m)
     kill()
     start([])
@@ -119,7 +109,7 @@ test "a line has the name and address at the freeze, and nothing later changes i
   with_server(() => {
     ann = subscriber("Ann", 1)
     back_issue(1, "regular")
-    _ = ordered(ann, 1, "replacement")
+    _ = place_order(ann, 1, "replacement")
     _ = clerk().patch("/readers/{ann}", `{"name":"Ann Oak","address":"2 Oak St"}`)
     expect_supplement(1, copies: 1)
     _ = clerk().patch("/readers/{ann}", `{"name":"Ann Ash","address":"3 Ash St"}`)
@@ -140,7 +130,7 @@ test "when a cancellation races a freeze, the order is sent or cancelled, but no
   with_server(() => {
     back_issue(1, "regular")
     ann = subscriber("Ann", 1)
-    path = "/orders/{ordered(ann, 1, "late")}"
+    path = "/orders/{place_order(ann, 1, "late")}"
     (cancelled, frozen) =
       simulate(only: [], () => tasks.all(() => clerk().delete(path), () => freeze_supplement(1)))
 
@@ -153,7 +143,7 @@ test "when a supplement races an issue for a reader's last one, just one gets it
     back_issue(1, "regular")
     schedule(2, "regular")
     ann = subscriber("Ann", 1)
-    _ = ordered(ann, 1, "late")
+    _ = place_order(ann, 1, "late")
     (issue, supplement) =
       simulate(only: [], () => tasks.all(() => freeze_issue(2), () => freeze_supplement(1)))
 
@@ -167,7 +157,7 @@ test "freezes of a supplement that arrive together send and charge once" {
   with_server(() => {
     back_issue(1, "double")
     ann = subscriber("Ann", 5)
-    _ = ordered(ann, 1, "late")
+    _ = place_order(ann, 1, "late")
     replies = simulate(only: [], () => tasks.map_index(3, _ => freeze_supplement(1)))
 
     expect replies.map(reply => reply.status()).sorted() == [200, 200, 201]

@@ -2,8 +2,8 @@
 import server/scenarios { Reply, kill, start }
 import ../office {
   add_reader, balance, buy_from, changes_of, clerk, freeze_issue, freeze_supplement, is_refused,
-  manager, order_copy, ordered, orders_in, payment_from, renew, schedule, search_for, signed_in,
-  with_server,
+  issues_ordered_by, manager, order_copy, orders_in, payment_from, place_order, renew, schedule,
+  search_for, signed_in, with_server,
 }
 
 data Readers { ann: Text, bo: Text, cy: Text }
@@ -21,7 +21,7 @@ fn says(reply: Reply, status: Int, message: Str) -> Bool {
 }
 
 fn Readers.reverse_a_payment(self) {
-  expect ordered(buy_from(@ann, 3, 1)) == [1, 2, 3]
+  expect issues_ordered_by(buy_from(@ann, 3, 1)) == [1, 2, 3]
   reversal = manager().post("/readers/{@ann}/corrections", `{"issues":-3,"note":"Wrong reader"}`)
   expect reversal.status() == 201 and orders_in("/orders?status=waiting").size == 3
   expect is_refused(freeze_supplement(1), "nothing_to_send")
@@ -31,12 +31,12 @@ fn Readers.reverse_a_payment(self) {
 }
 
 fn Readers.pay_short_of_a_waiting_copy(self) {
-  for_issue_4 = order_copy(@bo, 4, "late").text_at("id")
-  expect ordered(buy_from(@bo, 2, 1)) == [1, 2]
+  for_issue_4 = place_order(@bo, 4, "late")
+  expect issues_ordered_by(buy_from(@bo, 2, 1)) == [1, 2]
   expect freeze_supplement(2).int_at("copies") == 2 and balance(@bo) == 0
   expect orders_in("/orders?status=waiting") == [for_issue_4]
 
-  expect ordered(clerk().post("/readers/{@bo}/renewals", payment_from(2, 1))) == [3]
+  expect issues_ordered_by(clerk().post("/readers/{@bo}/renewals", payment_from(2, 1))) == [3]
   expect freeze_supplement(3).int_at("copies") == 2 and balance(@bo) == 0
 }
 
