@@ -2,8 +2,7 @@ import server/scenarios { anonymous, checkpoint, count_writes_containing, run_co
 import server/two_worlds
 import ./main
 import ./office {
-  clerk, details, freeze_issue, manager, place_order, schedule, signed_in, staff_settings,
-  subscriber, with_server,
+  clerk, details, manager, place_order, publish, signed_in, staff_settings, subscriber, with_server,
 }
 
 with scenarios
@@ -47,8 +46,7 @@ test "a stranger can't tell that someone subscribes" {
 
     // The search can't make up an order's id, so this gives it one.
     bo = subscriber("Bo", 1)
-    schedule(1, "regular")
-    _ = freeze_issue(1)
+    publish(1, "regular")
     order_id = place_order(bo, 1, "replacement")
     for outsider in outsiders { expect outsider.delete("/orders/{order_id}").status() == 401 }
   })

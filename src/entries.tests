@@ -4,7 +4,7 @@ import time
 import server/scenarios { checkpoint, kill, start, stored_rows, wait }
 import ./office {
   add_reader, balance, clerk, freeze_issue, invisible_texts, is_duplicate_of, manager, payment,
-  schedule, signed_in, subscriber, with_server,
+  publish, schedule, signed_in, subscriber, with_server,
 }
 import ./wording { reference_key }
 
@@ -110,8 +110,7 @@ test "a suspension keeps the balance, and lasts until a clerk ends it" {
 test "a correction gives back a lost copy, and leaves the frozen list alone" {
   with_server(() => {
     ann = subscriber("Ann", 2)
-    schedule(1, "double")
-    _ = freeze_issue(1)
+    publish(1, "double")
     list = clerk().get("/issues/1/list")
 
     lost = manager().post("/readers/{ann}/corrections", `{"issues":2,"note":"Issue 1 was lost"}`)

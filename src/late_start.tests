@@ -3,19 +3,18 @@ import json
 import server/scenarios { Reply, kill, start, stored_rows }
 import ./office {
   add_reader, balance, buy_from, clerk, entry_count, freeze_issue, freeze_supplement, is_refused,
-  issues_ordered_by, labels_in, manager, order_copy, orders_in, payment, payment_from, schedule,
-  signed_in, subscriber, with_server,
+  issues_ordered_by, labels_in, manager, order_copy, orders_in, payment, payment_from, publish,
+  publish_up_to, schedule, signed_in, subscriber, with_server,
 }
 
 with scenarios
 
 // Issues 7, 5 and 9 are frozen in that order, and 11 is open.
-fn publish() {
-  schedule(7, "regular", "2027-01-15")
-  schedule(5, "double", "2027-02-15")
-  schedule(9, "regular", "2027-03-15")
+fn set_up_schedule() {
+  publish(7, "regular", "2027-01-15")
+  publish(5, "double", "2027-02-15")
+  publish(9, "regular", "2027-03-15")
   schedule(11, "regular", "2027-04-15")
-  for number in [7, 5, 9] { expect freeze_issue(number).status() == 201 }
 }
 
 // The owner's worked example, in order on one server.
@@ -70,7 +69,7 @@ fn Readers.credit_ed_once(self) {
 
 test "four readers start from past issues, and a fifth doesn't" {
   with_server(() => {
-    publish()
+    set_up_schedule()
     readers = Readers {
       ann: add_reader("Ann"),
       bo: add_reader("Bo"),
@@ -104,7 +103,7 @@ test "four readers start from past issues, and a fifth doesn't" {
 
 test "an earlier balance buys no late copies" {
   with_server(() => {
-    publish()
+    set_up_schedule()
     bought = buy_from(subscriber("Ann", 10), 1, 7)
     expect issues_ordered_by(bought) == [7] and bought.int_at("balance") == 11
   })
@@ -112,11 +111,8 @@ test "an earlier balance buys no late copies" {
 
 test "issues go by date and then number, whenever they were frozen, and open ones are left out" {
   with_server(() => {
-    publish()
-    for number in [4, 6] {
-      schedule(number, "regular", "2027-02-15")
-      expect freeze_issue(number).status() == 201
-    }
+    set_up_schedule()
+    for number in [4, 6] { publish(number, "regular", "2027-02-15") }
 
     schedule(8, "regular", "2027-02-15")
     expect issues_ordered_by(buy_from(add_reader("Ann"), 10_000, 7)) == [7, 4, 5, 6, 9]
@@ -127,7 +123,7 @@ test "issues go by date and then number, whenever they were frozen, and open one
 test "an issue that the reader was sent doesn't count, and one that's on order does" {
   with_server(() => {
     ann = subscriber("Ann", 1)
-    publish()  // Ann is on issue 7's list.
+    set_up_schedule()  // Ann is on issue 7's list.
     expect order_copy(ann, 5, "late").status() == 201
     expect issues_ordered_by(buy_from(ann, 1, 7)).is_empty()
     expect issues_ordered_by(buy_from(ann, 3, 7)) == [9]
@@ -141,7 +137,7 @@ test "an issue that the reader was sent doesn't count, and one that's on order d
 
 test "an issue whose order was cancelled is ordered again" {
   with_server(() => {
-    publish()
+    set_up_schedule()
     ann = add_reader("Ann")
     expect clerk().delete("/orders/{buy_from(ann, 3, 7).text_at("orders.0.id")}").status() == 204
     expect issues_ordered_by(buy_from(ann, 1, 7)) == [7]
@@ -150,7 +146,7 @@ test "an issue whose order was cancelled is ordered again" {
 
 test "a wrong start comes before a duplicate payment, and a refusal leaves no trace" {
   with_server(() => {
-    publish()
+    set_up_schedule()
     ann = add_reader("Ann")
     path = "/readers/{ann}/{each("purchases", "renewals")}"
     expect clerk().post(path, payment(1, "CHQ 2")).status() == 201
@@ -177,11 +173,7 @@ const no_room_for_order: Str = "10,000 orders are already waiting."
 
 // Freezes regular issues 1 to 100, and has this many orders waiting for them.
 fn fill_backlog(count: Int) {
-  for number in 1..=100 {
-    schedule(number, "regular")
-    expect freeze_issue(number).status() == 201
-  }
-
+  publish_up_to(100)
   for done in 0..count by 100 {
     paid = min(100, count - done)
     expect buy_from(add_reader("Ann"), paid, 1).int_at("orders.size") == paid

@@ -2,7 +2,7 @@ import tasks
 import time
 import server/scenarios { becomes_true, checkpoint, kill, start, stored_rows, wait }
 import ./office {
-  balance, clerk, freeze_issue, is_out_of_order, manager, schedule, signed_in, subscriber,
+  balance, clerk, freeze_issue, is_out_of_order, manager, publish, schedule, signed_in, subscriber,
   with_server,
 }
 
@@ -63,8 +63,7 @@ test "nothing that happens later changes a frozen list, or charges for it again"
     expect clerk().get("/issues/1").text_at("frozen_at") == first.text_at("frozen_at")
     expect balance(ann) == 4 and balance(late) == 5
 
-    schedule(2, "regular")
-    _ = freeze_issue(2)
+    publish(2, "regular")
     expect clerk().get("/issues/2/list").text_at("items.0.address") == "2 Oak St"
   })
 }

@@ -6,8 +6,8 @@ import server/request_search
 import server/scenarios { Reply, TestClient, stored_rows }
 import ./office {
   add_reader, balance, changes_of, clerk, details, freeze_issue, freeze_supplement, manager,
-  order_copy, orders_in, payment, payment_from, place_order, schedule, signed_in, subscriber,
-  with_server,
+  order_copy, orders_in, payment, payment_from, place_order, publish, publish_up_to, schedule,
+  signed_in, subscriber, with_server,
 }
 
 with scenarios
@@ -32,8 +32,7 @@ test "whatever fails, a freeze happens in full or not at all, and a retry charge
 test "whatever fails, a supplement happens in full or not at all, and a retry charges once" {
   with_server(() => {
     ann = subscriber("Ann", 3)
-    schedule(1, "double")
-    _ = freeze_issue(1)
+    publish(1, "double")
     bo = subscriber("Bo", 5)
     _ = (order_copy(ann, 1, "replacement"), order_copy(bo, 1, "late"))
     reply = simulate(() => freeze_supplement(1))
@@ -88,19 +87,10 @@ test "whatever fails, a payment that two clerks enter is credited once" {
   })
 }
 
-// Returns the id of a reader who has missed issues 1 to 3.
-fn latecomer() -> Text {
-  for number in 1..=3 {
-    schedule(number, "regular")
-    _ = freeze_issue(number)
-  }
-
-  add_reader("Ann")
-}
-
 test "whatever fails, a payment and its orders are saved together, and a retry adds neither" {
   with_server(() => {
-    ann = latecomer()
+    publish_up_to(3)
+    ann = add_reader("Ann")
     retrying = clerk().with_header("idempotency-key", "sale-1")
     reply = simulate(() => retrying.post("/readers/{ann}/purchases", payment_from(2, 1)))
 
@@ -116,7 +106,8 @@ test "whatever fails, a payment and its orders are saved together, and a retry a
 
 test "two payments that start from one issue at once order each copy once" {
   with_server(() => {
-    ann = latecomer()
+    publish_up_to(3)
+    ann = add_reader("Ann")
     replies = simulate(only: [], () => {
       tasks.map_index(2, at => {
         signed_in(["cleo", "carl"][at]).post("/readers/{ann}/renewals", payment_from(2, 1))

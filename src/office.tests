@@ -38,13 +38,26 @@ pub fn details(name: Str, address: Str) -> Text {
 
 pub fn balance(reader_id: Str) -> Int { clerk().get("/readers/{reader_id}").int_at("balance") }
 
-pub fn schedule(number: Int, kind: Str, date: Str = "2027-04-01") {
+const usual_date: Str = "2027-04-01"
+
+pub fn schedule(number: Int, kind: Str, date: Str = usual_date) {
   issue = json.object().put("number", number).put("title", "Issue {number}")
   body = issue.put("date", date).put("kind", kind).finish()
   expect manager().post("/issues", body).status() == 201
 }
 
 pub fn freeze_issue(number: Int) -> Reply { manager().post("/issues/{number}/freeze", "") }
+
+// Makes a past issue, by scheduling it and freezing its list.
+pub fn publish(number: Int, kind: Str, date: Str = usual_date) {
+  schedule(number, kind, date)
+  expect freeze_issue(number).status() == 201
+}
+
+// Publishes regular issues, from number 1 on.
+pub fn publish_up_to(last: Int) {
+  for number in 1..=last { publish(number, "regular") }
+}
 
 pub fn freeze_supplement(number: Int) -> Reply {
   manager().post("/supplements/{number}/freeze", "")

@@ -1,7 +1,7 @@
 import json
 import server/scenarios { kill, start }
 import ./office {
-  add_reader, changes_of, clerk, details, freeze_issue, freeze_supplement, manager, order_copy,
+  add_reader, changes_of, clerk, details, freeze_supplement, manager, order_copy, publish,
   read_pages, renew, schedule, subscriber, with_server,
 }
 
@@ -56,10 +56,7 @@ test "a reader's changes are paged oldest first, with nobody else's" {
 test "a reader's dispatches are paged by issue, whatever order those were frozen in" {
   with_server(() => {
     (ann, bo) = (subscriber("Ann", 9), subscriber("Bo", 2))
-    for number in [10, 9, 0, 100, 2] {
-      schedule(number, "regular")
-      _ = freeze_issue(number)
-    }
+    for number in [10, 9, 0, 100, 2] { publish(number, "regular") }
 
     expect numbers("/readers/{ann}/dispatches", "issue") == [0, 2, 9, 10, 100]
     expect numbers("/readers/{bo}/dispatches", "issue") == [9, 10]
@@ -71,10 +68,7 @@ test "a reader's dispatches are paged by issue, whatever order those were frozen
 test "an issue's list is paged without running into the next issue's" {
   with_server(() => {
     for issues in [4, 1, 3, 2] { _ = subscriber("Ann", issues) }
-    for number in 1..=2 {
-      schedule(number, "double")
-      _ = freeze_issue(number)
-    }
+    for number in 1..=2 { publish(number, "double") }
 
     expect numbers("/issues/1/list", "charged") == [2, 1, 2, 2]
     expect numbers("/issues/2/list", "charged") == [2, 1]
@@ -114,10 +108,7 @@ test "a page has 100 items, unless it's asked for from 1 to 1,000" {
 test "a supplement's lines are paged by issue and reader, and a reader's by issue and age" {
   with_server(() => {
     (ann, bo) = (add_reader("Ann"), subscriber("Bo", 9))
-    for number in [10, 9] {
-      schedule(number, "double")
-      _ = freeze_issue(number)
-    }
+    for number in [10, 9] { publish(number, "double") }
 
     renew(ann, 3)
     for (id, kind) in [(bo, "replacement"), (ann, "late")] {

@@ -1,8 +1,8 @@
 import server/scenarios
 import ./account { Account }
 import ./office {
-  clerk, freeze_issue, freeze_supplement, manager, order_copy, payment, schedule, subscriber,
-  with_server,
+  clerk, freeze_issue, freeze_supplement, manager, order_copy, payment, publish, schedule,
+  subscriber, with_server,
 }
 import ./state { Entry, Label, Reader, Stamp }
 
@@ -59,8 +59,7 @@ test "late copies count as dispatched, and under their supplement and not their 
     with scenarios {
   with_server(() => {
     ann = subscriber("Ann", 2)
-    schedule(1, "double")
-    _ = freeze_issue(1)
+    publish(1, "double")
     expect manager().get("/reconciliation").json_at("supplements") == "[]"
 
     bo = subscriber("Bo", 3)

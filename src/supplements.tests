@@ -2,20 +2,15 @@ import tasks
 import server/scenarios { kill, start, stored_rows, wait }
 import ./office {
   add_reader, balance, clerk, expect_supplement, freeze_issue, freeze_supplement, is_out_of_order,
-  is_refused, manager, order_copy, orders_in, place_order, read_pages, renew, schedule, signed_in,
-  subscriber, with_server,
+  is_refused, manager, order_copy, orders_in, place_order, publish, read_pages, renew, schedule,
+  signed_in, subscriber, with_server,
 }
 
 with scenarios
 
-fn back_issue(number: Int, kind: Str, date: Str = "2027-01-15") {
-  schedule(number, kind, date)
-  expect freeze_issue(number).status() == 201
-}
-
 test "a late copy costs what it would have on the list, and needs issues left" {
   with_server(() => {
-    back_issue(1, "double")
+    publish(1, "double")
     ids = [add_reader("Ann"), subscriber("Bo", 1), subscriber("Cy", 2), subscriber("Di", 3)]
     orders = ids.map(id => place_order(id, 1, "late"))
     expect clerk().get("/orders").json_at("items.1.supplement") == "null"
@@ -34,7 +29,7 @@ test "a late copy costs what it would have on the list, and needs issues left" {
 test "a replacement is free, needs no balance, and may be ordered again once it's sent" {
   with_server(() => {
     ids = [subscriber("Ann", 1), subscriber("Bo", 5)]
-    back_issue(1, "double")
+    publish(1, "double")
     for number in 1..=2 {
       for id in ids { _ = place_order(id, 1, "replacement") }
       expect_supplement(number, copies: 2)
@@ -46,7 +41,7 @@ test "a replacement is free, needs no balance, and may be ordered again once it'
 test "nothing goes to a suspended reader or for a cancelled order, and the number stays free" {
   with_server(() => {
     (ann, bo) = (subscriber("Ann", 5), add_reader("Bo"))
-    back_issue(1, "regular")
+    publish(1, "regular")
     renew(bo, 5)
     expect clerk().delete("/orders/{place_order(bo, 1, "late")}").status() == 204
     expect is_refused(freeze_supplement(1), "nothing_to_send")
@@ -64,10 +59,10 @@ test "nothing goes to a suspended reader or for a cancelled order, and the numbe
 
 test "late copies go by date and then by number, whatever order they were frozen or asked for in" {
   with_server(() => {
-    back_issue(1, "regular", "9999-12-31")
-    back_issue(10, "regular", "2027-02-15")
-    back_issue(9, "regular", "2027-02-15")
-    back_issue(999_999_999, "regular", "0001-01-01")
+    publish(1, "regular", "9999-12-31")
+    publish(10, "regular", "2027-02-15")
+    publish(9, "regular", "2027-02-15")
+    publish(999_999_999, "regular", "0001-01-01")
     ann = add_reader("Ann")
     orders = [1, 10, 9, 999_999_999].map(issue => place_order(ann, issue, "late"))
     for number in 1..=4 {
@@ -81,7 +76,7 @@ test "late copies go by date and then by number, whatever order they were frozen
 test "supplements are numbered in turn, and a repeat changes nothing" {
   with_server(() => {
     ann = subscriber("Ann", 1)
-    back_issue(1, "regular")
+    publish(1, "regular")
     expect is_out_of_order(freeze_supplement(2), 1)
     _ = place_order(ann, 1, "replacement")
     expect freeze_supplement(0).status() == 404
@@ -108,7 +103,7 @@ test "supplements are numbered in turn, and a repeat changes nothing" {
 test "a line has the name and address at the freeze, and nothing later changes it" {
   with_server(() => {
     ann = subscriber("Ann", 1)
-    back_issue(1, "regular")
+    publish(1, "regular")
     _ = place_order(ann, 1, "replacement")
     _ = clerk().patch("/readers/{ann}", `{"name":"Ann Oak","address":"2 Oak St"}`)
     expect_supplement(1, copies: 1)
@@ -128,7 +123,7 @@ test "a line has the name and address at the freeze, and nothing later changes i
 
 test "when a cancellation races a freeze, the order is sent or cancelled, but not both" {
   with_server(() => {
-    back_issue(1, "regular")
+    publish(1, "regular")
     ann = subscriber("Ann", 1)
     path = "/orders/{place_order(ann, 1, "late")}"
     (cancelled, frozen) =
@@ -140,7 +135,7 @@ test "when a cancellation races a freeze, the order is sent or cancelled, but no
 
 test "when a supplement races an issue for a reader's last one, just one gets it" {
   with_server(() => {
-    back_issue(1, "regular")
+    publish(1, "regular", "2027-01-15")
     schedule(2, "regular")
     ann = subscriber("Ann", 1)
     _ = place_order(ann, 1, "late")
@@ -155,7 +150,7 @@ test "when a supplement races an issue for a reader's last one, just one gets it
 // The worked example races sixteen, but is too long to be run in many orders.
 test "freezes of a supplement that arrive together send and charge once" {
   with_server(() => {
-    back_issue(1, "double")
+    publish(1, "double")
     ann = subscriber("Ann", 5)
     _ = place_order(ann, 1, "late")
     replies = simulate(only: [], () => tasks.map_index(3, _ => freeze_supplement(1)))
