@@ -1,10 +1,9 @@
 import json
 import tasks
-import time
-import server/scenarios { checkpoint, kill, start, stored_rows, wait }
+import server/scenarios { kill, start, stored_rows, wait }
 import ./office {
-  add_reader, balance, clerk, freeze_issue, invisible_texts, is_duplicate_of, manager, payment,
-  publish, schedule, signed_in, subscriber, with_server,
+  add_reader, balance, clerk, freeze_issue, invisible_texts, is_duplicate_of, is_time_between,
+  manager, payment, publish, scene_time, schedule, signed_in, subscriber, with_server,
 }
 import ./wording { reference_key }
 
@@ -67,10 +66,9 @@ test "an entry may move 10,000 issues, and have a note of 1,000 bytes" {
 
 test "an entry shows when it was made" {
   with_server(() => {
-    began = Moment.from_ms(checkpoint().at)
+    began = scene_time()
     history = clerk().get("/readers/{subscriber("Ann", 1)}/entries")
-    expect time.parse(history.text_at("items.0.at")) is some(at)
-      and began <= at <= Moment.from_ms(checkpoint().at)
+    expect is_time_between(history.text_at("items.0.at"), began, scene_time())
   })
 }
 

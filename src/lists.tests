@@ -1,9 +1,8 @@
 import tasks
-import time
-import server/scenarios { becomes_true, checkpoint, kill, start, stored_rows, wait }
+import server/scenarios { becomes_true, kill, start, stored_rows, wait }
 import ./office {
-  balance, clerk, freeze_issue, is_out_of_order, manager, publish, schedule, signed_in, subscriber,
-  with_server,
+  balance, clerk, freeze_issue, is_out_of_order, is_time_between, manager, publish, scene_time,
+  schedule, signed_in, subscriber, with_server,
 }
 
 with scenarios
@@ -72,11 +71,10 @@ test "a list says who froze it and when, whoever repeats the freeze" {
   with_server(() => {
     for number in 1..=2 { schedule(number, "regular") }
     wait(1m)
-    began = Moment.from_ms(checkpoint().at)
+    began = scene_time()
     first = freeze_issue(1)
     expect first.text_at("frozen_by") == "meg"
-    expect time.parse(first.text_at("frozen_at")) is some(at)
-      and began <= at <= Moment.from_ms(checkpoint().at)
+    expect is_time_between(first.text_at("frozen_at"), began, scene_time())
 
     wait(1m)
     deputy = signed_in("max")

@@ -1,6 +1,7 @@
 // What the scenes share: the server on a simulated network, disk and clock, and its staff.
 import json { Json }
-import server/scenarios { Reply, TestClient, as_user }
+import time
+import server/scenarios { Reply, TestClient, as_user, checkpoint }
 import ./main
 
 pub const staff_settings: List<Str> = [
@@ -19,6 +20,13 @@ pub const invisible_texts: List<Str> = [
 ]
 
 pub fn with_server(scene: fn()) { scenarios.run(main.main, settings: staff_settings, scene) }
+
+pub fn scene_time() -> Moment { Moment.from_ms(checkpoint().at) }
+
+// Whether a time that a reply shows is within these two.
+pub fn is_time_between(shown: Str, began: Moment, ended: Moment) -> Bool {
+  time.parse(shown) is some(at) and began <= at <= ended
+}
 
 pub fn signed_in(name: Str) -> TestClient {
   as_user(name).with_header("authorization", "Bearer {name}-token-0123456789")

@@ -1,10 +1,10 @@
 import json
 import tasks
 import time
-import server/scenarios { checkpoint, kill, start, stored_rows, wait }
+import server/scenarios { kill, start, stored_rows, wait }
 import ./office {
-  add_reader, balance, clerk, freeze_issue, is_refused, manager, order_copy, orders_in, place_order,
-  schedule, signed_in, subscriber, with_server,
+  add_reader, balance, clerk, freeze_issue, is_refused, is_time_between, manager, order_copy,
+  orders_in, place_order, scene_time, schedule, signed_in, subscriber, with_server,
 }
 import ./state { Issue, Label, main_list }
 
@@ -20,14 +20,13 @@ test "an order shows what was asked for, by whom and when, and charges nothing" 
   with_server(() => {
     (_, bo) = ann_and_bo()
     _ = clerk().post("/readers/{bo}/purchases", `{"issues":1}`)
-    began = Moment.from_ms(checkpoint().at)
+    began = scene_time()
     made = signed_in("carl").post("/readers/{bo}/orders", `{"issue":1,"kind":"late","note":"Rang"}`)
     expect made.status() == 201 and balance(bo) == 1
     expect made.text_at("reader") == bo and made.int_at("issue") == 1
     expect made.text_at("kind") == "late" and made.text_at("note") == "Rang"
     expect made.text_at("status") == "waiting" and made.text_at("made_by") == "carl"
-    expect time.parse(made.text_at("made_at")) is some(at)
-      and began <= at <= Moment.from_ms(checkpoint().at)
+    expect is_time_between(made.text_at("made_at"), began, scene_time())
 
     kill()
     start([])
@@ -145,7 +144,7 @@ test "a cancelled order stays on record, and its copy may be ordered again" with
     expect clerk().delete("/orders/nothing").status() == 404
 
     wait(1m)
-    began = Moment.from_ms(checkpoint().at)
+    began = scene_time()
     expect signed_in("carl").delete("/orders/{id}").status() == 204
     expect is_refused(clerk().delete("/orders/{id}"), "not_waiting")
     shown = clerk().get("/orders")
@@ -153,8 +152,7 @@ test "a cancelled order stays on record, and its copy may be ordered again" with
     expect shown.text_at("items.0.made_by") == "cleo"
       and shown.text_at("items.0.cancelled_by") == "carl"
     expect shown.text_at("items.0.made_at") == made.text_at("made_at")
-    expect time.parse(shown.text_at("items.0.cancelled_at")) is some(at)
-      and began <= at <= Moment.from_ms(checkpoint().at)
+    expect is_time_between(shown.text_at("items.0.cancelled_at"), began, scene_time())
 
     again = place_order(bo, 1, "late")
     for path in ["/orders", "/readers/{bo}/orders"] {

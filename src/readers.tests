@@ -1,8 +1,8 @@
 import json
-import time
-import server/scenarios { checkpoint, kill, start, stored_rows, wait }
+import server/scenarios { kill, start, stored_rows, wait }
 import ./office {
-  add_reader, changes_of, clerk, details, invisible_texts, manager, search_for, with_server,
+  add_reader, changes_of, clerk, details, invisible_texts, is_time_between, manager, scene_time,
+  search_for, with_server,
 }
 
 with scenarios
@@ -110,16 +110,16 @@ test "each change of details keeps its own time" {
     path = "/readers/{add_reader("Ann")}"
     spans = ["Bo", "Cy"].map(name => {
       wait(1m)
-      began = Moment.from_ms(checkpoint().at)
+      began = scene_time()
       expect clerk().patch(path, details(name, "1 Elm St")).status() == 200
-      (began, Moment.from_ms(checkpoint().at))
+      (began, scene_time())
     })
 
     kill()
     start([])
     shown = clerk().get("{path}/changes")
     for turn, (began, ended) in spans {
-      expect time.parse(shown.text_at("items.{turn}.at")) is some(at) and began <= at <= ended
+      expect is_time_between(shown.text_at("items.{turn}.at"), began, ended)
     }
   })
 }
