@@ -67,6 +67,14 @@ pub fn publish_up_to(last: Int) {
   for number in 1..=last { publish(number, "regular") }
 }
 
+// Issues 7, 5 and 9 are frozen in that order, and 11 is open. Only 5 is a double.
+pub fn set_up_schedule() {
+  publish(7, "regular", "2027-01-15")
+  publish(5, "double", "2027-02-15")
+  publish(9, "regular", "2027-03-15")
+  schedule(11, "regular", "2027-04-15")
+}
+
 pub fn freeze_supplement(number: Int) -> Reply {
   manager().post("/supplements/{number}/freeze", "")
 }

@@ -1,6 +1,6 @@
 // The owner's worked example of a day's work for the clerks, in order on one server.
 import server/scenarios { anonymous, kill, start }
-import ./office {
+import ../office {
   add_reader, balance, buy_from, Change, changes_of, clerk, details, entry_count, freeze_issue,
   freeze_supplement, is_refused, issues_ordered_by, manager, order_copy, orders_in, payment_from,
   place_order, renew, schedule, search_for, signed_in, with_server,

@@ -2,7 +2,7 @@
 import json
 import tasks
 import server/scenarios { kill, start }
-import ./office {
+import ../office {
   add_reader, balance, buy, clerk, expect_supplement, freeze_issue, freeze_supplement, is_refused,
   labels_in, manager, order_copy, orders_in, payment, place_order, renew, schedule, signed_in,
   subscriber, with_server,
