@@ -1,10 +1,8 @@
 // The payment that makes the most orders, which is a late copy of each of 10,000 issues. Run this
 // as slow/largest.stet is run.
-import exec
 import json { Json }
-import tasks
 import web
-import ../test/print_run { clerk_token, client, manager_token, max_waiting, timed }
+import ../test/harness { freeze_issue, is_refused, max_waiting, post, timed }
 
 data Created is Json { id: Text }
 data Reader is Json { balance: Int }
@@ -15,21 +13,13 @@ fn publish(manager: web.Client) {
   for number in 0..max_waiting {
     issue = json.object().put("number", number).put("title", "Daily").put("date", "2027-04-01")
     _ = manager.post_json<json.RawJson>("/issues", issue.finish())
-    print_run.freeze(manager, number, 0)
+    freeze_issue(manager, number, copies: 0)
   }
 }
 
 fn pay(clerk: web.Client, reader_id: Str) -> web.Response {
   sale = json.object().put("issues", max_waiting).put("start_issue", 0).finish()
-  request = web.Request {
-    method: "POST",
-    headers: [("idempotency-key", "sale-1")],
-    body: :bytes("application/json", sale),
-  }
-
-  :response(reply) =
-    clerk.send("/readers/{reader_id}/purchases", request) else panic("a payment got no reply")
-  reply
+  post(clerk, "/readers/{reader_id}/purchases", sale, headers: [("idempotency-key", "sale-1")])
 }
 
 // One order is waiting, so the payment's last order is one too many.
@@ -37,7 +27,7 @@ fn pay_without_room(clerk: web.Client, reader_id: Str) {
   other = clerk.post_json<Created>("/readers", `{"name":"Bo","address":"2 Oak St"}`)
   order = clerk.post_json<Created>("/readers/{other.id}/orders", `{"issue":0,"kind":"late"}`)
   reply = pay(clerk, reader_id)
-  if reply.status != 409 or json.parse(reply.body).at("error").text() != "too_many_orders" {
+  if not is_refused(reply, "too_many_orders") {
     panic("a payment with no room for its orders got {reply.status}")
   }
 
@@ -64,11 +54,11 @@ fn pay_and_retry(clerk: web.Client, reader_id: Str) {
 }
 
 fn main() {
-  server = print_run.start()
-  (clerk, manager) = (client(clerk_token), client(manager_token))
+  server = harness.start()
+  (clerk, manager) = harness.clerk_and_manager()
   timed("publishing", () => publish(manager))
   ann = clerk.post_json<Created>("/readers", `{"name":"Ann","address":"1 Elm St"}`)
   timed("paying without room", () => pay_without_room(clerk, ann.id))
   timed("paying", () => pay_and_retry(clerk, ann.id))
-  if exec.stop(server, :term, 30s) is not :exited(0) { panic("the server didn't stop cleanly") }
+  harness.stop(server)
 }

@@ -1,17 +1,12 @@
 // Takes the built server through two print runs, with readers who have the longest names and
 // addresses, and who all paid under the longest reference. It also kills the server, to see that
 // the lists and the references are on the disk. Then it sends the largest supplement.
+// test/run.stet and slow/largest.stet each run this scenario, at a size of their own.
 import exec
 import json { Json }
-import settings
 import tasks
 import web
-
-pub const max_readers = 100_000
-pub const max_waiting = 10_000
-pub const clerks_at_once = 100
-pub const clerk_token: Literal = "clerk-token-0123456789"
-pub const manager_token: Literal = "manager-token-0123456789"
+import ./harness { clerks_at_once, freeze_issue, is_refused, max_readers, max_waiting, post, timed }
 
 data Reader is Json { id: Text }
 data Summary is Json { copies: Int }
@@ -22,33 +17,6 @@ data Page<T> { items: List<T>, next: Text? }
 Page<T: Json> is Json
 data Totals is Json { bought: Int, dispatched: Int, balance: Int }
 data Report is Json { reconciled: Bool, totals: Totals, readers: List<Reader> }
-
-pub fn start() -> exec.Child {
-  program = settings.program("PROGRAM") else panic("PROGRAM isn't set")
-  options = exec.Start {
-    output: :pipe,
-    settings: [
-      exec.EnvVar { name: "CLERK_TOKENS", value: "cleo:{clerk_token}" },
-      exec.EnvVar { name: "MANAGER_TOKENS", value: "meg:{manager_token}" },
-    ],
-    overrides: exec.any_environment(),
-  }
-
-  :started(server) = exec.start(program, options) else panic("the server didn't start")
-  if Exec.stream(server, :output)?.next() is none { panic("the server didn't start") }
-  server
-}
-
-pub fn client(token: Str) -> web.Client {
-  url = settings.url("URL") else panic("URL isn't set")
-  web.Client { site: web.site(url), auth: web.bearer_from_secret(copy token, url), timeout: 120s }
-}
-
-pub fn timed<E>(name: Str, step: fn() fails E) {
-  began = Clock.monotonic()
-  step()
-  Console.print("{name}: {Clock.monotonic() - began}")
-}
 
 fn payment() -> Text {
   json.object().put("issues", 3).put("reference", "É".repeat(50)).finish()
@@ -65,13 +33,7 @@ fn fill(clerk: web.Client, count: Int) {
   })
 
   if count < max_readers { return }
-  one_more = web.Request { method: "POST", body: :bytes("application/json", details) }
-  if clerk.send("/readers", one_more).status() != 409 { panic("the limit on readers isn't kept") }
-}
-
-pub fn freeze(manager: web.Client, number: Int, count: Int) {
-  summary = manager.post_json<Summary>("/issues/{number}/freeze", "\{}")
-  if summary.copies != count { panic("the list has {summary.copies} copies") }
+  if post(clerk, "/readers", details).status != 409 { panic("the limit on readers isn't kept") }
 }
 
 // `page_at` fetches the page that a cursor leads to.
@@ -115,9 +77,8 @@ fn rename_often(clerk: web.Client) {
 }
 
 fn pay_again(clerk: web.Client) {
-  again = web.Request { method: "POST", body: :bytes("application/json", payment()) }
   for reader in clerk.get_json<Page<Reader>>("/readers").items {
-    status = clerk.send("/readers/{reader.id}/renewals", again).status()
+    status = post(clerk, "/readers/{reader.id}/renewals", payment()).status
     if status != 409 { panic("a payment was entered again, and got no 409") }
   }
 }
@@ -153,9 +114,7 @@ fn fill_orders(clerk: web.Client) {
 }
 
 fn expect_no_room(clerk: web.Client, path: Url, body: Str) {
-  one_more = web.Request { method: "POST", body: :bytes("application/json", body) }
-  :response(reply) = clerk.send(path, one_more) else panic("an order got no reply")
-  if reply.status != 409 or json.parse(reply.body).at("error").text() != "too_many_orders" {
+  if not is_refused(post(clerk, path, body), "too_many_orders") {
     panic("the limit on orders isn't kept")
   }
 }
@@ -165,7 +124,7 @@ fn send_supplement(clerk: web.Client, manager: web.Client) {
     "/issues",
     `{"number":3,"title":"Missed","date":"2027-05-01"}`,
   )
-  freeze(manager, 3, 0)
+  freeze_issue(manager, 3, copies: 0)
   timed("ordering", () => fill_orders(clerk))
   timed("freezing a supplement", () => {
     summary = manager.post_json<Summary>("/supplements/1/freeze", "\{}")
@@ -191,18 +150,18 @@ fn send_supplement(clerk: web.Client, manager: web.Client) {
 
 // `count` is the number of readers, in whole hundreds, and more than 5,000.
 pub fn run(count: Int) {
-  var server = start()
-  (clerk, manager) = (client(clerk_token), client(manager_token))
+  var server = harness.start()
+  (clerk, manager) = harness.clerk_and_manager()
   timed("adding readers", () => fill(clerk, count))
   for number in 1..=2 {
     issue = json.object().put("number", number).put("title", "Double").put("date", "2027-04-01")
     _ = manager.post_json<json.RawJson>("/issues", issue.put("kind", "double").finish())
-    timed("freezing", () => freeze(manager, number, count))
+    timed("freezing", () => freeze_issue(manager, number, count))
   }
 
   _ = exec.stop(server, :kill, 0s)
-  timed("restarting", () => server = start())
-  timed("freezing again", () => freeze(manager, 1, count))
+  timed("restarting", () => server = harness.start())
+  timed("freezing again", () => freeze_issue(manager, 1, count))
   timed("paying again", () => pay_again(clerk))
   timed("reading a list", () => check_list(manager, 2, count, charged: 1))
   timed("reconciling", () => check_report(manager, count))
@@ -213,5 +172,5 @@ pub fn run(count: Int) {
   })
 
   send_supplement(clerk, manager)
-  if exec.stop(server, :term, 30s) is not :exited(0) { panic("the server didn't stop cleanly") }
+  harness.stop(server)
 }

@@ -1,16 +1,13 @@
 // Fills the built server with readers, while the clerks race for the last places, and freezes a
 // list of them all. Their details are short, to keep this quick. slow/largest.stet has the longest.
-import exec
 import json
 import tasks
 import web
-import ./print_run { clerk_token, clerks_at_once, client, manager_token, max_readers }
+import ./harness { clerks_at_once, freeze_issue, max_readers, post }
 
 // Returns false if the reader is refused for lack of room.
 fn subscribe(clerk: web.Client) -> Bool {
-  body = `{"name":"Ann","address":"1 Elm St"}`
-  request = web.Request { method: "POST", body: :bytes("application/json", body) }
-  :response(reply) = clerk.send("/readers", request) else panic("adding a reader got no reply")
+  reply = post(clerk, "/readers", `{"name":"Ann","address":"1 Elm St"}`)
   answer = json.parse(reply.body)
   if reply.status == 409 and answer.at("message").text().contains("100,000") { return false }
   if reply.status != 201 { panic("adding a reader got {reply.status}") }
@@ -19,8 +16,8 @@ fn subscribe(clerk: web.Client) -> Bool {
 }
 
 fn main() {
-  server = print_run.start()
-  (clerk, manager) = (client(clerk_token), client(manager_token))
+  server = harness.start()
+  (clerk, manager) = harness.clerk_and_manager()
   added = tasks.map_index(clerks_at_once, _ => {
     var count = 0
     while count <= max_readers / clerks_at_once and subscribe(clerk) { count += 1 }
@@ -31,6 +28,6 @@ fn main() {
   if subscribe(clerk) { panic("the server took one reader too many") }
 
   _ = manager.post_json<json.RawJson>("/issues", `{"number":1,"title":"Full","date":"2027-04-01"}`)
-  print_run.freeze(manager, 1, max_readers)
-  if exec.stop(server, :term, 30s) is not :exited(0) { panic("the server didn't stop cleanly") }
+  freeze_issue(manager, 1, max_readers)
+  harness.stop(server)
 }
