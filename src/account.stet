@@ -1,4 +1,5 @@
 // What one reader is owed, and how each event changes that. Nothing here knows about storage.
+import ./refusals { Refusal }
 
 // The most issues that one entry may move. It's far above any real sale.
 pub const max_issues = 10_000
@@ -105,12 +106,6 @@ pub fn Event.suspensions(self) -> Int {
     :resumption => -1
     :purchase(_) | :renewal(_) | :correction(_) => 0
   }
-}
-
-pub table Refusal   | message: Literal {
-  already_suspended | "The reader is already suspended."
-  not_suspended     | "The reader isn't suspended."
-  negative_balance  | "That would take the balance below zero."
 }
 
 pub fn Account.apply(edit self, event: Event) {

@@ -118,10 +118,7 @@ fn record(
     entry = Entry { reader_id, event, note, made: Stamp.of(tx), reference }
     if state.earlier_payment(entry) is some(earlier) { return refuse_duplicate(earlier) }
 
-    reader.account.apply(event) catch refusal {
-      fail error.conflict("{refusal.message}", code: "{refusal}")
-    }
-
+    reader.account.apply(event) catch refusal { fail refusal.error() }
     state.readers.put(reader_id, reader)
 
     id = tx.new_id()

@@ -1,5 +1,4 @@
 // The routes for the schedule of issues.
-import error
 import json { Json }
 import time
 import server/http { Created, Reply, Request, Response }
@@ -7,6 +6,7 @@ import server/verbs { Verbs }
 import ./access { Manager, manager_role, require_role }
 import ./account { IssueKind }
 import ./paging { PageView, Wanted }
+import ./refusals { Refusal }
 import ./state { database, Issue, IssueNumber, State }
 import ./unasked { Asking, NoQuery, refuse_body, refuse_query }
 import ./wording { NewName }
@@ -43,9 +43,7 @@ fn add(manager: Manager, request: Request, new: NewIssue) -> Response {
   refuse_query(request)
   database.write(request, manager.caller, (state, tx) => {
     require_role(tx.role, manager_role)
-    if state.issues.has(new.number) {
-      fail error.conflict("Another issue has that number.", code: "number_taken")
-    }
+    if state.issues.has(new.number) { fail Refusal.number_taken.error() }
 
     issue = Issue { title: new.title, date: new.date, kind: new.kind }
     state.issues.insert(new.number, issue)
@@ -69,9 +67,7 @@ fn show(_: Asking<NoQuery>, request: Request, number: IssueNumber) -> IssueView 
 
 fn unfrozen(state: State, number: Int) -> Issue {
   issue = state.issue(number)
-  if issue.frozen is not none {
-    fail error.conflict("The issue's list is frozen.", code: "frozen")
-  }
+  if issue.frozen is not none { fail Refusal.frozen.error() }
 
   issue
 }

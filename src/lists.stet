@@ -6,6 +6,7 @@ import server/verbs { Verbs }
 import ./access { Manager, manager_role, require_role }
 import ./account { IssueKind }
 import ./paging { PageView, Wanted }
+import ./refusals { Refusal }
 import ./state { database, is_owed, IssueNumber, Label, LabelKey, main_list, Stamp, State }
 import ./unasked { Asking, refuse_body, refuse_query }
 
@@ -139,9 +140,7 @@ fn list_for_issue(
   wanted = asking.query
   database.read(request, state => {
     // An empty page would say that nobody gets the issue.
-    if state.issue(number).frozen is none {
-      fail error.conflict("The issue's list hasn't been frozen yet.", code: "not_frozen")
-    }
+    if state.issue(number).frozen is none { fail Refusal.not_frozen.error() }
 
     labels = state.labels.all().under((number, main_list))
     paging.view(labels.page(wanted.from, wanted.limit, view))

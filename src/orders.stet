@@ -1,5 +1,4 @@
 // The routes for orders of late copies and replacements.
-import error
 import json { Json }
 import server/http { Created, Reply, Request, Response }
 import server/saved_state { Tx }
@@ -8,6 +7,7 @@ import ./access { Clerk, clerk_role, require_role }
 import ./account { OrderKind, Quantity }
 import ./late_start { issues_to_order }
 import ./paging { PageSize, PageView }
+import ./refusals { Refusal }
 import ./state { database, IssueNumber, Note, Order, Stamp, State, Status }
 import ./unasked { Asking, refuse_body, refuse_query }
 
@@ -49,16 +49,6 @@ fn view(id: Str, order: Order) -> OrderView {
     cancelled_at: order.cancelled?.at,
   }
 }
-
-table Refusal     | message: Literal {
-  not_frozen      | "The issue's list hasn't been frozen yet."
-  already_sent    | "The reader was already sent that issue. Order a replacement."
-  never_sent      | "The reader was never sent that issue. Order a late copy."
-  already_ordered | "The reader already has an order waiting for that issue."
-  too_many_orders | "10,000 orders are already waiting."
-}
-
-fn Refusal.error(self) -> error.Error { error.conflict("{@message}", code: "{self}") }
 
 // The first reason that this new order can't be taken.
 fn refusal(state: State, order: Order) -> Refusal? {
@@ -125,12 +115,7 @@ pub fn place_from(
   if not state.is_frozen(start) { fail Refusal.not_frozen.error() }
 
   issues = issues_to_order(state, reader_id, start, paid)
-  if not has_room_for(state, issues.size) {
-    fail error.conflict(
-      "The payment wasn't recorded, because its orders would leave more than 10,000 waiting.",
-      code: "too_many_orders",
-    )
-  }
+  if not has_room_for(state, issues.size) { fail Refusal.no_room_for_payment.error() }
 
   made = Stamp.of(tx)
   var placed = List<OrderView>()
@@ -162,9 +147,7 @@ fn cancel(clerk: Clerk, request: Request, id: Str, body: http.Body) -> Response 
   database.write(request, clerk.caller, (state, tx) => {
     require_role(tx.role, clerk_role)
     order = state.order(id)
-    if order.status() is not :waiting {
-      fail error.conflict("The order has already been sent or cancelled.", code: "not_waiting")
-    }
+    if order.status() is not :waiting { fail Refusal.not_waiting.error() }
 
     state.orders.put(id, Order { ..order, cancelled: Stamp.of(tx) })
     http.empty(204)

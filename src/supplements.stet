@@ -8,6 +8,7 @@ import ./charged_once { nobody_pays_twice }
 import ./figures { all_balances_right }
 import ./lists { is_earlier }
 import ./paging { PageView, Wanted }
+import ./refusals { Refusal }
 import ./state {
   Answer, could_go, database, is_right_extra, Label, LabelKey, Order, Stamp, State, Supplement,
   SupplementNumber,
@@ -50,9 +51,7 @@ fn freeze(
     }
 
     send_waiting(edit state, number)
-    if state.copies_in(number) == 0 {
-      fail error.conflict("There's no waiting order that can go.", code: "nothing_to_send")
-    }
+    if state.copies_in(number) == 0 { fail Refusal.nothing_to_send.error() }
 
     supplement = Supplement { frozen: Stamp.of(tx) }
     state.supplements.insert(number, supplement)
