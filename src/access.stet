@@ -26,7 +26,7 @@ pub fn require_role(role: Int, needed: Int) {
 }
 
 pub fn role_that_records(event: Event) -> Int {
-  // Both the routes and the rules ask this function, so only its claim would notice a slip.
+  // The stored rules ask this function. Each route names its own role, apart from it.
   claim result == if event is :correction(_) { manager_role } else { clerk_role }
 
   match event {

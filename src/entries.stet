@@ -1,13 +1,14 @@
 // The routes that record what happens to a subscription, and the history that they leave.
 import error
 import json { Json }
-import server/http { Created, Reply, Request, Response, SignedIn }
+import server/http { Created, Reply, Request, Response }
+import server/saved_state { Tx }
 import server/verbs { Verbs }
-import ./access { Clerk, Manager, require_role, role_that_records }
+import ./access { Clerk, clerk_role, Manager, manager_role, require_role }
 import ./account { Adjustment, Event, Quantity }
 import ./orders { OrderView }
 import ./paging { PageView, Wanted }
-import ./state { database, Entry, IssueNumber, Note, Stamp }
+import ./state { database, Entry, IssueNumber, Note, Stamp, State }
 import ./unasked { Asking, refuse_query }
 import ./wording { NewReference, Reason }
 
@@ -38,7 +39,7 @@ data EntryView {
 EntryView is Json { writes_null = true }
 
 // `orders` is left out unless the entry is a payment that starts from a past issue.
-data Recorded is Json { entry: EntryView, balance: Int, orders: List<OrderView>? }
+data Recorded is Json { entry: EntryView, balance: Int, orders: List<OrderView>? = none }
 
 fn kind_of(event: Event) -> Str {
   match event {
@@ -70,75 +71,113 @@ data Sale is Json {
 }
 
 fn purchase(clerk: Clerk, request: Request, id: Str, sale: Sale) -> Response {
-  event = Event.purchase(sale.issues)
-  record(clerk.caller, request, id, event, sale.note, sale.reference, sale.start_issue)
+  pay(clerk, request, id, :purchase(sale.issues), sale)
 }
 
 fn renew(clerk: Clerk, request: Request, id: Str, sale: Sale) -> Response {
-  event = Event.renewal(sale.issues)
-  record(clerk.caller, request, id, event, sale.note, sale.reference, sale.start_issue)
+  pay(clerk, request, id, :renewal(sale.issues), sale)
+}
+
+fn pay(clerk: Clerk, request: Request, reader_id: Str, event: Event, sale: Sale) -> Response {
+  require event is :purchase(_) | :renewal(_)
+
+  refuse_query(request)
+  database.write(request, clerk.caller, (state, tx) => {
+    require_role(tx.role, clerk_role)
+    made = Stamp.of(tx)
+    payment = Entry { reader_id, event, note: sale.note, made, reference: sale.reference }
+    recorded = {
+      match sale.start_issue {
+        none => record_payment(edit state, edit tx, payment)
+        some(start) => record_payment_from(edit state, edit tx, payment, start)
+      }
+    } catch Duplicate(duplicate) {
+      return duplicate.response()
+    }
+
+    Created(recorded).respond()
+  })
 }
 
 data Remark is Json { note: Note = "" }
 
 fn suspend(clerk: Clerk, request: Request, id: Str, remark: Remark) -> Response {
-  record(clerk.caller, request, id, :suspension, remark.note)
+  suspend_or_resume(clerk, request, id, :suspension, remark)
 }
 
 fn resume(clerk: Clerk, request: Request, id: Str, remark: Remark) -> Response {
-  record(clerk.caller, request, id, :resumption, remark.note)
+  suspend_or_resume(clerk, request, id, :resumption, remark)
+}
+
+fn suspend_or_resume(
+  clerk: Clerk,
+  request: Request,
+  reader_id: Str,
+  event: Event,
+  remark: Remark,
+) -> Response {
+  require event is :suspension | :resumption
+
+  refuse_query(request)
+  database.write(request, clerk.caller, (state, tx) => {
+    require_role(tx.role, clerk_role)
+    entry = Entry { reader_id, event, note: remark.note, made: Stamp.of(tx) }
+    Created(record(edit state, edit tx, entry)).respond()
+  })
 }
 
 data Correction is Json { issues: Adjustment, note: Note }
 
 fn correct(manager: Manager, request: Request, id: Str, correction: Correction) -> Response {
-  record(manager.caller, request, id, :correction(correction.issues), correction.note)
-}
-
-fn record(
-  caller: SignedIn<Text>,
-  request: Request,
-  reader_id: Str,
-  event: Event,
-  note: Note,
-  reference: NewReference? = none,
-  start_issue: IssueNumber? = none,
-) -> Response {
-  require (reference is none and start_issue is none) or event is :purchase(_) | :renewal(_)
-
+  Correction { issues, note } = correction
   refuse_query(request)
-  database.write(request, caller, (state, tx) => {
-    require_role(tx.role, role_that_records(event))
-    if event is :correction(_) {
-      _ = error.check_field("note", Reason.of(note), "must say why the balance is being corrected")
-    }
-
-    var reader = state.reader(reader_id)
-    if start_issue is some(start) { _ = state.issue(start) }
-    entry = Entry { reader_id, event, note, made: Stamp.of(tx), reference }
-    if state.earlier_payment(entry) is some(earlier) { return refuse_duplicate(earlier) }
-
-    reader.account.apply(event) catch refusal { fail refusal.error() }
-    state.readers.put(reader_id, reader)
-
-    id = tx.new_id()
-    state.entries.insert(id, entry)
-    placed = if start_issue is some(start) {
-      orders.place_from(edit state, edit tx, reader_id, start, paid: event.bought())
-    } else {
-      none
-    }
-
-    balance = reader.account.balance()
-    Created(Recorded { entry: view(id, entry), balance, orders: placed }).respond()
+  database.write(request, manager.caller, (state, tx) => {
+    require_role(tx.role, manager_role)
+    _ = error.check_field("note", Reason.of(note), "must say why the balance is being corrected")
+    entry = Entry { reader_id: id, event: :correction(issues), note, made: Stamp.of(tx) }
+    Created(record(edit state, edit tx, entry)).respond()
   })
 }
 
+// Saves an entry of any kind, together with what it does to its reader's account.
+fn record(edit state: State, edit tx: Tx, entry: Entry) -> Recorded {
+  var reader = state.reader(entry.reader_id)
+  reader.account.apply(entry.event) catch refusal { fail refusal.error() }
+  state.readers.put(entry.reader_id, reader)
+
+  id = tx.new_id()
+  state.entries.insert(id, entry)
+  Recorded { entry: view(id, entry), balance: reader.account.balance() }
+}
+
+fn record_payment(edit state: State, edit tx: Tx, payment: Entry) -> Recorded {
+  if state.earlier_payment(payment) is some(earlier_id) { fail Duplicate { earlier_id } }
+  record(edit state, edit tx, payment)
+}
+
+fn record_payment_from(
+  edit state: State,
+  edit tx: Tx,
+  payment: Entry,
+  start: IssueNumber,
+) -> Recorded {
+  // These come first to set the order of refusals. An unknown reader gets their 404 before an
+  // unknown issue does, and that comes before the 409 for a duplicate or for an open issue.
+  _ = state.reader(payment.reader_id)
+  _ = state.issue(start)
+
+  recorded = record_payment(edit state, edit tx, payment)
+  paid = payment.event.bought()
+  placed = orders.place_from(edit state, edit tx, payment.reader_id, start, paid)
+  Recorded { ..recorded, orders: placed }
+}
+
+data Duplicate { earlier_id: Text }
 data ErrorView is Json { error: Text, message: Text }
 
 // This has the shape of any other error, but an `error.Error`'s message can't hold an id.
-fn refuse_duplicate(earlier_id: Str) -> Response {
-  message = "Entry {earlier_id} already records this reader's payment with that reference."
+fn Duplicate.response(self) -> Response {
+  message = "Entry {@earlier_id} already records this reader's payment with that reference."
   http.json(409, json.encode(ErrorView { error: "duplicate_payment", message }))
 }
 
