@@ -1,6 +1,6 @@
 // Which late copies a payment orders, when it starts from a past issue.
 import ./account { Quantity }
-import ./lists { is_earlier }
+import ./schedule { is_earlier, turn_of }
 import ./state { Issue, State }
 
 type Numbered = (Int, Issue)
@@ -68,15 +68,15 @@ fn missed_from(state: State, reader_id: Str, start: Int) -> List<Numbered> {
   claim if succeeds { is_permutation(all_missed(state, reader_id, start), result) }
   claim if succeeds { are_in_turn(state, result) }
 
-  first = state.issue(start)
+  first = turn_of(start, state.issue(start))
   missed = state.issues.all().to_list().filter(((number, issue)) => {
     issue.frozen is not none
-      and (issue.date, number) >= (first.date, start)
+      and turn_of(number, issue) >= first
       and not state.was_sent(number, reader_id)
   })
 
   prove missed == all_missed(state, reader_id, start)
-  missed.sorted_by(((number, issue)) => (issue.date, number))
+  missed.sorted_by(((number, issue)) => turn_of(number, issue))
 }
 
 spec fn all_missed(state: State, reader_id: Str, start: Int) -> [Numbered] {

@@ -7,6 +7,7 @@ import ./access { Manager, manager_role, require_role }
 import ./account { IssueKind }
 import ./paging { PageView, Wanted }
 import ./refusals { Refusal }
+import ./schedule { earliest_open }
 import ./state { database, is_owed, IssueNumber, Label, LabelKey, main_list, Stamp, State }
 import ./unasked { Asking, refuse_body, refuse_query }
 
@@ -44,29 +45,6 @@ fn freeze(manager: Manager, request: Request, number: IssueNumber, body: http.Bo
     state.issues.put(number, issue)
     http.json_of(201, summary(state, number, stamp))
   })
-}
-
-// The number of the issue whose turn it is to be frozen, or none if they all are.
-fn earliest_open(state: State) -> Int? {
-  claim if result is some(first) { is_open(state, first) }
-  claim every number: Int {
-    if is_open(state, number) {
-      result is some(first) and not is_earlier(state, number, first)
-    }
-  }
-
-  open = state.issues.all().to_list().filter(((_, issue)) => issue.frozen is none)
-  open.min_by(((number, issue)) => (issue.date, number))?.0
-}
-
-spec fn is_open(state: State, number: Int) -> Bool {
-  state.issues.row(number) is some(issue) and issue.frozen is none
-}
-
-pub spec fn is_earlier(state: State, number: Int, than: Int) -> Bool {
-  state.issues.row(number) is some(one)
-    and state.issues.row(than) is some(other)
-    and (one.date < other.date or (one.date == other.date and number < than))
 }
 
 // Puts each reader who gets the issue on its list, and charges them.

@@ -6,9 +6,9 @@ import server/verbs { Verbs }
 import ./access { Manager, manager_role, require_role }
 import ./charged_once { nobody_pays_twice }
 import ./figures { all_balances_right }
-import ./lists { is_earlier }
 import ./paging { PageView, Wanted }
 import ./refusals { Refusal }
+import ./schedule { is_earlier, turn_of }
 import ./state {
   Answer, could_go, database, is_right_extra, Label, LabelKey, Order, Stamp, State, Supplement,
   SupplementNumber,
@@ -153,7 +153,7 @@ fn waiting_in_turn(state: State) -> List<Text> {
   state.waiting_orders().sorted_by(id => {
     order = state.orders.get(id) else panic("the order was just found")
     issue = state.issues.get(order.issue) else panic("a frozen issue is never removed")
-    (issue.date, order.issue)
+    turn_of(order.issue, issue)
   })
 }
 
