@@ -7,7 +7,7 @@ import server/verbs { Verbs }
 import ./access { Clerk, clerk_role, Manager, manager_role, require_role }
 import ./account { Adjustment, Event, Quantity }
 import ./orders { OrderView }
-import ./paging { PageView, Wanted }
+import ./paging { PageQuery, PageView }
 import ./state { database, Entry, IssueNumber, Note, Stamp, State }
 import ./unasked { Asking, refuse_query }
 import ./wording { NewReference, Reason }
@@ -181,13 +181,10 @@ fn Duplicate.response(self) -> Response {
   http.json(409, json.encode(ErrorView { error: "duplicate_payment", message }))
 }
 
-fn list(asking: Asking<Wanted>, request: Request, id: Str) -> PageView<EntryView> {
-  wanted = asking.query
+fn list(asking: Asking<PageQuery>, request: Request, id: Str) -> PageView<EntryView> {
   database.read(request, state => {
     _ = state.reader(id)
     entries = state.entries.all_with_key(it => it.reader, id)
-    paging.view(
-      entries.page<EntryView>(wanted.from, wanted.limit, (key, entry) => view(key, entry))
-    )
+    asking.query.page_of(entries, (key, entry) => view(key, entry))
   })
 }

@@ -5,7 +5,7 @@ import server/http { Created, Reply, Request, Response }
 import server/verbs { Verbs }
 import ./access { Manager, manager_role, require_role }
 import ./account { IssueKind }
-import ./paging { PageView, Wanted }
+import ./paging { PageQuery, PageView }
 import ./refusals { Refusal }
 import ./state { database, Issue, IssueNumber, State }
 import ./unasked { Asking, NoQuery, refuse_body, refuse_query }
@@ -51,14 +51,11 @@ fn add(manager: Manager, request: Request, new: NewIssue) -> Response {
   })
 }
 
-fn list(asking: Asking<Wanted>, request: Request) -> PageView<IssueView> {
-  wanted = asking.query
-  database.read(request, state => {
-    issues = state.issues.all()
-    paging.view(
-      issues.page<IssueView>(wanted.from, wanted.limit, (number, issue) => view(number, issue))
-    )
-  })
+fn list(asking: Asking<PageQuery>, request: Request) -> PageView<IssueView> {
+  database.read(
+    request,
+    state => asking.query.page_of(state.issues.all(), (number, issue) => view(number, issue)),
+  )
 }
 
 fn show(_: Asking<NoQuery>, request: Request, number: IssueNumber) -> IssueView {

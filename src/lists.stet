@@ -5,7 +5,7 @@ import server/http { Request, Response }
 import server/verbs { Verbs }
 import ./access { Manager, manager_role, require_role }
 import ./account { IssueKind }
-import ./paging { PageView, Wanted }
+import ./paging { PageQuery, PageView }
 import ./refusals { Refusal }
 import ./schedule { earliest_open }
 import ./state { database, is_owed, IssueNumber, Label, LabelKey, main_list, Stamp, State }
@@ -111,41 +111,38 @@ fn view(key: LabelKey, label: Label) -> LabelView? {
 }
 
 fn list_for_issue(
-  asking: Asking<Wanted>,
+  asking: Asking<PageQuery>,
   request: Request,
   number: IssueNumber,
 ) -> PageView<LabelView> {
-  wanted = asking.query
   database.read(request, state => {
     // An empty page would say that nobody gets the issue.
     if state.issue(number).frozen is none { fail Refusal.not_frozen.error() }
 
     labels = state.labels.all().under((number, main_list))
-    paging.view(labels.page(wanted.from, wanted.limit, view))
+    asking.query.page_of(labels, view)
   })
 }
 
 fn list_for_supplement(
-  asking: Asking<Wanted>,
+  asking: Asking<PageQuery>,
   request: Request,
   number: Int,
 ) -> PageView<LabelView> {
-  wanted = asking.query
   database.read(request, state => {
     if not state.supplements.has(number) {
       fail error.new(404, "There's no such supplement.", code: "not_found")
     }
 
     labels = state.labels.all_with_key(it => it.supplement, number)
-    paging.view(labels.page(wanted.from, wanted.limit, view))
+    asking.query.page_of(labels, view)
   })
 }
 
-fn list_for_reader(asking: Asking<Wanted>, request: Request, id: Str) -> PageView<LabelView> {
-  wanted = asking.query
+fn list_for_reader(asking: Asking<PageQuery>, request: Request, id: Str) -> PageView<LabelView> {
   database.read(request, state => {
     _ = state.reader(id)
     labels = state.labels.all_with_key(it => it.reader, id)
-    paging.view(labels.page(wanted.from, wanted.limit, view))
+    asking.query.page_of(labels, view)
   })
 }

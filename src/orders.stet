@@ -1,4 +1,5 @@
 // The routes for orders of late copies and replacements.
+import format
 import json { Json }
 import server/http { Created, Reply, Request, Response }
 import server/saved_state { Tx }
@@ -6,7 +7,7 @@ import server/verbs { Verbs }
 import ./access { Clerk, clerk_role, require_role }
 import ./account { OrderKind, Quantity }
 import ./late_start { issues_to_order }
-import ./paging { PageSize, PageView }
+import ./paging { PageQuery, PageView }
 import ./refusals { Refusal }
 import ./state { database, IssueNumber, Note, Order, Stamp, State, Status }
 import ./unasked { Asking, refuse_body, refuse_query }
@@ -154,34 +155,26 @@ fn cancel(clerk: Clerk, request: Request, id: Str, body: http.Body) -> Response 
   })
 }
 
-data Search is http.Query { status: Status?, from: Text = "", limit: PageSize = paging.usual_size }
+data Search is http.Query { status: Status?, page: format.Flat<PageQuery> }
 
 fn list(asking: Asking<Search>, request: Request) -> PageView<OrderView> {
-  search = asking.query
-  (from, limit) = (search.from, search.limit)
+  Search { status, page } = asking.query
   database.read(request, state => {
-    paging.view(
-      if search.status is some(status) {
-        orders = state.orders.all_with_key(it => it.status, status.name)
-        orders.page<OrderView>(from, limit, (id, order) => view(id, order))
-      } else {
-        state.orders.all().page<OrderView>(from, limit, (id, order) => view(id, order))
-      }
-    )
+    if status is some(only) {
+      orders = state.orders.all_with_key(it => it.status, only.name)
+      page.value.page_of(orders, (id, order) => view(id, order))
+    } else {
+      page.value.page_of(state.orders.all(), (id, order) => view(id, order))
+    }
   })
 }
 
 fn list_for_reader(asking: Asking<Search>, request: Request, id: Str) -> PageView<OrderView> {
-  search = asking.query
+  Search { status, page } = asking.query
   database.read(request, state => {
     _ = state.reader(id)
-    orders = state.orders.all_with_key(it => it.reader, id)
-    paging.view(orders.page<OrderView>(search.from, search.limit, (order_id, order) => {
-      if search.status is none or search.status == order.status() {
-        view(order_id, order)
-      } else {
-        none
-      }
-    }))
+    page.value.page_of(state.orders.all_with_key(it => it.reader, id), (order_id, order) => {
+      if status is none or status == order.status() { view(order_id, order) } else { none }
+    })
   })
 }

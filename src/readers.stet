@@ -1,9 +1,10 @@
 // The routes for readers, their addresses, and the record of changes to those.
+import format
 import json { Json }
 import server/http { Created, Reply, Request, Response }
 import server/verbs { Verbs }
 import ./access { Clerk, clerk_role, require_role }
-import ./paging { PageSize, PageView, Wanted }
+import ./paging { PageQuery, PageView }
 import ./state { Change, database, Reader, Stamp }
 import ./unasked { Asking, NoQuery, refuse_query }
 import ./wording { address_to_save, NewName, search_key, SentAddress }
@@ -40,15 +41,15 @@ fn add(clerk: Clerk, request: Request, details: Details) -> Response {
   })
 }
 
-data Search is http.Query { name: Text = "", from: Text = "", limit: PageSize = paging.usual_size }
+data Search is http.Query { name: Text = "", page: format.Flat<PageQuery> }
 
 fn list(asking: Asking<Search>, request: Request) -> PageView<ReaderView> {
-  search = asking.query
-  part = search_key(search.name)
+  Search { name, page } = asking.query
+  part = search_key(name)
   database.read(request, state => {
-    paging.view(state.readers.all().page<ReaderView>(search.from, search.limit, (id, reader) => {
+    page.value.page_of(state.readers.all(), (id, reader) => {
       if search_key(reader.name).contains(part) { view(id, reader) } else { none }
-    }))
+    })
   })
 }
 
@@ -98,11 +99,9 @@ fn view_change(change: Change) -> ChangeView {
   ChangeView { old_name, old_address, name, address, by: made.by, at: made.at }
 }
 
-fn list_changes(asking: Asking<Wanted>, request: Request, id: Str) -> PageView<ChangeView> {
-  wanted = asking.query
+fn list_changes(asking: Asking<PageQuery>, request: Request, id: Str) -> PageView<ChangeView> {
   database.read(request, state => {
     _ = state.reader(id)
-    changes = state.changes.all().under(id)
-    paging.view(changes.page<ChangeView>(wanted.from, wanted.limit, (_, it) => view_change(it)))
+    asking.query.page_of(state.changes.all().under(id), (_, change) => view_change(change))
   })
 }

@@ -6,7 +6,7 @@ import server/verbs { Verbs }
 import ./access { Manager, manager_role, require_role }
 import ./charged_once { nobody_pays_twice }
 import ./figures { all_balances_right }
-import ./paging { PageView, Wanted }
+import ./paging { PageQuery, PageView }
 import ./refusals { Refusal }
 import ./schedule { is_earlier, turn_of }
 import ./state {
@@ -180,11 +180,8 @@ fn send(edit state: State, number: SupplementNumber, order_id: Text) {
   state.orders.put(order_id, Order { ..order, supplement: number })
 }
 
-fn list(asking: Asking<Wanted>, request: Request) -> PageView<Summary> {
-  wanted = asking.query
+fn list(asking: Asking<PageQuery>, request: Request) -> PageView<Summary> {
   database.read(request, state => {
-    paging.view(state.supplements.all().page<Summary>(wanted.from, wanted.limit, (number, it) => {
-      summary(state, number, it)
-    }))
+    asking.query.page_of(state.supplements.all(), (number, it) => summary(state, number, it))
   })
 }
