@@ -9,7 +9,7 @@ import ./account { Adjustment, Event, Quantity }
 import ./orders { OrderView }
 import ./paging { PageQuery, PageView }
 import ./state { database, Entry, IssueNumber, Note, Stamp, State }
-import ./unasked { Asking, refuse_query }
+import ./unasked { Asking, refuse_any_query }
 import ./wording { NewReference, Reason }
 
 pub fn add_routes(edit router: http.Router<Text>) {
@@ -81,7 +81,7 @@ fn renew(clerk: Clerk, request: Request, id: Str, sale: Sale) -> Response {
 fn pay(clerk: Clerk, request: Request, reader_id: Str, event: Event, sale: Sale) -> Response {
   require event is :purchase(_) | :renewal(_)
 
-  refuse_query(request)
+  refuse_any_query(request)
   database.write(request, clerk.caller, (state, tx) => {
     require_role(tx.role, clerk_role)
     made = Stamp.of(tx)
@@ -118,7 +118,7 @@ fn suspend_or_resume(
 ) -> Response {
   require event is :suspension | :resumption
 
-  refuse_query(request)
+  refuse_any_query(request)
   database.write(request, clerk.caller, (state, tx) => {
     require_role(tx.role, clerk_role)
     entry = Entry { reader_id, event, note: remark.note, made: Stamp.of(tx) }
@@ -130,7 +130,7 @@ data Correction is Json { issues: Adjustment, note: Note }
 
 fn correct(manager: Manager, request: Request, id: Str, correction: Correction) -> Response {
   Correction { issues, note } = correction
-  refuse_query(request)
+  refuse_any_query(request)
   database.write(request, manager.caller, (state, tx) => {
     require_role(tx.role, manager_role)
     _ = error.check_field("note", Reason.of(note), "must say why the balance is being corrected")

@@ -8,7 +8,7 @@ import ./account { IssueKind }
 import ./paging { PageQuery, PageView }
 import ./refusals { Refusal }
 import ./state { database, Issue, IssueNumber, State }
-import ./unasked { Asking, NoQuery, refuse_body, refuse_query }
+import ./unasked { Asking, NoQuery, refuse_body, refuse_any_query }
 import ./wording { NewName }
 
 pub fn add_routes(edit router: http.Router<Text>) {
@@ -40,7 +40,7 @@ data NewIssue is Json {
 }
 
 fn add(manager: Manager, request: Request, new: NewIssue) -> Response {
-  refuse_query(request)
+  refuse_any_query(request)
   database.write(request, manager.caller, (state, tx) => {
     require_role(tx.role, manager_role)
     if state.issues.has(new.number) { fail Refusal.number_taken.error() }
@@ -73,7 +73,7 @@ data Changes { title: NewName?, date: time.Date?, kind: IssueKind? }
 Changes is Json { null_is_none = false }
 
 fn amend(manager: Manager, request: Request, number: IssueNumber, changes: Changes) -> Response {
-  refuse_query(request)
+  refuse_any_query(request)
   database.write(request, manager.caller, (state, tx) => {
     require_role(tx.role, manager_role)
     var issue = unfrozen(state, number)
@@ -87,7 +87,7 @@ fn amend(manager: Manager, request: Request, number: IssueNumber, changes: Chang
 
 fn cancel(manager: Manager, request: Request, number: IssueNumber, body: http.Body) -> Response {
   refuse_body(body)
-  refuse_query(request)
+  refuse_any_query(request)
   database.write(request, manager.caller, (state, tx) => {
     require_role(tx.role, manager_role)
     _ = unfrozen(state, number)

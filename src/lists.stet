@@ -9,7 +9,7 @@ import ./paging { PageQuery, PageView }
 import ./refusals { Refusal }
 import ./schedule { earliest_open }
 import ./state { database, is_owed, IssueNumber, Label, LabelKey, main_list, Stamp, State }
-import ./unasked { Asking, refuse_body, refuse_query }
+import ./unasked { Asking, refuse_body, refuse_any_query }
 
 pub fn add_routes(edit router: http.Router<Text>) {
   router.with(http.Options { cpu: 30s, memory: 1 << 30, time_limit: 120s }, group => {
@@ -26,7 +26,7 @@ data Summary is Json { issue: Int, copies: Int, frozen_by: Text, frozen_at: Mome
 // A repeat saves nothing. It gets the first freeze's summary, with 200 in place of 201.
 fn freeze(manager: Manager, request: Request, number: IssueNumber, body: http.Body) -> Response {
   refuse_body(body)
-  refuse_query(request)
+  refuse_any_query(request)
   database.write(request, manager.caller, (state, tx) => {
     require_role(tx.role, manager_role)
     var issue = state.issue(number)

@@ -24,7 +24,7 @@ claim before saved_state.Database.write(_, request, _, _) {
 
 // No read answers from the data until its query has been checked.
 claim before saved_state.Database.read(_, _, _) inside http.run_route {
-  unasked.refuse_other_parameters returned _
+  unasked.refuse_unknown_parameters returned _
 }
 
 fn add_routes(edit router: http.Router<Text>) {

@@ -10,7 +10,7 @@ import ./late_start { issues_to_order }
 import ./paging { PageQuery, PageView }
 import ./refusals { Refusal }
 import ./state { database, IssueNumber, Note, Order, Stamp, State, Status }
-import ./unasked { Asking, refuse_body, refuse_query }
+import ./unasked { Asking, refuse_body, refuse_any_query }
 
 pub fn add_routes(edit router: http.Router<Text>) {
   router.write("POST /readers/:id/orders", place)
@@ -74,7 +74,7 @@ fn has_room_for(state: State, new_orders: Size) -> Bool {
 data NewOrder is Json { issue: IssueNumber, kind: OrderKind, note: Note = "" }
 
 fn place(clerk: Clerk, request: Request, id: Str, new: NewOrder) -> Response {
-  refuse_query(request)
+  refuse_any_query(request)
   database.write(request, clerk.caller, (state, tx) => {
     require_role(tx.role, clerk_role)
     _ = state.reader(id)
@@ -144,7 +144,7 @@ spec fn waiting_for(state: State, copy_key: (Int, Text)) -> Int {
 
 fn cancel(clerk: Clerk, request: Request, id: Str, body: http.Body) -> Response {
   refuse_body(body)
-  refuse_query(request)
+  refuse_any_query(request)
   database.write(request, clerk.caller, (state, tx) => {
     require_role(tx.role, clerk_role)
     order = state.order(id)

@@ -6,7 +6,7 @@ import server/verbs { Verbs }
 import ./access { Clerk, clerk_role, require_role }
 import ./paging { PageQuery, PageView }
 import ./state { Change, database, Reader, Stamp }
-import ./unasked { Asking, NoQuery, refuse_query }
+import ./unasked { Asking, NoQuery, refuse_any_query }
 import ./wording { address_to_save, NewName, search_key, SentAddress }
 
 pub fn add_routes(edit router: http.Router<Text>) {
@@ -31,7 +31,7 @@ fn view(id: Str, reader: Reader) -> ReaderView {
 }
 
 fn add(clerk: Clerk, request: Request, details: Details) -> Response {
-  refuse_query(request)
+  refuse_any_query(request)
   database.write(request, clerk.caller, (state, tx) => {
     require_role(tx.role, clerk_role)
     id = tx.new_id()
@@ -61,7 +61,7 @@ data Amendment { name: NewName?, address: SentAddress? }
 Amendment is Json { null_is_none = false }
 
 fn amend(clerk: Clerk, request: Request, id: Str, amendment: Amendment) -> Response {
-  refuse_query(request)
+  refuse_any_query(request)
   database.write(request, clerk.caller, (state, tx) => {
     require_role(tx.role, clerk_role)
     was = state.reader(id)

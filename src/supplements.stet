@@ -13,7 +13,7 @@ import ./state {
   Answer, could_go, database, is_right_extra, Label, LabelKey, Order, Stamp, State, Supplement,
   SupplementNumber,
 }
-import ./unasked { Asking, refuse_body, refuse_query }
+import ./unasked { Asking, refuse_body, refuse_any_query }
 
 pub fn add_routes(edit router: http.Router<Text>) {
   router.with(http.Options { cpu: 30s, time_limit: 120s }, group => {
@@ -38,7 +38,7 @@ fn freeze(
   body: http.Body,
 ) -> Response {
   refuse_body(body)
-  refuse_query(request)
+  refuse_any_query(request)
   database.write(request, manager.caller, (state, tx) => {
     require_role(tx.role, manager_role)
     if state.supplements.get(number) is some(earlier) {

@@ -18,21 +18,25 @@ data Asked<Q> { request: Request, query: Q }
 pub Asking<Q: http.Query + Owned + Copy + http.Input> is verbs.Caller<Text> {
   checks = ["known parameters"]
   fn admit(take _by: SignedIn<Text>, given: Asked<Q>, edit _tx: verbs.NoDatabase) -> Asking<Q> {
-    refuse_other_parameters(given.request, names_in<Q>)
+    refuse_unknown_parameters(given.request, names_in<Q>)
     Asking { query: given.query }
   }
 }
 
 const names_in<Q: http.Query>: List<Str> = format.names_of<Q, http.InQuery>()
 
-fn refuse_other_parameters(request: Request, known: [Str]) {
+// This is for a read, and `Asking` calls it. It goes by the parameters' names, so it passes a query
+// that names none, such as `?&`.
+fn refuse_unknown_parameters(request: Request, known: [Str]) {
   (_, query) = request.target().cut('?')
   if url.parse_query(query else "").any(it => not known.has(it.name)) {
     fail error.bad_request("This request has a query parameter that it doesn't take.")
   }
 }
 
-pub fn refuse_query(request: Request) {
+// This is for a write, whose handler calls it. It doesn't parse the query, and refuses any text
+// after the `?`, even `&`.
+pub fn refuse_any_query(request: Request) {
   (_, query) = request.target().cut('?')
   if (query else "") != "" {
     fail error.bad_request("This request takes no query parameters.")
