@@ -5,15 +5,15 @@ import ./state { LabelKey, State }
 // `State.rules` proves that every change keeps this true. The first part is the owner's rule, and
 // the others are why the next freeze can't break it.
 pub spec fn nobody_pays_twice(state: State) -> Bool {
-  one_line_is_charged(state)
-    and lines_are_of_frozen_issues(state)
+  one_label_is_charged(state)
+    and labels_are_of_frozen_issues(state)
     and late_orders_are_unsent(state)
     and orders_wait_alone(state)
 }
 
 pub proof fn nobody_has_paid_at_first() { claim nobody_pays_twice(State {}) }
 
-spec fn one_line_is_charged(state: State) -> Bool {
+spec fn one_label_is_charged(state: State) -> Bool {
   every key: LabelKey {
     every other: Int {
       other == key.1 or not (is_charged(state, key) and is_charged(state, (key.0, other, key.2)))
@@ -25,7 +25,7 @@ spec fn is_charged(state: State, key: LabelKey) -> Bool {
   state.labels.row(key) is some(label) and label.charged != 0
 }
 
-spec fn lines_are_of_frozen_issues(state: State) -> Bool {
+spec fn labels_are_of_frozen_issues(state: State) -> Bool {
   every key: LabelKey {
     state.labels.row(key) is none or state.issues.row(key.0)?.frozen is not none
   }

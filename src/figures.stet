@@ -1,4 +1,4 @@
-// Adds up each reader's entries and lines in the frozen lists, for the reconciliation report. It
+// Adds up each reader's entries and labels in the frozen lists, for the reconciliation report. It
 // starts afresh from those records, so that it would show an account that had drifted from them.
 import ./state { Entry, Label, LabelKey, State }
 

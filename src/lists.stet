@@ -1,4 +1,4 @@
-// Freezing an issue's dispatch list, and reading back the lines of issues and supplements.
+// Freezing an issue's dispatch list, and reading back the labels of issues and supplements.
 import error
 import json { Json }
 import server/http { Request, Response }

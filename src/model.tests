@@ -55,7 +55,7 @@ data Reader is Json { id: Text, name: Text, address: Text, balance: Int, suspend
 data Entry is Json { kind: Text, issues: Int, note: Text, reference: Text?, by: Text }
 data Issue is Json { number: Int, kind: Kind, date: Text, frozen_at: Text? = none }
 
-data Sent is Json {
+data Label is Json {
   issue: Int,
   reader: Text,
   name: Text,
@@ -84,7 +84,7 @@ data Model {
   changes: List<(Text, Change)> = [],       // each with its reader's id
   issues: Map<Int, Issue> = Map(),
   frozen_by: Map<Int, Boss> = Map(),
-  sent: List<Sent> = [],
+  labels: List<Label> = [],
   orders: List<Order> = [],
   supplements: Int = 0,
 }
@@ -250,16 +250,16 @@ fn Model.send(edit self, issue: Number) {
     charged = if @issues[issue].kind is :double and reader.balance > 1 { 2 } else { 1 }
     reader.balance -= charged
     (name, address) = (reader.name, reader.address)
-    @sent.push(Sent { issue, reader: reader.id, name, address, charged })
+    @labels.push(Label { issue, reader: reader.id, name, address, charged })
   }
 }
 
-fn Model.list(self, number: Int) -> List<Sent> {
-  @sent.filter(sent => sent.issue == number and sent.kind == "main")
+fn Model.list(self, number: Int) -> List<Label> {
+  @labels.filter(label => label.issue == number and label.kind == "main")
 }
 
 fn Model.was_sent(self, reader: Str, issue: Int) -> Bool {
-  @sent.any(sent => sent.reader == reader and sent.issue == issue)
+  @labels.any(label => label.reader == reader and label.issue == issue)
 }
 
 fn Model.find_waiting(self, reader: Str, issue: Int) -> Int? {
@@ -339,11 +339,11 @@ fn Model.send_ordered(edit self, who: Int, issue: Int, supplement: Int) {
   order.status = "sent"
   order.supplement = supplement
   (name, address, kind) = (reader.name, reader.address, order.kind.name)
-  @sent.push(Sent { issue, reader: reader.id, name, address, charged, kind, supplement })
+  @labels.push(Label { issue, reader: reader.id, name, address, charged, kind, supplement })
 }
 
-fn Model.supplement(self, number: Int) -> List<Sent> {
-  @sent.filter(sent => sent.supplement == number).sorted_by(sent => sent.issue)
+fn Model.supplement(self, number: Int) -> List<Label> {
+  @labels.filter(label => label.supplement == number).sorted_by(label => label.issue)
 }
 
 fn Model.act(edit self, action: Action) {
@@ -396,21 +396,23 @@ fn Model.expect_same_readers(self) {
     expect shown<Entry>("/readers/{reader.id}/entries") == @history(reader.id)
     changes = @changes.filter(it => it.0 == reader.id).map(it => copy it.1)
     expect shown<Change>("/readers/{reader.id}/changes") == changes
-    received = @sent.filter(sent => sent.reader == reader.id).sorted_by(sent => sent.issue)
-    expect shown<Sent>("/readers/{reader.id}/dispatches") == received
+    received = @labels.filter(label => label.reader == reader.id).sorted_by(label => label.issue)
+    expect shown<Label>("/readers/{reader.id}/dispatches") == received
   }
 }
 
 fn Model.expect_same_issues(self) {
   expect shown<Issue>("/issues") == @issues.values().sorted_by(issue => issue.number)
-  for number, _ in @frozen_by { expect shown<Sent>("/issues/{number}/list") == @list(number) }
+  for number, _ in @frozen_by {
+    expect shown<Label>("/issues/{number}/list") == @list(number)
+  }
 }
 
 fn Model.expect_same_orders(self) {
   expect shown<Order>("/orders") == @orders
   expect clerk().get("/supplements").int_at("items.size") == @supplements
   for number in 1..=@supplements {
-    expect shown<Sent>("/supplements/{number}/list") == @supplement(number)
+    expect shown<Label>("/supplements/{number}/list") == @supplement(number)
   }
 }
 
@@ -419,7 +421,7 @@ fn Model.line(self, reader: Reader) -> Line {
   Line {
     id: reader.id,
     bought: history.filter(entry => entry.kind != "correction").sum(entry => entry.issues),
-    dispatched: @sent.filter(sent => sent.reader == reader.id).sum(sent => sent.charged),
+    dispatched: @labels.filter(label => label.reader == reader.id).sum(label => label.charged),
     corrections: history.filter(entry => entry.kind == "correction").sum(entry => entry.issues),
     balance: reader.balance,
   }
@@ -432,7 +434,7 @@ fn Model.expect_same_report(self) {
 
   issues = @frozen_by.keys().sorted().map(number => {
     list = @list(number)
-    ListLine { number, copies: list.size, charged: list.sum(sent => sent.charged) }
+    ListLine { number, copies: list.size, charged: list.sum(label => label.charged) }
   })
 
   expect json.decode<List<ListLine>>(report.json_at("issues")) == issues

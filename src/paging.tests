@@ -105,7 +105,7 @@ test "a page has 100 items, unless it's asked for from 1 to 1,000" {
   })
 }
 
-test "a supplement's lines are paged by issue and reader, and a reader's by issue and age" {
+test "a supplement's labels are paged by issue and reader, and a reader's by issue and age" {
   with_server(() => {
     (ann, bo) = (add_reader("Ann"), subscriber("Bo", 9))
     for number in [10, 9] { publish(number, "double") }

@@ -71,7 +71,7 @@ pub type IssueNumber = Int where 0 <= it <= 999_999_999
 pub data Issue { title: Name, date: time.Date, kind: IssueKind, frozen: Stamp? = none }
 
 // A label's key is the issue's number, the supplement's number or `main_list`, and the reader's id.
-// So nobody can be on a list twice for one issue, and a reader's copies of it sort oldest first.
+// So nobody can be on a list twice for one issue, and a reader's labels for it sort oldest first.
 pub type LabelKey = (Int, Int, Text)
 
 // This stands for an issue's own list. Supplements are numbered from 1.
@@ -81,8 +81,9 @@ pub type SupplementNumber = Int where it >= 1
 
 pub data Supplement { frozen: Stamp }
 
-// One line of a dispatch list, with the name and address as they were at the freeze. It repeats the
-// reader's id from its key, since `totals_match` only sees rows.
+// One row of an issue's list or of a supplement. It records that a reader was sent a copy, with
+// their name and address as they were at the freeze. It repeats the reader's id from its key, since
+// `totals_match` only sees rows.
 pub data Label {
   reader_id: Text,
   name: Name,
@@ -91,14 +92,14 @@ pub data Label {
   answers: Answer? = none,
 }
 
-// The order that a supplement's line was sent for.
+// The order that a supplement's label was sent for.
 pub data Answer { order_id: Text, kind: OrderKind }
 
-// The last two have only the supplements' lines, so an issue's own list takes no room in them.
+// The last two have only the supplements' labels, so an issue's own list takes no room in them.
 pub data LabelIndexes {
   reader: store.Index<Text>,
   supplement: store.Index<Int>,
-  extra: store.Index<(Int, Text)>,  // by issue and reader
+  issue_and_reader: store.Index<(Int, Text)>,
 }
 
 pub LabelIndexes is store.Indexes<LabelKey, Label> {
@@ -107,7 +108,7 @@ pub LabelIndexes is store.Indexes<LabelKey, Label> {
     @reader.add(reader_id)
     if supplement != main_list {
       @supplement.add(supplement)
-      @extra.add((issue, copy reader_id))
+      @issue_and_reader.add((issue, copy reader_id))
     }
   }
 }

@@ -382,7 +382,7 @@ test "only a clerk makes or cancels an order, and in their own name" {
     == "a record says who made it, and when"
 }
 
-fn extra(kind: OrderKind, charged: Charge) -> Label {
+fn label_for_order(kind: OrderKind, charged: Charge) -> Label {
   Label { ..label(1), charged, answers: Answer { order_id: "order", kind } }
 }
 
@@ -390,7 +390,7 @@ fn State.add_supplement(edit self, number: Int = 1) {
   @supplements.insert(number, Supplement { frozen: stamp })
 }
 
-// Freezes a supplement with this as the line for Ann's order.
+// Freezes a supplement with this as the label for Ann's order.
 fn State.send_order(edit self, sent: Label, number: SupplementNumber = 1) {
   @add_supplement(number)
   @labels.insert((1, number, "ann"), sent)
@@ -398,7 +398,7 @@ fn State.send_order(edit self, sent: Label, number: SupplementNumber = 1) {
   expect @orders.update("order", it => it.supplement = number)
 }
 
-fn broken_by_line(before: State, sent: Label) -> Text {
+fn broken_by_label(before: State, sent: Label) -> Text {
   broken_from(before, manager_role, state => state.send_order(sent))
 }
 
@@ -411,33 +411,34 @@ fn with_second_order(kind: OrderKind) -> State {
 
 test "supplements are in turn, and aren't empty" {
   (before, rule) = (with_late_order(), "supplements are in turn, and aren't empty")
-  expect broken_by_line(before, extra(:late, 2)) == ""
-  expect broken_from(before, manager_role, state => state.send_order(extra(:late, 2), 2)) == rule
+  expect broken_by_label(before, label_for_order(:late, 2)) == ""
+  expect broken_from(before, manager_role, state => state.send_order(label_for_order(:late, 2), 2))
+    == rule
   expect broken_from(sample(), manager_role, state => state.add_supplement()) == rule
 }
 
 test "a frozen supplement never changes" {
   rule = "a frozen list never changes"
   var before = with_late_order()
-  before.send_order(extra(:late, 2))
-  moved = Label { ..extra(:late, 2), address: "2 Oak St" }
-  free = extra(:replacement, 0)
+  before.send_order(label_for_order(:late, 2))
+  moved = Label { ..label_for_order(:late, 2), address: "2 Oak St" }
+  free = label_for_order(:replacement, 0)
   expect broken_from(before, manager_role, state => state.supplements.remove(1)) == rule
   expect broken_from(before, manager_role, state => state.labels.put((1, 1, "ann"), moved)) == rule
   expect broken_from(before, manager_role, state => state.labels.put((2, 1, "ann"), free)) == rule
 }
 
-test "each line of a supplement answers one order" {
-  (before, rule) = (with_late_order(), "each line of a supplement answers one order")
-  expect broken_by_line(before, label(2)) == rule
-  expect broken_by_line(before, extra(:replacement, 0)) == rule
+test "each label of a supplement answers one order" {
+  (before, rule) = (with_late_order(), "each label of a supplement answers one order")
+  expect broken_by_label(before, label(2)) == rule
+  expect broken_by_label(before, label_for_order(:replacement, 0)) == rule
   expect broken_from(
     before,
     manager_role,
     state => _ = state.orders.update("order", it => it.supplement = 1),
   ) == rule
   expect broken_from(before, manager_role, state => {
-    state.send_order(extra(:late, 2))
+    state.send_order(label_for_order(:late, 2))
     state.orders.put("order", order(:late))
   }) == rule
 }
@@ -445,36 +446,42 @@ test "each line of a supplement answers one order" {
 test "no order is sent twice, or after it's cancelled" {
   var before = with_second_order(:replacement)
   was_sent = each(true, false)
-  if was_sent { before.send_order(extra(:replacement, 0)) } else { before.cancel_order() }
+  if was_sent { before.send_order(label_for_order(:replacement, 0)) } else { before.cancel_order() }
   broken = broken_from(before, manager_role, state => {
     state.orders.put("order", order(:replacement))
-    state.send_order(extra(:replacement, 0), if was_sent { 2 } else { 1 })
+    state.send_order(label_for_order(:replacement, 0), if was_sent { 2 } else { 1 })
   })
 
   expect broken == "an order stays on record"
 }
 
-test "a supplement's line has the right address and charge" {
-  rule = "a supplement's line has the right address and charge"
-  expect broken_by_line(with_late_order(), extra(:late, each(0, 1))) == rule
-  expect broken_by_line(with_late_order(), Label { ..extra(:late, 2), address: "2 Oak St" }) == rule
-  expect broken_by_line(with_late_order(), Label { ..extra(:late, 2), name: "Bo" }) == rule
+test "a supplement's label has the right address and charge" {
+  rule = "a supplement's label has the right address and charge"
+  expect broken_by_label(with_late_order(), label_for_order(:late, each(0, 1))) == rule
+  expect broken_by_label(with_late_order(), Label {
+    ..label_for_order(:late, 2),
+    address: "2 Oak St",
+  }) == rule
+
+  expect broken_by_label(with_late_order(), Label { ..label_for_order(:late, 2), name: "Bo" })
+    == rule
 
   var before = with_second_order(:replacement)
-  expect broken_by_line(before, extra(:replacement, 0)) == ""
-  expect broken_by_line(before, extra(:replacement, 1)) == rule
+  expect broken_by_label(before, label_for_order(:replacement, 0)) == ""
+  expect broken_by_label(before, label_for_order(:replacement, 1)) == rule
   before.enter(:suspension)
-  expect broken_by_line(before, extra(:replacement, 0)) == rule
+  expect broken_by_label(before, label_for_order(:replacement, 0)) == rule
 }
 
 test "an issue is charged for once" {
   rule = "an issue is charged for once"
-  expect broken_by_line(with_second_order(:late), extra(:late, 1)) == rule
+  expect broken_by_label(with_second_order(:late), label_for_order(:late, 1)) == rule
 
   var before = with_late_order()
-  before.send_order(extra(:late, 2))
+  before.send_order(label_for_order(:late, 2))
   before.orders.put("order", order(:late))
-  expect broken_from(before, manager_role, state => state.send_order(extra(:late, 1), 2)) == rule
+  expect broken_from(before, manager_role, state => state.send_order(label_for_order(:late, 1), 2))
+    == rule
 }
 
 test "a supplement takes every order that can go" {
@@ -484,7 +491,7 @@ test "a supplement takes every order that can go" {
   before.orders.insert("bo's", Order { ..order(kind), reader_id: "bo" })
 
   can_go = not is_suspended and (kind is :replacement or bought > 0)
-  expect broken_by_line(before, extra(:late, 2))
+  expect broken_by_label(before, label_for_order(:late, 2))
     == if can_go { "a supplement takes every order that can go" } else { "" }
 }
 
@@ -492,10 +499,10 @@ test "only the manager freezes a supplement, and in their own name" {
   expect broken_from(
     with_late_order(),
     each(0, clerk_role),
-    state => state.send_order(extra(:late, 2)),
+    state => state.send_order(label_for_order(:late, 2)),
   ) == "only the manager freezes a supplement"
   expect broken_from(with_late_order(), manager_role, state => {
-    state.send_order(extra(:late, 2))
+    state.send_order(label_for_order(:late, 2))
     state.supplements.put(1, Supplement { frozen: Stamp { ..stamp, by: "max" } })
   }) == "a record says who made it, and when"
 }

@@ -10,8 +10,8 @@ import ./paging { PageQuery, PageView }
 import ./refusals { Refusal }
 import ./schedule { is_earlier, turn_of }
 import ./state {
-  Answer, could_go, database, is_right_extra, Label, LabelKey, Order, Stamp, State, Supplement,
-  SupplementNumber,
+  Answer, could_go, database, is_right_supplement_label, Label, LabelKey, Order, Stamp, State,
+  Supplement, SupplementNumber,
 }
 import ./unasked { Asking, refuse_body, refuse_any_query }
 
@@ -26,7 +26,7 @@ pub fn add_routes(edit router: http.Router<Text>) {
 data Summary is Json { supplement: Int, copies: Int, frozen_by: Text, frozen_at: Moment }
 
 fn summary(state: State, number: Int, supplement: Supplement) -> Summary {
-  (copies, frozen) = (state.copies_in(number), supplement.frozen)
+  (copies, frozen) = (state.supplement_size(number), supplement.frozen)
   Summary { supplement: number, copies, frozen_by: frozen.by, frozen_at: frozen.at }
 }
 
@@ -51,7 +51,7 @@ fn freeze(
     }
 
     send_waiting(edit state, number)
-    if state.copies_in(number) == 0 { fail Refusal.nothing_to_send.error() }
+    if state.supplement_size(number) == 0 { fail Refusal.nothing_to_send.error() }
 
     supplement = Supplement { frozen: Stamp.of(tx) }
     state.supplements.insert(number, supplement)
@@ -94,7 +94,8 @@ fn send_waiting(edit state: State, number: SupplementNumber) {
     invariant every id: Text { is_only_charged(old state, state, id) }
     invariant every key: LabelKey {
       state.labels.row(key) == (old state).labels.row(key)
-        or (state.labels.row(key) is some(label) and is_right_extra(old state, state, key, label))
+        or (state.labels.row(key) is some(label)
+          and is_right_supplement_label(old state, state, key, label))
     }
 
     invariant if all_balances_right(old state) { all_balances_right(state) }

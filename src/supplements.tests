@@ -100,7 +100,7 @@ test "supplements are numbered in turn, and a repeat changes nothing" {
   })
 }
 
-test "a line has the name and address at the freeze, and nothing later changes it" {
+test "a label has the name and address at the freeze, and nothing later changes it" {
   with_server(() => {
     ann = subscriber("Ann", 1)
     publish(1, "regular")
@@ -109,15 +109,15 @@ test "a line has the name and address at the freeze, and nothing later changes i
     expect_supplement(1, copies: 1)
     _ = clerk().patch("/readers/{ann}", `{"name":"Ann Ash","address":"3 Ash St"}`)
 
-    lines =
+    labels =
       ["/issues/1/list", "/supplements/1/list"].map(path => manager().get(path).json_at("items.0"))
-    expect lines[0].replace(ann, "ann")
+    expect labels[0].replace(ann, "ann")
       == `{"issue":1,"reader":"ann","name":"Ann","address":"1 Elm St",`
         + `"charged":1,"kind":"main","supplement":null}`
-    expect lines[1].replace(ann, "ann")
+    expect labels[1].replace(ann, "ann")
       == `{"issue":1,"reader":"ann","name":"Ann Oak","address":"2 Oak St",`
         + `"charged":0,"kind":"replacement","supplement":1}`
-    expect read_pages("/readers/{ann}/dispatches", 1) == lines
+    expect read_pages("/readers/{ann}/dispatches", 1) == labels
   })
 }
 

@@ -135,7 +135,7 @@ fn send_supplement(clerk: web.Client, manager: web.Client) {
     labels =
       read_all(from => manager.get_json<Page<Label>>("/supplements/1/list?limit=1000&from={from}"))
     if labels.size != max_waiting or labels.sum(it => it.charged) != max_waiting / 2 {
-      panic("the supplement's lines are wrong")
+      panic("the supplement's labels are wrong")
     }
   })
 

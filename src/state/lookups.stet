@@ -17,7 +17,7 @@ pub fn State.waiting_orders(self) -> List<Text> {
   @orders.all_with_key(it => it.status, Status.waiting.name).keys()
 }
 
-pub fn State.copies_in(self, supplement: Int) -> Int {
+pub fn State.supplement_size(self, supplement: Int) -> Int {
   @labels.count_by(it => it.supplement, supplement)
 }
 
@@ -55,7 +55,7 @@ pub fn State.was_sent(self, number: Int, reader_id: Str) -> Bool {
   claim result == any list: Int { @labels.row((number, list, reader_id)) is not none }
 
   @labels.has((number, main_list, reader_id))
-    or @labels.count_by(it => it.extra, (number, reader_id)) > 0
+    or @labels.count_by(it => it.issue_and_reader, (number, reader_id)) > 0
 }
 
 // Whether the reader has an order waiting for the issue.

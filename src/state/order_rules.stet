@@ -51,13 +51,13 @@ inline fn guard_supplements(before: State, after: State, edit tx: Tx) {
 
   are_in_turn = supplements.all_changes(before.supplements, (number, _, _) => {
     (number == 1 or (number > 1 and before.supplements.has(number - 1)))
-      and after.copies_in(number) > 0
+      and after.supplement_size(number) > 0
   })
 
   kept_in_turn = tx.keeps_rule("supplements are in turn, and aren't empty", are_in_turn)
   proved require kept_in_turn
 
-  // An order stops waiting just once, so no two lines can answer the same one.
+  // An order stops waiting just once, so no two labels can answer the same one.
   are_paired = labels.all_changes(before.labels, (key, _, now) => {
     key.1 == main_list or (now?.answers is some(answer) and sends_order(before, after, key, answer))
   })
@@ -68,14 +68,15 @@ inline fn guard_supplements(before: State, after: State, edit tx: Tx) {
       not before.labels.has(key) and labels.get(key)?.answers?.order_id == id
     })
 
-  kept_paired = tx.keeps_rule("each line of a supplement answers one order", are_paired)
+  kept_paired = tx.keeps_rule("each label of a supplement answers one order", are_paired)
   proved require kept_paired
 
   are_right = labels.all_changes(before.labels, (key, _, now) => {
-    key.1 == main_list or (now is some(label) and is_right_extra(before, after, key, label))
+    key.1 == main_list
+      or (now is some(label) and is_right_supplement_label(before, after, key, label))
   })
 
-  kept_right = tx.keeps_rule("a supplement's line has the right address and charge", are_right)
+  kept_right = tx.keeps_rule("a supplement's label has the right address and charge", are_right)
   proved require kept_right
 
   are_charged_once = labels.all_changes(
@@ -84,7 +85,7 @@ inline fn guard_supplements(before: State, after: State, edit tx: Tx) {
       supplement == main_list
         or now?.charged == 0
         or (not labels.has((number, main_list, reader_id))
-          and labels.count_by(it => it.extra, (number, reader_id)) == 1)
+          and labels.count_by(it => it.issue_and_reader, (number, reader_id)) == 1)
     },
   )
 
@@ -99,7 +100,7 @@ inline fn guard_supplements(before: State, after: State, edit tx: Tx) {
   proved require kept_none_missed
 }
 
-// Whether this change takes the order from waiting to sent, in the line that has this key.
+// Whether this change takes the order from waiting to sent, in the label that has this key.
 fn sends_order(before: State, after: State, key: LabelKey, answer: Answer) -> Bool {
   before.orders.get(answer.order_id)?.status() == :waiting
     and after.orders.get(answer.order_id) is some(order)
@@ -110,7 +111,7 @@ fn sends_order(before: State, after: State, key: LabelKey, answer: Answer) -> Bo
 }
 
 // Like `expected_label`, this is apart from `Account.dispatch_order`.
-pub fn is_right_extra(before: State, after: State, key: LabelKey, label: Label) -> Bool {
+pub fn is_right_supplement_label(before: State, after: State, key: LabelKey, label: Label) -> Bool {
   reader = before.readers.get(key.2) else return false
   issue = before.issues.get(key.0) else return false
   is_spent = after.readers.get(key.2) is some(now) and has_none_left(now)
