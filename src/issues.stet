@@ -69,17 +69,22 @@ fn unfrozen(state: State, number: Int) -> Issue {
   issue
 }
 
-data Changes { title: NewName?, date: time.Date?, kind: IssueKind? }
-Changes is Json { null_is_none = false }
+data Amendment { title: NewName?, date: time.Date?, kind: IssueKind? }
+Amendment is Json { null_is_none = false }
 
-fn amend(manager: Manager, request: Request, number: IssueNumber, changes: Changes) -> Response {
+fn amend(
+  manager: Manager,
+  request: Request,
+  number: IssueNumber,
+  amendment: Amendment,
+) -> Response {
   refuse_any_query(request)
   database.write(request, manager.caller, (state, tx) => {
     require_role(tx.role, manager_role)
     var issue = unfrozen(state, number)
-    if changes.title is some(title) { issue.title = title }
-    if changes.date is some(date) { issue.date = date }
-    if changes.kind is some(kind) { issue.kind = kind }
+    if amendment.title is some(title) { issue.title = title }
+    if amendment.date is some(date) { issue.date = date }
+    if amendment.kind is some(kind) { issue.kind = kind }
     state.issues.put(number, issue)
     http.json_of(200, view(number, issue))
   })

@@ -3,15 +3,15 @@
 import json { Json }
 import server/scenarios { Reply, power_loss, start }
 import ./office {
-  add_reader, Change, clerk, is_duplicate_of, is_out_of_order, is_refused, manager, order_copy,
-  signed_in, with_server,
+  add_reader, clerk, DetailsChange, is_duplicate_of, is_out_of_order, is_refused, manager,
+  order_copy, signed_in, with_server,
 }
 
 type Who = Int where 0 <= it <= 3  // It counts round the readers that there are so far.
 type Number = Int where 0 <= it <= 3
 type Few = Int where 1 <= it <= 3
-type Kind = regular | double
-type Wanted = late | replacement
+type IssueKind = regular | double
+type OrderKind = late | replacement
 type Boss = meg | max
 type Month = Int where 3 <= it <= 5
 
@@ -35,13 +35,13 @@ type Action =
   | resume(Who)
   | move_house(Who, Few)
   | rename(Who, Few)
-  | schedule(Number, Kind, Month)
-  | mark(Number, Kind)
+  | schedule(Number, IssueKind, Month)
+  | mark(Number, IssueKind)
   | move_issue(Number, Month)
   | cancel(Number)
   | freeze(Number, Boss)
   | freeze_next(Boss)
-  | order(Who, Number, Wanted)
+  | order(Who, Number, OrderKind)
   | order_all(Who)
   | cancel_order(Few)
   | supplement(Few)
@@ -53,7 +53,7 @@ type Actions = List<Action> where it.size <= 30
 // The model keeps its data in the shapes that the routes show it in.
 data Reader is Json { id: Text, name: Text, address: Text, balance: Int, suspended: Bool }
 data Entry is Json { kind: Text, issues: Int, note: Text, reference: Text?, by: Text }
-data Issue is Json { number: Int, kind: Kind, date: Text, frozen_at: Text? = none }
+data Issue is Json { number: Int, kind: IssueKind, date: Text, frozen_at: Text? = none }
 
 data Label is Json {
   issue: Int,
@@ -69,7 +69,7 @@ data Order is Json {
   id: Text,
   reader: Text,
   issue: Int,
-  kind: Wanted,
+  kind: OrderKind,
   status: Text = "waiting",
   supplement: Int? = none,
 }
@@ -79,9 +79,9 @@ data ListLine is Json { number: Int, copies: Int, charged: Int }
 
 data Model {
   readers: List<Reader> = [],
-  entries: List<(Text, Entry)> = [],        // each with its reader's id
-  cheques: Map<(Text, Int), Text> = Map(),  // each entry's id, by its reader's id and its cheque
-  changes: List<(Text, Change)> = [],       // each with its reader's id
+  entries: List<(Text, Entry)> = [],          // each with its reader's id
+  cheques: Map<(Text, Int), Text> = Map(),    // each entry's id, by its reader's id and its cheque
+  changes: List<(Text, DetailsChange)> = [],  // each with its reader's id
   issues: Map<Int, Issue> = Map(),
   frozen_by: Map<Int, Boss> = Map(),
   labels: List<Label> = [],
@@ -173,13 +173,13 @@ fn Model.amend(edit self, who: Who, field: Str, value: Str) {
   if value == if field == "name" { old_name } else { old_address } { return }
 
   if field == "name" { reader.name = value } else { reader.address = value }
-  change = Change { old_name, old_address, name: reader.name, address: reader.address, by }
+  change = DetailsChange { old_name, old_address, name: reader.name, address: reader.address, by }
   @changes.push((reader.id, change))
 }
 
 fn first_of(month: Month) -> Text { "2027-0{month}-01" }
 
-fn Model.schedule(edit self, number: Number, kind: Kind, month: Month) {
+fn Model.schedule(edit self, number: Number, kind: IssueKind, month: Month) {
   date = first_of(month)
   plan = json.object().put("number", number).put("title", "Spring").put("date", date)
   reply = manager().post("/issues", plan.put("kind", kind.name).finish())
@@ -192,7 +192,7 @@ fn Model.status_of_change(self, number: Number, if_open: Int) -> Int {
   if not @issues.has(number) { 404 } else if @frozen_by.has(number) { 409 } else { if_open }
 }
 
-fn Model.mark(edit self, number: Number, kind: Kind) {
+fn Model.mark(edit self, number: Number, kind: IssueKind) {
   status = @status_of_change(number, if_open: 200)
   expect manager().patch("/issues/{number}", "\{\"kind\":\"{kind.name}\"}").status() == status
   if status == 200 { @issues[number].kind = kind }
@@ -266,7 +266,7 @@ fn Model.find_waiting(self, reader: Str, issue: Int) -> Int? {
   @orders.find_where(it => it.reader == reader and it.issue == issue and it.status == "waiting")
 }
 
-fn Model.order(edit self, who: Who, issue: Number, kind: Wanted) {
+fn Model.order(edit self, who: Who, issue: Number, kind: OrderKind) {
   reader = copy @readers[who % @readers.size].id
   reply = order_copy(reader, issue, kind.name)
   was_sent = @was_sent(reader, issue)
@@ -370,7 +370,7 @@ fn Model.act(edit self, action: Action) {
     :freeze_next(boss) => if @next_to_freeze() is some(number) { @freeze(number, boss) }
     :order(who, issue, kind) => @order(who, issue, kind)
     :order_all(who) => for issue in 0..=3 {
-      for kind in Wanted.all { @order(who, issue, kind) }
+      for kind in OrderKind.all { @order(who, issue, kind) }
     }
     :cancel_order(age) => @cancel_order(age)
     :supplement(number) => @freeze_supplement(number)
@@ -395,7 +395,7 @@ fn Model.expect_same_readers(self) {
   for reader in @readers {
     expect shown<Entry>("/readers/{reader.id}/entries") == @history(reader.id)
     changes = @changes.filter(it => it.0 == reader.id).map(it => copy it.1)
-    expect shown<Change>("/readers/{reader.id}/changes") == changes
+    expect shown<DetailsChange>("/readers/{reader.id}/changes") == changes
     received = @labels.filter(label => label.reader == reader.id).sorted_by(label => label.issue)
     expect shown<Label>("/readers/{reader.id}/dispatches") == received
   }
@@ -452,7 +452,7 @@ fn compare(actions: [Action]) {
   with_server(() => {
     var model = Model {}
     for name in ["Ann", "Bo"] { model.join(name) }
-    for number in 0..4 { model.schedule(number, Kind.all[number % 2], 4) }
+    for number in 0..4 { model.schedule(number, IssueKind.all[number % 2], 4) }
     for action in actions {
       model.act(action)
       model.expect_same_readers()

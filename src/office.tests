@@ -185,11 +185,17 @@ pub fn read_pages(path: Str, limit: Int) -> List<Text> {
   }
 }
 
-pub data Change is Json { old_name: Text, old_address: Text, name: Text, address: Text, by: Text }
+pub data DetailsChange is Json {
+  old_name: Text,
+  old_address: Text,
+  name: Text,
+  address: Text,
+  by: Text,
+}
 
 // A reader's changes of name or address, which are read one to a page.
-pub fn changes_of(reader_id: Str) -> List<Change> {
-  read_pages("/readers/{reader_id}/changes", 1).map(item => json.decode<Change>(item))
+pub fn changes_of(reader_id: Str) -> List<DetailsChange> {
+  read_pages("/readers/{reader_id}/changes", 1).map(item => json.decode<DetailsChange>(item))
 }
 
 // The names that a search finds.

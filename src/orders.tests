@@ -6,7 +6,7 @@ import ./office {
   add_reader, balance, clerk, freeze_issue, is_refused, is_time_between, manager, order_copy,
   orders_in, place_order, scene_time, schedule, signed_in, subscriber, with_server,
 }
-import ./state { Issue, Label, main_list }
+import ./state { Issue }
 
 // Returns the ids of Ann, who was sent issues 1 and 2, and of Bo, who wasn't. Issue 3 is open.
 fn ann_and_bo() -> (Text, Text) {

@@ -5,7 +5,7 @@ import server/http { Created, Reply, Request, Response }
 import server/verbs { Verbs }
 import ./access { Clerk, clerk_role, require_role }
 import ./paging { PageQuery, PageView }
-import ./state { Change, database, Reader, Stamp }
+import ./state { database, DetailsChange, Reader, Stamp }
 import ./unasked { Asking, NoQuery, refuse_any_query }
 import ./wording { address_to_save, NewName, search_key, SentAddress }
 
@@ -69,7 +69,7 @@ fn amend(clerk: Clerk, request: Request, id: Str, amendment: Amendment) -> Respo
     if amendment.name is some(name) { reader.name = name }
     if amendment.address is some(address) { reader.address = address_to_save(address) }
     if reader != was {
-      change = Change {
+      change = DetailsChange {
         old_name: was.name,
         old_address: was.address,
         name: reader.name,
@@ -85,7 +85,7 @@ fn amend(clerk: Clerk, request: Request, id: Str, amendment: Amendment) -> Respo
   })
 }
 
-data ChangeView is Json {
+data DetailsChangeView is Json {
   old_name: Text,
   old_address: Text,
   name: Text,
@@ -94,12 +94,16 @@ data ChangeView is Json {
   at: Moment,
 }
 
-fn view_change(change: Change) -> ChangeView {
-  Change { old_name, old_address, name, address, made } = change
-  ChangeView { old_name, old_address, name, address, by: made.by, at: made.at }
+fn view_change(change: DetailsChange) -> DetailsChangeView {
+  DetailsChange { old_name, old_address, name, address, made } = change
+  DetailsChangeView { old_name, old_address, name, address, by: made.by, at: made.at }
 }
 
-fn list_changes(asking: Asking<PageQuery>, request: Request, id: Str) -> PageView<ChangeView> {
+fn list_changes(
+  asking: Asking<PageQuery>,
+  request: Request,
+  id: Str,
+) -> PageView<DetailsChangeView> {
   database.read(request, state => {
     _ = state.reader(id)
     asking.query.page_of(state.changes.all().under(id), (_, change) => view_change(change))

@@ -42,7 +42,13 @@ pub fn Stamp.of(tx: Tx) -> Stamp { Stamp { by: tx.user_id, at: tx.now } }
 
 // A change of a reader's name, their address or both. Its key is the reader's id, and the number of
 // changes that they'd had before it.
-pub data Change { old_name: Name, old_address: Address, name: Name, address: Address, made: Stamp }
+pub data DetailsChange {
+  old_name: Name,
+  old_address: Address,
+  name: Name,
+  address: Address,
+  made: Stamp,
+}
 
 pub data Entry {
   reader_id: Text,
@@ -160,7 +166,7 @@ pub type State {
   pub labels: store.Table<LabelKey, Label, store.InMemory, LabelIndexes> = store.Table(),
   pub orders: store.Table<Text, Order, store.InMemory, OrderIndexes> = store.Table(),  // by id
   pub supplements: store.Table<Int, Supplement> = store.Table(),                       // by number
-  pub changes: store.Table<(Text, Int), Change> = store.Table(),
+  pub changes: store.Table<(Text, Int), DetailsChange> = store.Table(),
 }
 
 pub State is store.Tables { labels as store.key_version(2, by: on_main_list) }

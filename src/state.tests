@@ -510,12 +510,19 @@ test "only the manager freezes a supplement, and in their own name" {
 // Gives Ann these details, and records that as her first change.
 fn State.amend_ann(edit self, name: Name, address: Address) {
   was = @reader("ann")
-  change = Change { old_name: was.name, old_address: was.address, name, address, made: stamp }
+  change = DetailsChange {
+    old_name: was.name,
+    old_address: was.address,
+    name,
+    address,
+    made: stamp,
+  }
+
   @changes.insert(("ann", 0), change)
   @readers.put("ann", Reader { ..was, name, address })
 }
 
-fn State.edit_change(edit self, make_edit: fn(edit Change)) {
+fn State.edit_change(edit self, make_edit: fn(edit DetailsChange)) {
   expect @changes.update(("ann", 0), make_edit)
 }
 

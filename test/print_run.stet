@@ -12,7 +12,7 @@ data Reader is Json { id: Text }
 data Summary is Json { copies: Int }
 data Label is Json { reader: Text, charged: Int }
 data Order is Json { status: Text }
-data Change is Json { old_name: Text, name: Text }
+data DetailsChange is Json { old_name: Text, name: Text }
 data Page<T> { items: List<T>, next: Text? }
 Page<T: Json> is Json
 data Totals is Json { bought: Int, dispatched: Int, balance: Int }
@@ -61,18 +61,19 @@ fn check_list(manager: web.Client, number: Int, count: Int, charged: Int) {
 // Fills more than the largest page with one reader's changes.
 fn rename_often(clerk: web.Client) {
   id = copy clerk.get_json<Page<Reader>>("/readers").items[0].id
-  var made = List<Change>(), old_name = "n".repeat(200)
+  var made = List<DetailsChange>(), old_name = "n".repeat(200)
   for turn in 0..=1000 {
     name = turn.zero_pad(200)
     body = json.object().put("name", name).finish()
     request = web.Request { method: "PATCH", body: :bytes("application/json", body) }
     _ = clerk.request("/readers/{id}", request)
-    made.push(Change { old_name, name })
+    made.push(DetailsChange { old_name, name })
     old_name = name
   }
 
-  shown =
-    read_all(from => clerk.get_json<Page<Change>>("/readers/{id}/changes?limit=1000&from={from}"))
+  shown = read_all(
+    from => clerk.get_json<Page<DetailsChange>>("/readers/{id}/changes?limit=1000&from={from}")
+  )
   if shown != made { panic("the reader's changes are wrong") }
 }
 

@@ -39,7 +39,7 @@ inline fn guard_changes(before: State, after: State, edit tx: Tx) {
   proved require kept_true
 }
 
-fn is_true_change(before: State, after: State, reader_id: Str, change: Change) -> Bool {
+fn is_true_change(before: State, after: State, reader_id: Str, change: DetailsChange) -> Bool {
   was = before.readers.get(reader_id) else return false
   now = after.readers.get(reader_id) else return false
   details_differ(was, now)

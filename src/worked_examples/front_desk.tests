@@ -1,9 +1,9 @@
 // The owner's worked example of a day's work for the clerks, in order on one server.
 import server/scenarios { anonymous, kill, start }
 import ../office {
-  add_reader, balance, buy_from, Change, changes_of, clerk, details, entry_count, freeze_issue,
-  freeze_supplement, is_refused, issues_ordered_by, manager, order_copy, orders_in, payment_from,
-  place_order, renew, schedule, search_for, signed_in, with_server,
+  add_reader, balance, buy_from, changes_of, clerk, details, DetailsChange, entry_count,
+  freeze_issue, freeze_supplement, is_refused, issues_ordered_by, manager, order_copy, orders_in,
+  payment_from, place_order, renew, schedule, search_for, signed_in, with_server,
 }
 
 data Readers { ann: Text, bo: Text, cy: Text, di: Text }
@@ -55,7 +55,7 @@ fn Readers.pay_past_other_orders(self) {
 }
 
 // Returns her changes, as they should be on record.
-fn Readers.slip_and_mend(self) -> List<Change> {
+fn Readers.slip_and_mend(self) -> List<DetailsChange> {
   path = "/readers/{@ann}"
   expect clerk().get("{path}/changes").body == `{"items":[],"next":null}`
   expect clerk().patch(path, details("Bo Birch", "2 Oak")).status() == 200
@@ -67,14 +67,14 @@ fn Readers.slip_and_mend(self) -> List<Change> {
   expect clerk().patch(path, `{"name":" "}`).status() == 400
 
   [
-    Change {
+    DetailsChange {
       old_name: "Ann Ash",
       old_address: "1 Elm",
       name: "Bo Birch",
       address: "2 Oak",
       by: "cleo",
     },
-    Change {
+    DetailsChange {
       old_name: "Bo Birch",
       old_address: "2 Oak",
       name: "Ann Ash",
@@ -84,7 +84,7 @@ fn Readers.slip_and_mend(self) -> List<Change> {
   ]
 }
 
-fn Readers.look_up_changes(self, expected: [Change]) {
+fn Readers.look_up_changes(self, expected: [DetailsChange]) {
   kill()
   start([])
   expect changes_of(@ann) == expected and changes_of(@bo).is_empty()
