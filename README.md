@@ -1,15 +1,21 @@
 # Issue entitlement fulfilment service
 
-An HTTP service for a small magazine that sells subscriptions as a number of issues. Clerks record
-readers, purchases, renewals and suspensions. The circulation manager schedules issues, freezes each
-one's dispatch list and enters corrections. Clerks also order late copies and replacements of past
-issues, which the manager freezes into supplements. A payment can start from a past issue, and then
-orders its own late copies. A report reconciles every balance with those records.
+This HTTP service is for a small magazine that sells subscriptions as a number of issues. It keeps
+each reader's balance, which is how many issues they're still owed, and says who gets each issue.
 
-A regular issue uses one issue of a balance, and a double uses two. **A reader with one issue left
-still gets a double, and is charged that one.** NOTES.md has the other rules and decisions.
+Clerks record readers, purchases, renewals and suspensions. The circulation manager schedules issues
+and enters corrections. When an issue is ready to post, the manager *freezes* its list. That stores
+a *label* for each reader who gets it, and charges them. A regular issue uses one issue of a
+balance, and a double uses two. **A reader with one issue left still gets a double, and is charged
+that one.** A report reconciles every balance with those records.
+
+Clerks can also order a late copy of an issue that a reader missed, or a free replacement for one
+that was lost. A payment that starts from a past issue orders its own late copies. Orders wait until
+the manager freezes them into a *supplement*, which is a list of its own. NOTES.md has the rules.
 
 ## Running it
+
+Build the server, give it a token for each member of staff, and start it:
 
     stet build
     export CLERK_TOKENS=cleo:[REDACTED] MANAGER_TOKENS=meg:[REDACTED]
@@ -20,26 +26,49 @@ bytes. To revoke one, remove it and restart. The server listens on `HOST` (127.0
 (8080), and keeps its data in the folder `DATA` (data). After the first start, set `DATA_THERE=1`.
 Otherwise a wrong folder starts an empty magazine, with only a warning in the log.
 
-**Take a backup before you first run this on data from before supplements.** That start upgrades the
-stored lists, and takes about twice as long as usual. An older build then won't open the data. Nor
-will a build from before changes of name and address were kept, once one has been recorded.
+## From a new reader to the report
 
-In another shell:
+This example is for a server that has no data yet. Your ids and times will differ, and the longer
+replies are wrapped here. In another Bash shell, define a command for each role:
 
-    clerk() { curl -s -H 'Authorization: Bearer [REDACTED]' "127.0.0.1:8080$@"; }
-    manager() { curl -s -H 'Authorization: Bearer [REDACTED]' "127.0.0.1:8080$@"; }
+    call() { curl -s -w '\n' -H "Authorization: Bearer $1" "127.0.0.1:8080$2" "${@:3}"; }
+    clerk() { call [REDACTED] "$@"; }
+    manager() { call [REDACTED] "$@"; }
+
+The clerk adds Ann, keeps her id, and records her cheque for six issues:
 
     ann=$(clerk /readers --json '{"name":"Ann Ash","address":"1 Elm St\nLeeds"}' | cut -d'"' -f4)
-    clerk /readers/$ann/purchases --json '{"issues":6,"reference":"CHQ 41"}' \
-      -H 'Idempotency-Key: sale-1'
+    clerk /readers/$ann/purchases --json '{"issues":6,"reference":"CHQ 41"}'
+
+The reply has the new entry, and her balance of 6:
+
+    {"entry":{"id":"…","kind":"purchase","issues":6,"note":"","reference":"CHQ 41","by":"cleo",
+     "at":"…"},"balance":6}
+
+The manager schedules a double issue, freezes it, and reads its list:
+
     manager /issues --json '{"number":1,"title":"Summer","date":"2027-07-01","kind":"double"}'
     manager /issues/1/freeze -X POST
     manager /issues/1/list
-    clerk /readers/$ann/orders --json '{"issue":1,"kind":"replacement","note":"Lost in the post"}'
-    manager /supplements/1/freeze -X POST
-    manager /supplements/1/list
-    manager /readers/$ann/corrections --json '{"issues":2,"note":"The cheque was for eight"}'
+
+The replies are the issue, a summary of the freeze, and the list, where Ann's label shows that she
+was charged 2. Repeating the freeze would give the same summary, and charge nothing more.
+
+    {"number":1,"title":"Summer","date":"2027-07-01","kind":"double","frozen_at":null}
+    {"issue":1,"copies":1,"frozen_by":"meg","frozen_at":"…"}
+    {"items":[{"issue":1,"reader":"…","name":"Ann Ash","address":"1 Elm St\nLeeds","charged":2,
+     "kind":"main","supplement":null}],"next":null}
+
+Finally, the manager asks for the report:
+
     manager /reconciliation
+
+It says that the records agree with every balance. Ann bought 6, was charged 2, and is owed 4:
+
+    {"reconciled":true,"mismatched":[],
+     "totals":{"bought":6,"dispatched":2,"corrections":0,"balance":4},
+     "issues":[{"number":1,"copies":1,"charged":2}],"supplements":[],
+     "readers":[{"id":"…","bought":6,"dispatched":2,"corrections":0,"balance":4,"difference":0}]}
 
 ## What the staff should watch for
 
@@ -70,6 +99,10 @@ into its place:
 Start the server with `DATA_THERE=1`, and check the totals in `GET /reconciliation`. Whatever was
 recorded after the backup is gone, including freezes, and has to be entered again.
 
+**Take a backup before you first run this on data from before supplements.** That start upgrades the
+stored lists, and takes about twice as long as usual. An older build then won't open the data. Nor
+will a build from before changes of name and address were kept, once one has been recorded.
+
 ## Routes
 
 | Route | Who | What it takes, or gives |
@@ -89,16 +122,16 @@ recorded after the backup is gone, including freezes, and has to be entered agai
 | `GET /readers`, `/readers/:id` | both | Details, `balance` and `suspended`. `?name=` searches the list |
 | `GET /readers/:id/entries` | both | What was recorded for the reader, by whom and when, with its `reference` or null |
 | `GET /readers/:id/changes` | both | Each change of name or address, oldest first: `old_name`, `old_address`, `name`, `address`, `by` and `at` |
-| `GET /readers/:id/dispatches` | both | The reader's lines in the lists and supplements, by issue number and then oldest first |
+| `GET /readers/:id/dispatches` | both | The reader's labels in the lists and supplements, by issue number and then oldest first |
 | `GET /issues`, `/issues/:number` | both | The schedule, with each issue's `frozen_at` |
-| `GET /issues/:number/list` | both | The lines of the issue's own freeze |
+| `GET /issues/:number/list` | both | The labels of the issue's own freeze, without any supplement's |
 | `GET /orders`, `/readers/:id/orders` | both | Oldest first. `?status=` keeps just the `waiting`, `sent` or `cancelled` |
 | `GET /supplements` | both | Each `supplement`, with its `copies`, `frozen_by` and `frozen_at` |
-| `GET /supplements/:number/list` | both | Its lines, by issue number and then in the readers' order |
-| `GET /reconciliation` | both | `reconciled`, any `mismatched` readers, `totals`, and a line for each frozen issue, supplement and reader |
+| `GET /supplements/:number/list` | both | Its labels, by issue number and then in the readers' order |
+| `GET /reconciliation` | both | `reconciled`, any `mismatched` readers, `totals`, and a line for each frozen issue, supplement and reader. An issue's line covers only its own list |
 | `GET /healthz` | anyone | 200 while the server is up |
 
-- A line has its `issue`, `reader`, `name`, `address`, the issues `charged`, its `kind` (`main`,
+- A label has its `issue`, `reader`, `name`, `address`, the issues `charged`, its `kind` (`main`,
   `late` or `replacement`) and its `supplement`, which is null for `main`.
 - An order has its `id`, `reader`, `issue`, `kind`, `note`, `status`, `made_by` and `made_at`. Its
   `supplement` is null until it's sent, and its `cancelled_by` and `cancelled_at` until it's
@@ -116,107 +149,64 @@ recorded after the backup is gone, including freezes, and has to be entered agai
   recorded twice. The key doesn't stop someone else from entering the same thing. A freeze needs
   none.
 - Give a payment a `reference`, such as its cheque's number, and nobody can credit it to that reader
-  again. They get 409 `duplicate_payment`, with the first entry's id. Case, accents, spaces and
-  invisible characters make no difference.
+  again. They get 409 `duplicate_payment`, with the first entry's id.
 - Give a payment a `start_issue`, the number of a frozen issue, and it also orders late copies of
-  that issue and the frozen ones after it, until they would use up the payment. The reply's `orders`
-  shows them. An issue that the reader was sent doesn't count. One with a late copy already waiting
-  counts, but gets no second order. If its orders would leave more than 10,000 waiting, the payment
-  is refused whole, with 409 `too_many_orders` and a message that says it wasn't recorded.
+  that issue and the frozen ones after it, until they would use up the payment. Rule 13 in NOTES.md
+  says how they're counted, and the reply's `orders` shows the new ones. If they would leave more
+  than 10,000 waiting, the payment is refused whole, with 409 `too_many_orders` and a message that
+  says it wasn't recorded.
 
-## What's proved, and what's tested
+## What's proved, and what's only tested
 
-The proofs trust the store's library, and are about calls that return. A change that panics saves
-nothing. They show that each change keeps the rules, and take the data that's already stored to be
-right. That a valid request is accepted, and that what's saved is what was sent, is only tested.
+`stet prove` checks the proofs, and lists every one with `--list-claims`. They trust the store's
+library, and take the data that's already stored to be right. They're about calls that return, and a
+change that panics saves nothing. `stet test --scripts` runs the tests.
 
-**Proved for every route,** and also checked as each change is saved (src/state/):
-- An issue's list has exactly the readers who had issues left and weren't suspended at its freeze,
-  with their name and address at that time.
-- Each is charged one for a regular issue, and two for a double, or one if that's all they had.
-- A frozen issue, its list and a supplement never change.
-- Nobody is charged twice for an issue, across its list and every supplement
-  (src/charged_once.stet), and nobody is charged for a replacement.
-- An order is for a frozen issue and a reader who exists. It's for a late copy only if they weren't
-  sent that issue, and for a replacement only if they were. A reader has at most one waiting for an
-  issue, and at most 10,000 wait in all.
-- An order is never removed. It changes just once, from waiting to sent or cancelled.
-- Each line of a supplement answers one order that was waiting, and each sent order has its line.
-- Supplements are numbered in turn from 1, and none is empty. One leaves no order waiting that could
-  still go, and has no line for a suspended reader. Its lines have the names and addresses at its
-  freeze.
-- A late copy costs one for a regular issue, and two for a double. A double can cost just one, but
-  only if the reader has nothing left after that supplement.
-- No issue is frozen while an earlier issue, by date and then by number, is scheduled and not
-  frozen.
-- An entry is never edited or removed, and is about a reader who exists. A reader is never deleted.
-- A reader's name or address changes only together with one record of their old and new details. No
-  such record is made at any other time, and none is edited or removed.
-- A new entry's reference never matches another of that reader's, and only a purchase or a renewal
-  has a reference. Which spellings match is only tested.
-- A stored balance equals the reader's purchases and renewals, less their charges in the frozen
-  lists and supplements, plus their corrections.
-- A reader is suspended just when they have a suspension that no resumption has ended.
-- Only a clerk adds or amends a reader, records a purchase, a renewal, a suspension or a resumption,
-  or makes or cancels an order. Only the manager changes the schedule, freezes a list or a
-  supplement, or enters a correction.
-- An entry, a change of details, a freeze, an order or its cancellation says who made it, and when.
-- No name, address, title or reference is given a blank value, and a new correction has a reason.
-  Which characters count as blank is only tested.
+**It's proved that no route can break these rules,** which are also checked as each change is saved:
+- **Balances.** A balance is what the reader bought, less what they were charged, plus corrections.
+  Nobody is charged twice for an issue, or credited again under a reference that they've used.
+- **Lists.** An issue's list has exactly the readers who had issues left and weren't suspended, each
+  with their address at the time and the right charge. A reader is suspended just when their entries
+  say so. No issue is frozen while an earlier one is open.
+- **Orders.** An order is for a frozen issue, and for a late copy or a replacement as the reader
+  missed it or was sent it. A reader has at most one waiting for an issue, and at most 10,000 wait.
+- **Supplements.** They're numbered in turn, and none is empty. Each takes every waiting order that
+  can go, and sends it once, to the reader's address at the time. None goes to a suspended reader.
+  A replacement is free. A late double costs one only if the reader then has nothing left.
+- **Records.** Entries and whatever is frozen never change. Readers, orders and earlier names and
+  addresses are never removed. Each entry, change of details, freeze, order and cancellation says
+  who made it and when. No new name, address, title, reference or correction's reason is blank.
+- **Roles.** Only a clerk makes a clerk's changes, and only the manager makes the manager's.
 
-**Proved of the reconciliation report,** whatever rows are stored (src/reconciliation.stet):
-- Each reader has one line, with their stored balance, the sums of their entries and charges, and
-  the difference. The totals are the sums of those lines.
-- Each frozen issue and each supplement has one line, with the size of its own list and the sum of
-  its charges.
-- `mismatched` has just the readers whose balance is wrong, and `reconciled` is true just when there
-  are none. It's true of an empty store, and no route can make it false.
-
-That proof is of the function that works out the report. That the route gives it the stored rows,
-and sends its answer as JSON, is only tested.
-
-**Proved of single steps.** That the routes join these steps up, and reply with what they found, is
-only tested.
-- A reader's account takes any payment. It refuses a correction just when that would take the
-  balance below zero.
-- No charge or entry overdraws an account, or crashes on one whose totals are within 2^50 issues.
-- A replacement is free to anyone who isn't suspended, and a late copy costs just what it would on
-  the issue's list.
+**Some single steps are proved too.** That the routes join them up, and reply with what they found,
+is only tested.
+- The report's figures are the true sums of the stored rows, and it names just the readers whose
+  balance is wrong.
+- No charge or entry overdraws an account, and an account refuses a correction just when it would.
 - A supplement never sends a reader's late copy while their late copy of an earlier issue is left
   waiting.
-- For a payment with a `start_issue`, the missed issues are the frozen ones from there on that the
-  reader wasn't sent. One is chosen just when it has no order waiting, and the missed ones before
-  it, on order or not, cost less than the payment.
-- Making a payment's orders changes no balance, entry or list. That they're late copies of just
-  those issues, for that reader, and that other orders are left alone, is only tested.
-- The issue that a freeze waits for is the earliest open one.
-- The search for an earlier payment finds one of that reader's with a matching reference, just when
-  there is one.
+- The issues that are chosen for a payment with a `start_issue` are just those of rule 13 in
+  NOTES.md. Turning them into that reader's orders is only tested.
+- Every route but `/healthz` needs a caller who has signed in. No write with a query reaches the
+  data, and no read does until its parameters have been checked.
 
-**Proved of requests:**
-- Every route but `/healthz` needs a caller who has signed in.
-- A request with query parameters never reaches `database.write`, which is how every route saves.
-  Refusing an unwanted body is only tested.
-- A request's parameters are checked before it reaches `database.read`, which is how every read gets
-  its data. Which ones that check refuses is only tested.
+**These things are only tested:**
+- that a valid request is accepted, that what's saved is what was sent, and which refusal any other
+  request gets;
+- which name and role a token gets, and that no token or address is logged;
+- what the reads show, with their paging and the search, and which parameters they refuse;
+- which spellings of a reference match, and which characters count as blank;
+- that a payment and its orders are saved together, and what happens when requests race, the disk
+  fails or the power is cut;
+- upgrading data from before supplements.
 
-**Checked at run time:** the limit of 100,000 readers, the limits on each text and number, and, for
-any code that edits an account directly, that no balance is negative.
+The limit of 100,000 readers, and those on each text and number, are checked at run time. So is the
+rule that no balance is negative, for any code that edits an account directly.
 
-**Only tested:**
-- Signing in, and which name and role a token gets. A stranger can't tell who subscribes, and no
-  token or address is logged.
-- What the other routes show, including their paging and the search.
-- Which 409 a refused order, payment or supplement gets, and its message.
-- That a payment and its orders are saved together, or not at all.
-- What happens when requests race, the disk fails or the power is cut.
-- Upgrading data from before supplements.
-
-src/model.tests compares the server with a plain model, src/state.tests breaks each stored rule on
-purpose, and src/upgrade.tests opens data from before supplements. On the built server,
-test/quota.stet fills all 100,000 places and freezes that list, and test/run.stet sends a supplement
-of 10,000 orders. slow/largest.stet, which the gate doesn't run, does both with the longest names
-and addresses. Nor does it run slow/back_run.stet, in which one payment orders 10,000 issues.
+The tests compare the server with a plain model (src/model.tests), break each stored rule on purpose
+(src/state.tests), and follow the owner's examples (src/worked_examples/). The scripts in test/ take
+the built server to 100,000 readers and 10,000 orders. Those in slow/, which are run by hand, do
+that with the longest names and addresses, and with one payment that orders 10,000 issues.
 
 ## Size
 
